@@ -1,0 +1,24 @@
+// Ranges of block numbers, and how bytes map onto them.
+
+pub type BlockSize = Int where it >= 1
+
+// The blocks from start up to, but not including, end. It's never empty.
+pub data Span { start: Size, end: Size } where start < end
+
+pub fn Span.size(self) -> Size { @end - @start }
+
+pub fn Span.of_size(start: Size, size: Size) -> Span { Span { start, end: start + size } }
+
+// Returns the blocks that are in both spans, or none if there aren't any.
+pub fn Span.overlap(self, other: Span) -> Span? {
+  start = max(@start, other.start)
+  end = min(@end, other.end)
+  if start < end { Span { start, end } } else { none }
+}
+
+// Returns the blocks that hold any of the `size` bytes at `offset`.
+pub fn touched(offset: Size, size: Size, block_size: BlockSize) -> Span {
+  require size > 0
+
+  Span { start: offset / block_size, end: (offset + size).ceil_div(block_size) }
+}
