@@ -16,8 +16,8 @@ pub data Activity {
 }
 
 pub type Device {
-  capacity: Size,  // in blocks
-  block_size: BlockSize,
+  pub readonly capacity: Size,  // in blocks
+  pub readonly block_size: BlockSize,
   timing: Timing,
   written: Map<Int, List<u8>> = Map(),  // A block that isn't here is all zeros.
   head: Size? = none,                   // The byte after the last one accessed.

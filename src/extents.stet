@@ -33,7 +33,7 @@ pub fn ExtentMap.within(self, span: Span) -> List<Extent> {
 }
 
 // Adds an extent for blocks that don't have one.
-pub fn ExtentMap.insert(edit self, extent: Extent) {
+fn ExtentMap.insert(edit self, extent: Extent) {
   (at, last) = @positions(extent.span)
   if at != last { panic("a block was given two places on one device") }
 
@@ -41,6 +41,15 @@ pub fn ExtentMap.insert(edit self, extent: Extent) {
     @extents[at - 1].span.end = extent.span.end
   } else {
     @extents.insert(at, extent)
+  }
+}
+
+// Maps the file's blocks from `start` on to these spans of the device, in order.
+pub fn ExtentMap.insert_all(edit self, start: Size, places: [Span]) {
+  var next = start
+  for place in places {
+    @insert(Extent { span: Span.of_size(next, place.size()), address: place.start })
+    next += place.size()
   }
 }
 
