@@ -12,12 +12,17 @@ pub type BlockSize = blocks.BlockSize
 pub type Timing = device.Timing
 pub type Activity = device.Activity
 
-// The default timing is that of a hard disk, for blocks of 4 KiB.
+// The default timing is that of an SSD and a hard disk, for blocks of 4 KiB.
 pub data Options {
+  fast_blocks: Size,
   slow_blocks: Size,
   block_size: BlockSize = 4096,
+  fast_timing: Timing = Timing { seek: 80us, per_block: 2us },
   slow_timing: Timing = Timing { seek: 8ms, per_block: 25us },
-} where slow_blocks <= (1 << 56) / block_size  // Each byte needs an address that fits in a Size.
+}
+  where fast_timing.seek <= slow_timing.seek
+    and fast_timing.per_block <= slow_timing.per_block
+    and max(fast_blocks, slow_blocks) <= (1 << 56) / block_size  // A byte's address is a Size.
 
 pub type Error = not_found | already_exists | no_space
 
@@ -45,7 +50,9 @@ pub type Volume {
 }
 
 pub fn Volume.new(options: Options) -> Volume {
-  Volume { storage: Storage(Device(options.slow_blocks, options.block_size, options.slow_timing)) }
+  fast = Device(options.fast_blocks, options.block_size, options.fast_timing)
+  slow = Device(options.slow_blocks, options.block_size, options.slow_timing)
+  Volume { storage: Storage(fast, slow) }
 }
 
 // Makes an empty file, and opens it.
@@ -107,7 +114,7 @@ pub fn Volume.write(edit self, handle: Handle, offset: Size, bytes: [u8]) fails 
     @storage.resize(edit file.layout, end)
   }
 
-  @storage.write(file.layout, offset, bytes)
+  @storage.write(edit file.layout, offset, bytes)
 }
 
 // Returns `size` bytes, or fewer if the file ends first.

@@ -8,8 +8,10 @@ pub data Extent { span: Span, address: Size, is_dirty: Bool = false }
 
 pub fn Extent.on_device(self) -> Span { Span.of_size(@address, @span.size()) }
 
+pub fn Extent.address_of(self, block: Size) -> Size { @address + (block - @span.start) }
+
 fn Extent.part(self, start: Size, end: Size) -> Extent {
-  Extent { ..self, span: Span { start, end }, address: @address + (start - @span.start) }
+  Extent { ..self, span: Span { start, end }, address: @address_of(start) }
 }
 
 fn Extent.is_continued_by(self, next: Extent) -> Bool {

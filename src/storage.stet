@@ -1,27 +1,42 @@
 // Keeps the bytes of files on the devices. It knows nothing of names or of heat.
+//
+// Every block has a home on the slow device. A promoted block is on the fast device too, and all of
+// its reads and writes go there. A block's copy and its change of place happen in one call, so
+// there's never a moment when a write could go to a place that's about to be abandoned.
 
-import ./blocks { BlockSize, Span }
+import ./blocks { BlockSize, Span, touched }
 import ./device { Device }
-import ./extents { ExtentMap }
+import ./extents { Extent, ExtentMap }
 import ./space { FreeSpace }
 
 // Where one file's bytes are. The bytes of its last block that are past its end are always zeros.
 pub type Layout {
-  pub readonly size: Size = 0,    // in bytes
-  home: ExtentMap = ExtentMap(),  // Every block has a place on the slow device.
+  pub readonly size: Size = 0,  // in bytes
+  home: ExtentMap = ExtentMap(),
+  pub readonly promoted: ExtentMap = ExtentMap(),
 }
 
 pub fn Layout.new() -> Layout { Layout {} }
 
-// A free block always reads as zeros.
+// A free block of the slow device always reads as zeros.
 pub type Storage {
   pub readonly block_size: BlockSize,
+  pub readonly fast: Device,
   pub readonly slow: Device,
+  pub readonly fast_space: FreeSpace,
   pub readonly slow_space: FreeSpace,
 }
 
-pub fn Storage.new(take slow: Device) -> Storage {
-  Storage { block_size: slow.block_size, slow_space: FreeSpace(slow.capacity), slow }
+pub fn Storage.new(take fast: Device, take slow: Device) -> Storage {
+  require fast.block_size == slow.block_size
+
+  Storage {
+    block_size: slow.block_size,
+    fast_space: FreeSpace(fast.capacity),
+    slow_space: FreeSpace(slow.capacity),
+    fast,
+    slow,
+  }
 }
 
 // Fills `out` with the file's bytes from `offset` on.
@@ -32,19 +47,22 @@ pub fn Storage.read(edit self, file: Layout, offset: Size, edit out: [u8]) {
   while done < out.size {
     place = file.locate(offset + done, @block_size)
     end = min(out.size, done + place.size)
-    @slow.read(place.address, edit out[done..end])
+    edit device = if place.is_fast { @fast } else { @slow }
+    device.read(place.address, edit out[done..end])
     done = end
   }
 }
 
-pub fn Storage.write(edit self, file: Layout, offset: Size, bytes: [u8]) {
-  require offset + bytes.size <= file.size
+pub fn Storage.write(edit self, edit file: Layout, offset: Size, bytes: [u8]) {
+  require bytes.size > 0, offset + bytes.size <= file.size
 
+  file.promoted.mark_dirty(touched(offset, bytes.size, @block_size))
   var done = 0
   while done < bytes.size {
     place = file.locate(offset + done, @block_size)
     end = min(bytes.size, done + place.size)
-    @slow.write(place.address, bytes[done..end])
+    edit device = if place.is_fast { @fast } else { @slow }
+    device.write(place.address, bytes[done..end])
     done = end
   }
 }
@@ -65,7 +83,7 @@ pub fn Storage.resize(edit self, edit file: Layout, size: Size) {
 
   // Otherwise these bytes would come back if the file grew again.
   cut_off = min(file.size, needs * @block_size) - size
-  if cut_off > 0 { @write(file, size, List.filled(cut_off, u8(0))) }
+  if cut_off > 0 { @write(edit file, size, List.filled(cut_off, u8(0))) }
   file.size = size
 }
 
@@ -75,19 +93,56 @@ fn Storage.grow(edit self, edit file: Layout, span: Span) {
 }
 
 fn Storage.free(edit self, edit file: Layout, span: Span) {
+  for extent in file.promoted.remove(span) { @fast_space.release(extent.on_device()) }
   for extent in file.home.remove(span) {
     @slow.discard(extent.on_device())
     @slow_space.release(extent.on_device())
   }
 }
 
-// The byte address of a byte of a file, and how many bytes lie side by side from there.
-data Place { address: Size, size: Size }
+// Copies blocks that aren't on the fast device to it.
+pub fn Storage.promote(edit self, edit file: Layout, span: Span) {
+  file.promoted.insert_all(span.start, @fast_space.allocate(span.size()))
+  for extent in file.promoted.within(span) {
+    for home in file.home.within(extent.span) {
+      @slow.copy_to(home.on_device(), edit @fast, extent.address_of(home.span.start))
+    }
+  }
+}
+
+// Takes blocks off the fast device, and copies the dirty ones home.
+pub fn Storage.demote(edit self, edit file: Layout, span: Span) {
+  for extent in file.promoted.remove(span) {
+    if extent.is_dirty {
+      for home in file.home.within(extent.span) {
+        source = Span.of_size(extent.address_of(home.span.start), home.span.size())
+        @fast.copy_to(source, edit @slow, home.address)
+      }
+    }
+
+    @fast_space.release(extent.on_device())
+  }
+}
+
+// The byte address of a byte of a file, and how many bytes can be reached in one access from there.
+data Place { is_fast: Bool, address: Size, size: Size }
 
 fn Layout.locate(self, offset: Size, block_size: BlockSize) -> Place {
-  home = @home.at_or_after(offset / block_size) else panic("every block has a home")
+  block = offset / block_size
+  promoted = @promoted.at_or_after(block)
+  if promoted is some(extent) and extent.span.start <= block {
+    return place_in(extent, offset, block_size, is_fast: true)
+  }
+
+  var home = @home.at_or_after(block) else panic("every block has a home")
+  if promoted is some(next) { home.span.end = min(home.span.end, next.span.start) }
+  place_in(home, offset, block_size, is_fast: false)
+}
+
+fn place_in(extent: Extent, offset: Size, block_size: BlockSize, is_fast: Bool) -> Place {
   Place {
-    address: (home.address - home.span.start) * block_size + offset,
-    size: home.span.end * block_size - offset,
+    is_fast,
+    address: extent.address * block_size + (offset - extent.span.start * block_size),
+    size: extent.span.end * block_size - offset,
   }
 }

@@ -1,6 +1,8 @@
 import hotextents { Options, Volume }
 
-fn small_volume() -> Volume { Volume(Options { slow_blocks: 8, block_size: 4 }) }
+fn small_volume() -> Volume {
+  Volume(Options { fast_blocks: 6, slow_blocks: 8, block_size: 4 })
+}
 
 test "a file grows with zeros, and a read stops at its end" {
   var volume = small_volume(), file = volume.create("a")
