@@ -1,0 +1,68 @@
+fn jump(start: Size, size: Size) -> Visit {
+  Visit { span: Span.of_size(start, size), is_jump: true }
+}
+
+test "counts halve with each half-life, and are gone after an age" {
+  var map = HeatMap(10h, 8)
+  for _ in 0..8 { map.record(0, jump(5, 1)) }
+  map.decay(5h)
+  map.decay(25h)
+  expect map.current()[0].heat.random.is_near(1.0, 1e-9)
+
+  map.decay(Duration.from_seconds(Int.max_value()))
+  map.record(0, jump(5, 1))
+  expect map.current().map(run => run.heat.random) == [1.0]
+}
+
+test "a long pass takes one record" {
+  var map = HeatMap(10h, 8)
+  for block in 0..100 {
+    map.record(0, Visit { span: Span.of_size(block, 1), is_jump: false })
+  }
+
+  expect map.record_count() == 1
+}
+
+type FileId = Int where 0 <= it < 2
+type Block = Int where 0 <= it < 10
+type Length = Int where 1 <= it <= 6
+type Step = read(FileId, Block, Length, Bool) | wait(Length) | forget(FileId, Block) | settle
+
+// The model has a pair of counts for each block, and shrinks every one of them as time passes.
+test "it agrees with a count for each block" (steps: List<Step>) {
+  var map = HeatMap(4h, 32), random = [[0.0; 16]; 2], sequential = [[0.0; 16]; 2]
+  for step in steps {
+    match step {
+      :read(file, start, size, is_jump) => {
+        map.record(file, Visit { span: Span.of_size(start, size), is_jump })
+        for block in start..start + size {
+          random[file][block] += F64(Int(is_jump)) / F64(size)
+          sequential[file][block] += F64(size - Int(is_jump)) / F64(size)
+        }
+      }
+      :wait(hours) => {
+        map.decay(hours * 1h)
+        for file in 0..2 {
+          for edit count in random[file] { count *= F64(0.5).pow(F64(hours) / 4.0) }
+          for edit count in sequential[file] { count *= F64(0.5).pow(F64(hours) / 4.0) }
+        }
+      }
+      :forget(file, start) => {
+        map.forget(file, start)
+        random[file][start..].fill(0.0)
+        sequential[file][start..].fill(0.0)
+      }
+      :settle => map.settle()
+    }
+
+    current = map.current()
+    for file in 0..2 {
+      for block in 0..16 {
+        found = current.filter(run => run.file == file and run.span.start <= block < run.span.end)
+        expect found.size <= 1
+        expect (found.sum(run => run.heat.random) - random[file][block]).abs() < 1e-9
+        expect (found.sum(run => run.heat.sequential) - sequential[file][block]).abs() < 1e-9
+      }
+    }
+  }
+}

@@ -1,0 +1,74 @@
+// Runs of blocks with their counts of reads. A list of runs is *tidy* if it's in order of file and
+// block, and no two overlap. Blocks that aren't in any run have no reads.
+
+import ./blocks { Span }
+
+// The reads of each block of a run, on average. Reading a block is random if it takes a jump to get
+// there, and sequential if it follows the block before.
+pub data Heat { random: F64, sequential: F64 }
+
+pub fn Heat.times(self, factor: F64) -> Heat {
+  Heat { random: @random * factor, sequential: @sequential * factor }
+}
+
+pub fn Heat.plus(self, other: Heat) -> Heat {
+  Heat { random: @random + other.random, sequential: @sequential + other.sequential }
+}
+
+pub data Run { file: Int, span: Span, heat: Heat }
+
+// The reads of all of the run's blocks together.
+pub fn Run.total(self) -> Heat { @heat.times(F64(@span.size())) }
+
+// Adds up runs that may overlap and be in any order, and returns a tidy list.
+pub fn sum(runs: [Run]) -> List<Run> {
+  if runs.size <= 1 { return runs.list() }
+
+  half = runs.size / 2
+  add(sum(runs[..half]), sum(runs[half..]))
+}
+
+// Adds two tidy lists. A run is split wherever one of the other list starts or ends inside it.
+pub fn add(left: [Run], right: [Run]) -> List<Run> {
+  var out = List<Run>(), a = Cursor(left), b = Cursor(right)
+  out.reserve(left.size + right.size)
+  while a.head is some(x) and b.head is some(y) {
+    if (x.file, x.span.start) < (y.file, y.span.start) {
+      out.push(a.take_until(if x.file == y.file { y.span.start } else { x.span.end }))
+    } else if (y.file, y.span.start) < (x.file, x.span.start) {
+      out.push(b.take_until(if x.file == y.file { x.span.start } else { y.span.end }))
+    } else {
+      end = min(x.span.end, y.span.end)
+      out.push(Run { ..a.take_until(end), heat: x.heat.plus(b.take_until(end).heat) })
+    }
+  }
+
+  a.drain_into(edit out)
+  b.drain_into(edit out)
+  out
+}
+
+// What's left of a tidy list. The front of its first run may have been taken.
+type Cursor { head: Run?, rest: [Run] }
+
+fn Cursor.new(runs: [Run]) -> Cursor {
+  if runs.is_empty() { return Cursor { head: none, rest: runs } }
+  Cursor { head: runs[0], rest: runs[1..] }
+}
+
+// Takes as much of the first run as comes before the block `end`.
+fn Cursor.take_until(edit self, end: Size) -> Run {
+  run = @head else panic("the caller has seen a run")
+  if end >= run.span.end {
+    self = Cursor(@rest)
+    return run
+  }
+
+  @head = Run { ..run, span: Span { start: end, end: run.span.end } }
+  Run { ..run, span: Span { start: run.span.start, end } }
+}
+
+fn Cursor.drain_into(self, edit out: List<Run>) {
+  if @head is some(run) { out.push(run) }
+  out.extend(@rest)
+}

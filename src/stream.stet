@@ -1,0 +1,44 @@
+// Tells a sequential read from a random one.
+
+import ./blocks { BlockSize, Span, touched }
+
+// The bytes that a read returned.
+pub data ByteRange { offset: Size, size: Size } where size > 0
+
+fn ByteRange.end(self) -> Int { @offset + @size }
+
+// The blocks that a read counts toward, and whether it had to jump to the first of them.
+pub data Visit { span: Span, is_jump: Bool }
+
+// A read continues another if it moves forward without skipping a whole block. It may overlap the
+// other, as a parser's reads do.
+pub fn ByteRange.continues(self, last: ByteRange, block_size: BlockSize) -> Bool {
+  // A read that starts where the last one ended is never taken for a random one.
+  claim if @offset == last.offset + last.size { result }
+
+  // Reading the same bytes again is never taken for a sequential one.
+  claim if self == last { not result }
+
+  @offset >= last.offset
+    and @end() > last.end()
+    and @offset / block_size <= last.end().ceil_div(block_size)
+}
+
+// Returns what a read counts as, given the one before it. If it continues that one, only the blocks
+// that it's the first to reach count, so a pass in tiny reads still counts once for each block.
+pub fn ByteRange.visit(self, last: ByteRange?, block_size: BlockSize) -> Visit? {
+  claim if last is some(before)
+      and @offset == before.offset + before.size
+      and result is some(visit) {
+    not visit.is_jump and visit.span.start * block_size >= @offset
+  }
+
+  span = touched(@offset, @size, block_size)
+  if last is some(before) and @continues(before, block_size) {
+    start = before.end().ceil_div(block_size)
+    if start >= span.end { return none }
+    return Visit { span: Span { start, end: span.end }, is_jump: false }
+  }
+
+  Visit { span, is_jump: true }
+}
