@@ -1,18 +1,24 @@
 // Keeps decaying counts of the reads of every file.
 //
 // A read only appends a record to a short log. When the log is full it's folded into the sorted
-// records all at once, so that no read has to search or shift them.
+// records all at once, so that no read has to search or shift them. The records keep all the detail
+// that fits in their limit, since a difference that's too slight to act on now may grow.
 
 import ./blocks { Span }
+import ./joining
 import ./runs { Heat, Run }
 import ./stream { Visit }
 
 // A count below this for each block is forgotten, long before it could become a slow subnormal.
 const negligible = 1e-18
 
+// Half of the records are for the log.
+pub type RecordLimit = Size where it >= 2
+
 pub type HeatMap {
   half_life: Duration,
-  log_limit: Size,
+  pub readonly max_records: RecordLimit,
+  sequential_weight: F64,
   settled: List<Run> = [],  // This is tidy.
   log: List<Run> = [],
 
@@ -20,16 +26,28 @@ pub type HeatMap {
   // are the stored ones divided by this.
   weight: F64 = 1.0,
 } where half_life > 0s
+  claim @settled.size <= @max_records / 2 and @log.size <= @max_records / 2
 
-pub fn HeatMap.new(half_life: Duration, log_limit: Size) -> HeatMap {
-  HeatMap { half_life, log_limit }
+// `sequential_weight` is the time that a sequential read takes, as a fraction of a random one's.
+pub fn HeatMap.new(
+  half_life: Duration,
+  max_records: RecordLimit,
+  sequential_weight: F64,
+) -> HeatMap {
+  HeatMap { half_life, max_records, sequential_weight }
 }
 
-pub fn HeatMap.record_count(self) -> Int { @settled.size + @log.size }
+pub fn HeatMap.record_count(self) -> Int {
+  claim result <= @max_records
+
+  @settled.size + @log.size
+}
 
 // Counts a read. A jump is shared among all the blocks that were read, since the slow device is
 // only spared it if all of them are promoted.
 pub fn HeatMap.record(edit self, file: Int, visit: Visit) {
+  if @log.size >= @max_records / 2 { @settle() }
+
   random = if visit.is_jump { 1.0 / F64(visit.span.size()) } else { 0.0 }
   heat = Heat { random, sequential: 1.0 - random }.times(@weight)
 
@@ -43,7 +61,6 @@ pub fn HeatMap.record(edit self, file: Int, visit: Visit) {
   }
 
   @log.push(Run { file, span: visit.span, heat })
-  if @log.size >= @log_limit { @settle() }
 }
 
 pub fn HeatMap.decay(edit self, elapsed: Duration) {
@@ -64,12 +81,20 @@ fn cut_off(edit records: List<Run>, file: Int, start: Size) {
   }
 }
 
-// Returns a tidy list of runs with their counts as they are now.
-pub fn HeatMap.runs(self) -> List<Run> { @current() }
+// Returns a tidy list of runs with their counts as they are now, split only where their use
+// differs.
+pub fn HeatMap.runs(self) -> List<Run> {
+  var all = @current()
+  joining.join_alike(edit all, @sequential_weight)
+  all
+}
 
 // Folds the log into the sorted records.
 pub fn HeatMap.settle(edit self) {
-  @settled = @current()
+  var all = @current()
+  joining.shrink(edit all, @max_records / 2, @sequential_weight)
+  all.shrink_to_fit()
+  @settled = all
   @log.clear()
   @weight = 1.0
 }

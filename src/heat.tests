@@ -3,7 +3,7 @@ fn jump(start: Size, size: Size) -> Visit {
 }
 
 test "counts halve with each half-life, and are gone after an age" {
-  var map = HeatMap(10h, 8)
+  var map = HeatMap(10h, 16, 0.01)
   for _ in 0..8 { map.record(0, jump(5, 1)) }
   map.decay(5h)
   map.decay(25h)
@@ -15,12 +15,25 @@ test "counts halve with each half-life, and are gone after an age" {
 }
 
 test "a long pass takes one record" {
-  var map = HeatMap(10h, 8)
+  var map = HeatMap(10h, 16, 0.01)
   for block in 0..100 {
     map.record(0, Visit { span: Span.of_size(block, 1), is_jump: false })
   }
 
   expect map.record_count() == 1
+}
+
+test "the records stay within their limit, and keep the busiest block" {
+  limit = each(2, 8, 9, 10, 11, 40)
+  var map = HeatMap(10h, limit, 0.01)
+  for i in 0..600 {
+    map.record(i % 3, if i % 6 == 0 { jump(5000, 1) } else { jump(i * 7919 % 10_000, 3) })
+    expect map.record_count() <= limit
+  }
+
+  // It takes five settled records to show the block, the parts around it and the other files.
+  if limit < 10 { return }
+  expect map.runs().max_by(run => run.heat.random)?.span == Span.of_size(5000, 1)
 }
 
 type FileId = Int where 0 <= it < 2
@@ -30,7 +43,7 @@ type Step = read(FileId, Block, Length, Bool) | wait(Length) | forget(FileId, Bl
 
 // The model has a pair of counts for each block, and shrinks every one of them as time passes.
 test "it agrees with a count for each block" (steps: List<Step>) {
-  var map = HeatMap(4h, 32), random = [[0.0; 16]; 2], sequential = [[0.0; 16]; 2]
+  var map = HeatMap(4h, 64, 0.01), random = [[0.0; 16]; 2], sequential = [[0.0; 16]; 2]
   for step in steps {
     match step {
       :read(file, start, size, is_jump) => {

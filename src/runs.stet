@@ -25,6 +25,8 @@ pub fn sum(runs: [Run]) -> List<Run> {
   if runs.size <= 1 { return runs.list() }
 
   half = runs.size / 2
+
+  // allow(may-not-terminate): each call has half as many runs.
   add(sum(runs[..half]), sum(runs[half..]))
 }
 

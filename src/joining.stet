@@ -1,0 +1,136 @@
+// Joins neighboring runs whose use is alike, which leaves the splits where their use differs.
+//
+// It works in rounds, and a run is joined at most once in each. Runs then grow evenly, so that like
+// is compared with like. If one could swallow its neighbors in turn, it would creep right across a
+// busier part, since no single read there is enough to show a difference.
+
+import sorted
+import ./blocks { Span }
+import ./runs { Heat, Run }
+
+// Enough for pairs to grow into any length. What's left after these is only split more finely than
+// it has to be.
+const max_rounds = 32
+
+// Joins the runs of a tidy list that differ by no more than chance would explain.
+// `sequential_weight` is the time that a sequential read takes, as a fraction of a random one's.
+pub fn join_alike(edit runs: List<Run>, sequential_weight: F64) {
+  var losses = List<F64?>.filled(runs.size, none)
+  for _ in 0..max_rounds {
+    for at in 0..runs.size {
+      if losses[at] is none { losses[at] = loss_of_joining(runs, at, sequential_weight) }
+    }
+
+    size = runs.size
+    join_round(edit runs, edit losses, 1.0, 0)
+    if runs.size == size { return }
+  }
+}
+
+// Shrinks a tidy list to a limit, by giving up the detail that says least. Runs of different files
+// are never joined, so a file's only run may be forgotten instead.
+pub fn shrink(edit runs: List<Run>, limit: Size, sequential_weight: F64) {
+  claim runs.size <= limit
+
+  var losses = List<F64?>.filled(runs.size, none), ranked = List<F64>()
+  while runs.size > limit {
+    ranked.clear()
+    for at in 0..runs.size {
+      loss = losses[at] else loss_of_removing(runs, at, sequential_weight)
+      losses[at] = loss
+      ranked.push(loss)
+    }
+
+    // At least half of the losses are finite. Some joins get in each other's way, so this allows a
+    // few more than are needed.
+    rank = min(runs.size - limit - 1 + runs.size / 16, (runs.size - 1) / 2)
+    sorted.select_nth(edit ranked, rank, (a, b) => a < b)
+    join_round(edit runs, edit losses, ranked[rank], limit)
+  }
+}
+
+// Gets rid of runs whose loss is at most `tolerance`, until only `floor` runs are left. Each loss
+// stays beside its run, and becomes none if it has to be worked out again.
+fn join_round(edit runs: List<Run>, edit losses: List<F64?>, tolerance: F64, floor: Size) {
+  var kept = 0, at = 0, has_yielded = false
+  while at < runs.size {
+    is_cheap = kept + (runs.size - at) > floor and losses[at] is some(loss) and loss <= tolerance
+    if is_cheap and not has_next(runs, at) {
+      at += 1
+      continue
+    }
+
+    // A pair gives way to a closer one that overlaps it, but that one doesn't give way in turn.
+    has_yielded = is_cheap
+      and not has_yielded
+      and losses[at] is some(own)
+      and losses[at + 1] is some(next)
+      and next < own
+    if is_cheap and not has_yielded {
+      runs[kept] = joined(runs[at], runs[at + 1])
+      losses[kept] = none
+      if kept > 0 { losses[kept - 1] = none }
+      at += 2
+    } else {
+      runs[kept] = runs[at]
+      losses[kept] = losses[at]
+      at += 1
+    }
+
+    kept += 1
+  }
+
+  runs.truncate(kept)
+  losses.truncate(kept)
+}
+
+fn has_next(runs: [Run], at: Int) -> Bool {
+  at + 1 < runs.size and runs[at + 1].file == runs[at].file
+}
+
+// The joined run covers any gap between the two, and has all of their reads.
+fn joined(first: Run, second: Run) -> Run {
+  span = Span { start: first.span.start, end: second.span.end }
+  total = first.total().plus(second.total())
+  size = F64(span.size())
+  Run {
+    file: first.file,
+    span,
+    heat: Heat { random: total.random / size, sequential: total.sequential / size },
+  }
+}
+
+// Forgetting a file that had one random read loses about as much as joining two lone reads does.
+fn loss_of_removing(runs: [Run], at: Int, sequential_weight: F64) -> F64 {
+  is_alone = not has_next(runs, at) and (at == 0 or not has_next(runs, at - 1))
+  if not is_alone { return loss_of_joining(runs, at, sequential_weight) }
+
+  total = runs[at].total()
+  total.random + total.sequential * sequential_weight
+}
+
+// How strongly the counts say that a run and the next are used differently. Above 1, it's more than
+// chance would explain.
+//
+// It's the log of how much likelier the counts are at two rates than at one, if reads arrive by a
+// Poisson process. That's divided by the log of the number of ways to place two boundaries, since a
+// long run is bound to have some clumps.
+fn loss_of_joining(runs: [Run], at: Int, sequential_weight: F64) -> F64 {
+  if not has_next(runs, at) { return F64.infinity() }
+
+  both = joined(runs[at], runs[at + 1])
+  var evidence = 0.0
+  for run in runs[at..at + 2] {
+    evidence += F64(run.span.size()) * (
+      surprise(run.heat.random, both.heat.random)
+        + surprise(run.heat.sequential, both.heat.sequential) * sequential_weight
+    )
+  }
+
+  evidence / (2.0 * F64(both.span.size()).ln())
+}
+
+fn surprise(rate: F64, expected: F64) -> F64 {
+  ratio = rate / expected
+  if ratio > 0.0 and ratio.is_finite() { rate * ratio.ln() } else { 0.0 }  // The limit at 0 is 0.
+}
