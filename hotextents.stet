@@ -5,10 +5,15 @@ pub module
 
 import ./src/blocks
 import ./src/device { Device }
-import ./src/storage { Layout, Storage }
+import ./src/files { File, Files }
+import ./src/heat { HeatMap }
+import ./src/storage { Storage }
+import ./src/stream { ByteRange }
 
 pub type BlockSize = blocks.BlockSize
 
+pub type RecordLimit = heat.RecordLimit
+pub type Span = blocks.Span
 pub type Timing = device.Timing
 pub type Activity = device.Activity
 
@@ -17,10 +22,13 @@ pub data Options {
   fast_blocks: Size,
   slow_blocks: Size,
   block_size: BlockSize = 4096,
+  half_life: Duration = 48h,               // A read counts half as much after this long.
+  max_heat_records: RecordLimit = 32_768,  // For the whole volume. Each takes 40 bytes.
   fast_timing: Timing = Timing { seek: 80us, per_block: 2us },
   slow_timing: Timing = Timing { seek: 8ms, per_block: 25us },
 }
   where fast_timing.seek <= slow_timing.seek
+    and half_life > 0s
     and fast_timing.per_block <= slow_timing.per_block
     and max(fast_blocks, slow_blocks) <= (1 << 56) / block_size  // A byte's address is a Size.
 
@@ -37,22 +45,36 @@ Error is Shown {
 }
 
 // An open file. It follows the file through a rename, and finds nothing once the file is removed.
-// Use it only with the volume that it came from.
-pub type Handle { file: Int }
-
-type File { layout: Layout = Layout() }
+// Use it only with the volume that it came from. It remembers its last read, so give each reader
+// its own.
+pub type Handle { file: Int, last_read: ByteRange? = none }
 
 pub type Volume {
   storage: Storage,
+  heat_map: HeatMap,
   ids: Map<Text, Int> = Map(),
-  files: Map<Int, File> = Map(),
+  files: Files = Map(),
   next_id: Int = 0,  // Ids are never reused, so an old handle can't reach a new file.
 }
 
 pub fn Volume.new(options: Options) -> Volume {
   fast = Device(options.fast_blocks, options.block_size, options.fast_timing)
   slow = Device(options.slow_blocks, options.block_size, options.slow_timing)
-  Volume { storage: Storage(fast, slow) }
+  Volume {
+    storage: Storage(fast, slow),
+    heat_map: HeatMap(
+      options.half_life,
+      options.max_heat_records,
+      options.slow_timing.sequential_weight(),
+    ),
+  }
+}
+
+// Moves the volume's clock on. Nothing else does.
+pub fn Volume.advance(edit self, elapsed: Duration) {
+  require elapsed >= 0s
+
+  @heat_map.decay(elapsed)
 }
 
 // Makes an empty file, and opens it.
@@ -62,7 +84,7 @@ pub fn Volume.create(edit self, name: Str) -> Handle fails Error {
   id = @next_id
   @next_id += 1
   @ids[name] = id
-  @files[id] = File {}
+  @files[id] = File { name }
   Handle { file: id }
 }
 
@@ -84,6 +106,7 @@ pub fn Volume.rename(edit self, name: Str, new_name: Str) fails Error {
 
   @ids.swap_remove(name)
   @ids[new_name] = handle.file
+  @files[handle.file].name = new_name
 }
 
 // Returns the names of all the files, sorted.
@@ -99,6 +122,10 @@ pub fn Volume.size(self, handle: Handle) -> Size fails Error {
 pub fn Volume.resize(edit self, handle: Handle, size: Size) fails Error {
   edit file = @files.get(handle.file) else fail :not_found
   if not @storage.has_room(file.layout, size) { fail :no_space }
+
+  if size < file.layout.size and file.last_read is not none {
+    @heat_map.forget(handle.file, size.ceil_div(@storage.block_size))
+  }
 
   @storage.resize(edit file.layout, size)
 }
@@ -118,26 +145,50 @@ pub fn Volume.write(edit self, handle: Handle, offset: Size, bytes: [u8]) fails 
 }
 
 // Returns `size` bytes, or fewer if the file ends first.
-pub fn Volume.read(edit self, handle: Handle, offset: Size, size: Size) -> List<u8> fails Error {
+pub fn Volume.read(edit self, edit handle: Handle, offset: Size, size: Size) -> List<u8>
+    fails Error {
   var bytes = List.filled((@size(handle) - offset).clamp(0, size), u8(0))
-  _ = @read_into(handle, offset, edit bytes)
+  _ = @read_into(edit handle, offset, edit bytes)
   bytes
 }
 
 // Reads into your own buffer. Returns how many bytes it read, which is fewer if the file ends
 // first.
-pub fn Volume.read_into(edit self, handle: Handle, offset: Size, edit out: [u8]) -> Size
+pub fn Volume.read_into(edit self, edit handle: Handle, offset: Size, edit out: [u8]) -> Size
     fails Error {
   edit file = @files.get(handle.file) else fail :not_found
   size = min(out.size, file.layout.size - offset)
   if size <= 0 { return 0 }
 
   @storage.read(file.layout, offset, edit out[..size])
+
+  bytes = ByteRange { offset, size }
+  last = bytes.predecessor(handle.last_read, file.last_read, @storage.block_size)
+  if bytes.visit(last, @storage.block_size) is some(visit) { @heat_map.record(handle.file, visit) }
+  handle.last_read = bytes
+  file.last_read = bytes
   size
 }
 
-pub data Stats { slow: Activity, free_slow_blocks: Size }
+// Blocks of a file that are used alike, with decaying counts of the block reads in all of them. A
+// read that jumps counts one random block, and the rest of its blocks are sequential.
+pub data Run { span: Span, random: F64, sequential: F64 }
+
+// Returns a file's runs in order. Blocks that aren't in any have no reads that are remembered.
+pub fn Volume.heat(self, handle: Handle) -> List<Run> fails Error {
+  if not @files.has(handle.file) { fail :not_found }
+
+  @heat_map.runs().filter(run => run.file == handle.file).map(run => {
+    Run { span: run.span, random: run.total().random, sequential: run.total().sequential }
+  })
+}
+
+pub data Stats { slow: Activity, free_slow_blocks: Size, heat_records: Size }
 
 pub fn Volume.stats(self) -> Stats {
-  Stats { slow: @storage.slow.activity, free_slow_blocks: @storage.slow_space.available }
+  Stats {
+    slow: @storage.slow.activity,
+    free_slow_blocks: @storage.slow_space.available,
+    heat_records: @heat_map.record_count(),
+  }
 }

@@ -7,6 +7,11 @@ import ./blocks { BlockSize, Span, touched }
 // ended.
 pub data Timing { seek: Duration, per_block: Duration } where seek >= 0s and per_block > 0s
 
+// The time that a sequential read of a block takes, as a fraction of a random one's.
+pub fn Timing.sequential_weight(self) -> F64 {
+  @per_block.float_seconds() / (@seek + @per_block).float_seconds()
+}
+
 // What a device has done since it was made.
 pub data Activity {
   seeks: Int = 0,

@@ -12,7 +12,7 @@ pub data Visit { span: Span, is_jump: Bool }
 
 // A read continues another if it moves forward without skipping a whole block. It may overlap the
 // other, as a parser's reads do.
-pub fn ByteRange.continues(self, last: ByteRange, block_size: BlockSize) -> Bool {
+fn ByteRange.continues(self, last: ByteRange, block_size: BlockSize) -> Bool {
   // A read that starts where the last one ended is never taken for a random one.
   claim if @offset == last.offset + last.size { result }
 
@@ -22,6 +22,17 @@ pub fn ByteRange.continues(self, last: ByteRange, block_size: BlockSize) -> Bool
   @offset >= last.offset
     and @end() > last.end()
     and @offset / block_size <= last.end().ceil_div(block_size)
+}
+
+// Returns the read that this one should be compared with. A handle's own last read comes first, so
+// that other readers can't break up its pass. The file's is for a pass that reopens the file.
+pub fn ByteRange.predecessor(
+  self,
+  by_handle: ByteRange?,
+  in_file: ByteRange?,
+  block_size: BlockSize,
+) -> ByteRange? {
+  if by_handle is some(last) and @continues(last, block_size) { by_handle } else { in_file }
 }
 
 // Returns what a read counts as, given the one before it. If it continues that one, only the blocks

@@ -7,8 +7,9 @@ fn small_volume() -> Volume {
 test "a file grows with zeros, and a read stops at its end" {
   var volume = small_volume(), file = volume.create("a")
   volume.write(file, 3, "hello")
-  expect volume.read(file, 1, 100) == "\0\0hello".bytes
-  expect volume.read(file, 8, 1).is_empty() and volume.read(file, 1 << 56, 1 << 56).is_empty()
+  expect volume.read(edit file, 1, 100) == "\0\0hello".bytes
+  expect volume.read(edit file, 8, 1).is_empty()
+    and volume.read(edit file, 1 << 56, 1 << 56).is_empty()
 }
 
 test "bytes that were cut off or removed never come back" {
@@ -16,13 +17,13 @@ test "bytes that were cut off or removed never come back" {
   volume.write(first, 0, "0123456789")
   volume.resize(first, 2)
   volume.resize(first, 10)
-  expect volume.read(first, 0, 10) == "01\0\0\0\0\0\0\0\0".bytes
+  expect volume.read(edit first, 0, 10) == "01\0\0\0\0\0\0\0\0".bytes
 
   volume.remove("a")
   var second = volume.create("a")
   volume.resize(second, 32)
-  expect volume.read(second, 0, 32).all(byte => byte == 0)
-  expect volume.read(first, 0, 1) fails :not_found
+  expect volume.read(edit second, 0, 32).all(byte => byte == 0)
+  expect volume.read(edit first, 0, 1) fails :not_found
 }
 
 test "a write that doesn't fit changes nothing" {
@@ -30,7 +31,7 @@ test "a write that doesn't fit changes nothing" {
   volume.write(file, 28, "abc")
   expect volume.write(file, each(28, 1 << 56), "vwxyz") fails :no_space
   expect volume.resize(file, 1 << 56) fails :no_space
-  expect volume.read(file, 28, 9) == "abc".bytes
+  expect volume.read(edit file, 28, 9) == "abc".bytes
 }
 
 test "a handle follows its file through a rename, which never replaces another file" {

@@ -56,7 +56,8 @@ fn Trial.apply(edit self, step: Step) {
     :read(name, offset, size) => {
       var file = @open(name)
       bytes = @model[name.name]
-      expect @volume.read(file, offset, size) == bytes[min(offset, bytes.size)..].first_items(size)
+      expect @volume.read(edit file, offset, size)
+        == bytes[min(offset, bytes.size)..].first_items(size)
     }
     :resize(name, size) => {
       file = @open(name)
@@ -84,7 +85,7 @@ fn Trial.check(self) {
   expect volume.stats().free_slow_blocks == slow_blocks - @used_blocks()
   for name, bytes in @model {
     var file = volume.open(name)
-    expect volume.read(file, 0, 1000) == bytes
+    expect volume.read(edit file, 0, 1000) == bytes
   }
 }
 

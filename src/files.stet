@@ -1,0 +1,9 @@
+// What the volume keeps for each file.
+
+import ./storage { Layout }
+import ./stream { ByteRange }
+
+pub data File { name: Text, layout: Layout = Layout(), last_read: ByteRange? = none }
+
+// The files by their ids.
+pub type Files = Map<Int, File>

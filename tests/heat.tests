@@ -1,0 +1,50 @@
+import hotextents { Options, Run, Span, Volume }
+
+fn volume_with_scene() -> Volume {
+  var volume = Volume(Options { fast_blocks: 10, slow_blocks: 1000, block_size: 4, half_life: 1h })
+  volume.resize(volume.create("scene"), 4000)
+  volume
+}
+
+test "a pass counts one read of each block, whatever its reads' size, even if it reopens the file" {
+  var volume = volume_with_scene(), file = volume.open("scene")
+  size = each(1, 3, 4, 10, 4000)
+  reopens = each(false, true)
+  for offset in 0..4000 by size {
+    if reopens { file = volume.open("scene") }
+    _ = volume.read(edit file, offset, size)
+  }
+
+  runs = volume.heat(file)
+  expect runs.sum(run => run.random).is_near(1.0, 1e-9)
+  expect runs.sum(run => run.sequential).is_near(999.0, 1e-9)
+}
+
+test "another reader doesn't make a pass look random" {
+  var volume = volume_with_scene(), backup = volume.open("scene"), artist = volume.open("scene")
+  for block in 0..1000 {
+    _ = volume.read(edit backup, block * 4, 4)
+    _ = volume.read(edit artist, 0, 4)
+  }
+
+  expect volume.heat(backup) == [
+    Run { span: Span { start: 0, end: 1 }, random: 1001.0, sequential: 0.0 },
+    Run { span: Span { start: 1, end: 1000 }, random: 0.0, sequential: 999.0 },
+  ]
+}
+
+test "counts decay, and go with the blocks that are cut off" {
+  var volume = volume_with_scene(), file = volume.open("scene")
+  for _ in 0..40 {
+    for offset in [40, 2000] { _ = volume.read(edit file, offset, 4) }
+  }
+
+  volume.advance(2h)
+  volume.resize(file, 2000)
+  expect volume.heat(file)
+    == [Run { span: Span { start: 10, end: 11 }, random: 10.0, sequential: 0.0 }]
+
+  volume.remove("scene")
+  expect volume.stats().heat_records == 0
+  expect volume.heat(file) fails :not_found
+}
