@@ -20,6 +20,14 @@ pub data Run { file: Int, span: Span, heat: Heat }
 // The reads of all of the run's blocks together.
 pub fn Run.total(self) -> Heat { @heat.times(F64(@span.size())) }
 
+pub fn Run.front(self, size: Size) -> Run { Run { ..self, span: Span.of_size(@span.start, size) } }
+
+// Returns the part of the run that comes after a span, if there is one.
+pub fn Run.after(self, span: Span) -> Run? {
+  if span.end >= @span.end { return none }
+  Run { ..self, span: Span { start: max(@span.start, span.end), end: @span.end } }
+}
+
 // Adds up runs that may overlap and be in any order, and returns a tidy list.
 pub fn sum(runs: [Run]) -> List<Run> {
   if runs.size <= 1 { return runs.list() }

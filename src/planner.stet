@@ -1,0 +1,109 @@
+// Chooses what to move next: the run that saves most per block, in place of free blocks and then of
+// those that are cheapest to give up. It only proposes, and Move.approve decides.
+
+import ./blocks { Span }
+import ./costs { Costs, Move, Piece, Reads }
+import ./runs { Run }
+
+// A run that's on the fast device, within one extent.
+pub data Resident { run: Run, is_dirty: Bool }
+
+// It's only good while the heat and the files stay as they were, apart from the moves it returns.
+pub type Planner {
+  costs: Costs,
+  candidates: List<Run>,      // The best is last.
+  residents: List<Resident>,  // The cheapest to give up is last.
+}
+
+// `candidates` are runs on the slow device.
+pub fn Planner.new(
+  costs: Costs,
+  take candidates: List<Run>,
+  take residents: List<Resident>,
+) -> Planner {
+  candidates.retain(run => Move.approve(incoming(costs, run), []) is not none)
+  if candidates.is_empty() { residents.clear() }
+
+  candidates.sort_by(run => per_block(incoming(costs, run).saving, run.span))
+  residents.sort_by(resident => {
+    piece = outgoing(costs, resident)
+    -per_block(piece.saving + piece.cost, piece.span)
+  })
+
+  Planner { costs, candidates, residents }
+}
+
+// Returns the best move that fits in `free` blocks plus those that it displaces, and that copies no
+// more than `allowance` blocks. A run that's too large is moved in part.
+pub fn Planner.next(edit self, free: Size, allowance: Size) -> Move? {
+  while @candidates.pop() is some(candidate) {
+    move = @propose(candidate, free, allowance) else continue
+    if candidate.after(move.incoming.span) is some(rest) { @candidates.push(rest) }
+    for piece in move.outgoing {
+      resident = @residents.pop() else panic("each outgoing piece came from a resident")
+      if resident.run.after(piece.span) is some(rest) {
+        @residents.push(Resident { ..resident, run: rest })
+      }
+    }
+
+    return move
+  }
+
+  none
+}
+
+fn Planner.propose(self, candidate: Run, free: Size, allowance: Size) -> Move? {
+  var size = min(candidate.span.size(), min(free, allowance))
+  var copies_left = allowance - size, displaced = List<Piece>()
+  for resident in reverse @residents {
+    copies_per_block = if resident.is_dirty { 2 } else { 1 }
+    more = min(
+      resident.run.span.size(),
+      min(candidate.span.size() - size, copies_left / copies_per_block),
+    )
+    if more == 0 { break }
+
+    // Each piece has to be worth displacing by itself. Otherwise what's gained from free or idle
+    // blocks could pay for pushing out a busier run.
+    piece = outgoing(@costs, Resident { ..resident, run: resident.run.front(more) })
+    gain = incoming(@costs, candidate.front(more)).saving - @costs.transfer_cost(more)
+    if gain <= piece.saving + piece.cost { break }
+
+    displaced.push(piece)
+    size += more
+    copies_left -= more * copies_per_block
+    if more < resident.run.span.size() { break }
+  }
+
+  if size == 0 { return none }
+  Move.approve(incoming(@costs, candidate.front(size)), displaced)
+}
+
+fn incoming(costs: Costs, run: Run) -> Piece {
+  Piece {
+    file: run.file,
+    span: run.span,
+    saving: saving(costs, run),
+    cost: costs.move_cost(run.span.size()),
+  }
+}
+
+// A clean run's home is up to date, so it leaves without being copied.
+fn outgoing(costs: Costs, resident: Resident) -> Piece {
+  piece = incoming(costs, resident.run)
+  if resident.is_dirty { piece } else { Piece { ..piece, cost: 0s } }
+}
+
+fn saving(costs: Costs, run: Run) -> Duration {
+  total = run.total()
+  costs.saving(
+    Reads { random_thousandths: whole(total.random * 1000.0), sequential: whole(total.sequential) },
+    run.span.size(),
+  )
+}
+
+fn whole(count: F64) -> Size {
+  count.round().to_int(0, 1 << 56) else panic("a count is at most the number of blocks ever read")
+}
+
+fn per_block(time: Duration, span: Span) -> F64 { time.float_seconds() / F64(span.size()) }

@@ -1,0 +1,88 @@
+import ./device { Timing }
+import ./runs { Heat }
+
+// A random read saves 10 ms, and moving n blocks costs 10 + n / 10 ms.
+const prices = Costs {
+  fast: Timing { seek: 0s, per_block: 50us },
+  slow: Timing { seek: 10ms, per_block: 50us },
+}
+
+// A whole file, with this many random reads in all.
+fn file(id: Int, size: Size, reads: Int) -> Run {
+  Run {
+    file: id,
+    span: Span.of_size(0, size),
+    heat: Heat { random: F64(reads) / F64(size), sequential: 0.0 },
+  }
+}
+
+fn clean(run: Run) -> Resident { Resident { run, is_dirty: false } }
+fn dirty(run: Run) -> Resident { Resident { run, is_dirty: true } }
+
+// Describes a move by each piece's file and size, with the incoming one first.
+fn sizes(move: Move?) -> List<(Int, Int)> {
+  found = move else return []
+  var all: List<Piece> = [found.incoming]
+  all.extend(found.outgoing)
+  all.map(piece => (piece.file, piece.span.size()))
+}
+
+test "the most saved per block goes first, and not the most saved in all" {
+  var planner = Planner(prices, [file(1, 100, 200), file(2, 10, 50), file(3, 20, 60)], [])
+  expect sizes(planner.next(50, 1000)) == [(2, 10)]
+  expect sizes(planner.next(40, 1000)) == [(3, 20)]
+  expect sizes(planner.next(20, 1000)) == [(1, 20)]
+  expect planner.next(0, 1000) is none
+}
+
+test "a run has to beat the loss and the cost, which is higher for a dirty resident" {
+  // 100 blocks cost 20 ms to move, and the resident saves 100 ms.
+  for (resident, needed) in [(clean(file(1, 100, 10)), 13), (dirty(file(1, 100, 10)), 15)] {
+    var short = Planner(prices, [file(2, 100, needed - 1)], [resident])
+    expect short.next(0, 1000) is none
+    var enough = Planner(prices, [file(2, 100, needed)], [resident])
+    expect sizes(enough.next(0, 1000)) == [(2, 100), (1, 100)]
+  }
+}
+
+test "free blocks go first, then idle ones, and their gain never pushes out a busier run" {
+  residents = [clean(file(1, 5, 10)), clean(file(2, 30, 0)), clean(file(3, 20, 2))]
+  var planner = Planner(prices, [file(4, 100, 100)], residents)
+  expect sizes(planner.next(40, 1000)) == [(4, 90), (2, 30), (3, 20)]
+  expect planner.next(0, 1000) is none
+}
+
+test "a move is cut to the allowance, which copying a dirty run home counts toward" {
+  var planner = Planner(prices, [file(1, 100, 500)], [dirty(file(2, 100, 0))])
+  expect sizes(planner.next(10, 31)) == [(1, 20), (2, 10)]
+  expect planner.next(0, 20)?.outgoing.first()?.span == Span { start: 10, end: 20 }
+  expect planner.next(0, 1) is none
+}
+
+type Length = Int where 1 <= it <= 30
+type Few = Int where 0 <= it <= 60
+
+test "every move fits, and gives up only blocks that are read less" (
+  waiting: List<(Length, Few)>,
+  present: List<(Length, Few, Bool)>,
+  free: Few,
+  allowance: Few,
+) {
+  candidates = List.filled_by(waiting.size, i => file(i, waiting[i].0, waiting[i].1))
+  residents = List.filled_by(present.size, i => Resident {
+    run: file(i, present[i].0, present[i].1),
+    is_dirty: present[i].2,
+  })
+
+  var planner = Planner(prices, candidates, residents), room: Int = free, left: Int = allowance
+  while planner.next(room, left) is some(move) {
+    room += move.outgoing.sum(piece => piece.span.size()) - move.incoming.span.size()
+    left -= move.incoming.span.size()
+    for piece in move.outgoing {
+      if residents[piece.file].is_dirty { left -= piece.span.size() }
+      expect residents[piece.file].run.heat.random < candidates[move.incoming.file].heat.random
+    }
+
+    expect room >= 0 and left >= 0
+  }
+}
