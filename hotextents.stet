@@ -4,9 +4,11 @@
 pub module
 
 import ./src/blocks
+import ./src/costs { Costs, Piece }
 import ./src/device { Device }
 import ./src/files { File, Files }
 import ./src/heat { HeatMap }
+import ./src/migration { Migrator }
 import ./src/storage { Storage }
 import ./src/stream { ByteRange }
 
@@ -21,6 +23,7 @@ pub type Activity = device.Activity
 pub data Options {
   fast_blocks: Size,
   slow_blocks: Size,
+  daily_blocks: Size,  // The most that migration may copy in a day, in both directions together.
   block_size: BlockSize = 4096,
   half_life: Duration = 48h,               // A read counts half as much after this long.
   max_heat_records: RecordLimit = 32_768,  // For the whole volume. Each takes 40 bytes.
@@ -52,6 +55,7 @@ pub type Handle { file: Int, last_read: ByteRange? = none }
 pub type Volume {
   storage: Storage,
   heat_map: HeatMap,
+  migrator: Migrator,
   ids: Map<Text, Int> = Map(),
   files: Files = Map(),
   next_id: Int = 0,  // Ids are never reused, so an old handle can't reach a new file.
@@ -62,6 +66,10 @@ pub fn Volume.new(options: Options) -> Volume {
   slow = Device(options.slow_blocks, options.block_size, options.slow_timing)
   Volume {
     storage: Storage(fast, slow),
+    migrator: Migrator(
+      Costs { fast: options.fast_timing, slow: options.slow_timing },
+      options.daily_blocks,
+    ),
     heat_map: HeatMap(
       options.half_life,
       options.max_heat_records,
@@ -75,6 +83,7 @@ pub fn Volume.advance(edit self, elapsed: Duration) {
   require elapsed >= 0s
 
   @heat_map.decay(elapsed)
+  @migrator.advance(elapsed)
 }
 
 // Makes an empty file, and opens it.
@@ -123,8 +132,10 @@ pub fn Volume.resize(edit self, handle: Handle, size: Size) fails Error {
   edit file = @files.get(handle.file) else fail :not_found
   if not @storage.has_room(file.layout, size) { fail :no_space }
 
+  // A file that was never read has no heat, and is in no move.
   if size < file.layout.size and file.last_read is not none {
     @heat_map.forget(handle.file, size.ceil_div(@storage.block_size))
+    @migrator.leave_alone(handle.file)
   }
 
   @storage.resize(edit file.layout, size)
@@ -183,12 +194,59 @@ pub fn Volume.heat(self, handle: Handle) -> List<Run> fails Error {
   })
 }
 
-pub data Stats { slow: Activity, free_slow_blocks: Size, heat_records: Size }
+// Returns the blocks of a file that are on the fast device, in order.
+pub fn Volume.promoted(self, handle: Handle) -> List<Span> fails Error {
+  file = @files.get(handle.file) else fail :not_found
+  file.layout.promoted.spans()
+}
+
+// Blocks of a file, with the estimates of what they save on the fast device and cost to move.
+pub data Part { name: Text, span: Span, saving: Duration, cost: Duration }
+
+// A promotion, and the parts that it displaces.
+pub data Move { incoming: Part, outgoing: List<Part> }
+
+pub data Migration { copied_blocks: Size, begun: List<Move> }
+
+// Moves the parts that save most to the fast device, and copies at most `max_blocks` blocks to do
+// so. A move that needs more carries on in the next call, and you can read and write in between.
+// If it copies fewer, there's nothing more that's worth moving within today's allowance.
+pub fn Volume.migrate(edit self, max_blocks: Size) -> Migration {
+  claim result.copied_blocks <= max_blocks
+  claim @stats().copied_today == (old self).stats().copied_today + result.copied_blocks
+  claim @stats().copied_today <= old @migrator.allowance.per_day
+
+  progress = @migrator.run(edit @storage, edit @files, edit @heat_map, max_blocks)
+  begun = progress.begun.map(move => {
+    Move { incoming: @part(move.incoming), outgoing: move.outgoing.map(piece => @part(piece)) }
+  })
+
+  Migration { copied_blocks: progress.copied, begun }
+}
+
+fn Volume.part(self, piece: Piece) -> Part {
+  Part { name: @files[piece.file].name, span: piece.span, saving: piece.saving, cost: piece.cost }
+}
+
+// The devices' activity includes migration's.
+pub data Stats {
+  fast: Activity,
+  slow: Activity,
+  free_fast_blocks: Size,
+  free_slow_blocks: Size,
+  heat_records: Size,
+  copied_today: Size,
+  is_moving: Bool,
+}
 
 pub fn Volume.stats(self) -> Stats {
   Stats {
+    fast: @storage.fast.activity,
     slow: @storage.slow.activity,
+    free_fast_blocks: @storage.fast_space.available,
     free_slow_blocks: @storage.slow_space.available,
     heat_records: @heat_map.record_count(),
+    copied_today: @migrator.allowance.spent,
+    is_moving: @migrator.is_moving(),
   }
 }

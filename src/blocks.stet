@@ -16,6 +16,11 @@ pub fn Span.overlap(self, other: Span) -> Span? {
   if start < end { Span { start, end } } else { none }
 }
 
+// Returns the blocks that come after all of another span, or none if there aren't any.
+pub fn Span.after(self, other: Span) -> Span? {
+  if other.end < @end { Span { start: max(@start, other.end), end: @end } } else { none }
+}
+
 // Returns the blocks that hold any of the `size` bytes at `offset`.
 pub fn touched(offset: Size, size: Size, block_size: BlockSize) -> Span {
   require size > 0

@@ -34,6 +34,20 @@ pub fn ExtentMap.within(self, span: Span) -> List<Extent> {
   })
 }
 
+// Returns the blocks of the file that are in the map, in as few spans as possible.
+pub fn ExtentMap.spans(self) -> List<Span> {
+  var spans = List<Span>()
+  for extent in @extents {
+    if edit spans.last() is some(last) and last.end == extent.span.start {
+      last.end = extent.span.end
+    } else {
+      spans.push(extent.span)
+    }
+  }
+
+  spans
+}
+
 // Adds an extent for blocks that don't have one.
 fn ExtentMap.insert(edit self, extent: Extent) {
   (at, last) = @positions(extent.span)

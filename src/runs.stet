@@ -23,9 +23,15 @@ pub fn Run.total(self) -> Heat { @heat.times(F64(@span.size())) }
 pub fn Run.front(self, size: Size) -> Run { Run { ..self, span: Span.of_size(@span.start, size) } }
 
 // Returns the part of the run that comes after a span, if there is one.
-pub fn Run.after(self, span: Span) -> Run? {
-  if span.end >= @span.end { return none }
-  Run { ..self, span: Span { start: max(@span.start, span.end), end: @span.end } }
+pub fn Run.after(self, span: Span) -> Run? { Run { ..self, span: try @span.after(span) } }
+
+// Returns runs that cover exactly a span of a file, with their heat from a tidy list.
+pub fn covering(runs: [Run], file: Int, span: Span) -> List<Run> {
+  first = runs.partition_point(run => (run.file, run.span.end) <= (file, span.start))
+  last = runs.partition_point(run => (run.file, run.span.start) < (file, span.end))
+  inside =
+    runs[first..last].filter_map(run => some(Run { ..run, span: try run.span.overlap(span) }))
+  add(inside, [Run { file, span, heat: Heat { random: 0.0, sequential: 0.0 } }])
 }
 
 // Adds up runs that may overlap and be in any order, and returns a tidy list.

@@ -1,7 +1,7 @@
 import hotextents { Options, Volume }
 
 fn small_volume() -> Volume {
-  Volume(Options { fast_blocks: 6, slow_blocks: 8, block_size: 4 })
+  Volume(Options { daily_blocks: 0, fast_blocks: 6, slow_blocks: 8, block_size: 4 })
 }
 
 test "a file grows with zeros, and a read stops at its end" {

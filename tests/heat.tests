@@ -1,7 +1,14 @@
 import hotextents { Options, Run, Span, Volume }
 
 fn volume_with_scene() -> Volume {
-  var volume = Volume(Options { fast_blocks: 10, slow_blocks: 1000, block_size: 4, half_life: 1h })
+  var volume = Volume(Options {
+    daily_blocks: 0,
+    fast_blocks: 10,
+    slow_blocks: 1000,
+    block_size: 4,
+    half_life: 1h,
+  })
+
   volume.resize(volume.create("scene"), 4000)
   volume
 }

@@ -19,7 +19,7 @@ type Step =
 type Trial { volume: Volume, model: Map<Text, List<u8>> = Map(), rng: random.Rng = random.new(1) }
 
 fn Trial.new() -> Trial {
-  Trial { volume: Volume(Options { fast_blocks: 6, slow_blocks, block_size }) }
+  Trial { volume: Volume(Options { daily_blocks: 0, fast_blocks: 6, slow_blocks, block_size }) }
 }
 
 fn Trial.open(edit self, name: Name) -> hotextents.Handle {

@@ -1,0 +1,147 @@
+// Carries out moves a few blocks at a time, within the daily allowance.
+//
+// Only the move that's under way is kept from one call to the next. There's no queue, so each move
+// is judged by the heat as it is when that move begins.
+
+import ./allowance { Allowance }
+import ./blocks { Span }
+import ./costs { Costs, Move, Piece }
+import ./files { Files }
+import ./heat { HeatMap }
+import ./planner { Planner, Resident }
+import ./runs { Run }
+import ./storage { Storage }
+
+// What's left of a move. The next piece to leave is last.
+type Job { file: Int, incoming: Span, outgoing: List<Piece> }
+
+fn Job.new(move: Move) -> Job {
+  Job { file: move.incoming.file, incoming: move.incoming.span, outgoing: move.outgoing.reversed() }
+}
+
+pub type Migrator { costs: Costs, pub readonly allowance: Allowance, job: Job? = none }
+
+pub data Progress { copied: Size, begun: List<Move> }
+
+pub fn Migrator.new(costs: Costs, daily_blocks: Size) -> Migrator {
+  Migrator { costs, allowance: Allowance(daily_blocks) }
+}
+
+pub fn Migrator.is_moving(self) -> Bool { @job is not none }
+
+// A move that's still unfinished at the end of a day is judged again, as its estimates have aged.
+pub fn Migrator.advance(edit self, elapsed: Duration) {
+  if @allowance.advance(elapsed) { @job = none }
+}
+
+// Gives up the move that's under way if it involves a file, which is about to lose blocks.
+pub fn Migrator.leave_alone(edit self, file: Int) {
+  if @job is some(job) and (job.file == file or job.outgoing.any(piece => piece.file == file)) {
+    @job = none
+  }
+}
+
+// Copies up to `max_blocks` blocks. It copies fewer only if no more moves pay and fit in the day.
+pub fn Migrator.run(
+  edit self,
+  edit storage: Storage,
+  edit files: Files,
+  edit heat_map: HeatMap,
+  max_blocks: Size,
+) -> Progress {
+  claim result.copied <= max_blocks
+  claim @allowance.spent == old @allowance.spent + result.copied
+  claim @allowance.is_same_day_as(old @allowance)
+
+  budget = min(max_blocks, @allowance.left())
+  var copied = @resume(edit storage, edit files, budget), begun = List<Move>()
+  if copied == budget { return Progress { copied, begun } }
+
+  heat_map.settle()
+  current = heat_map.runs()
+  var planner = Planner(@costs, candidates(current, files), residents(current, files))
+  while copied < budget {
+    move = planner.next(storage.fast_space.available, @allowance.left()) else break
+    @job = Job(move)
+    begun.push(move)
+    copied += @resume(edit storage, edit files, budget - copied)
+  }
+
+  Progress { copied, begun }
+}
+
+// Works on the job until it ends or `budget` blocks have been copied, and returns how many were.
+// Pieces leave only as their room is needed, so they go on serving reads for as long as they can.
+fn Migrator.resume(edit self, edit storage: Storage, edit files: Files, budget: Size) -> Size {
+  proved require budget <= @allowance.left()
+  claim result <= budget
+  claim @allowance.spent == old @allowance.spent + result
+  claim @allowance.is_same_day_as(old @allowance)
+
+  var copied = 0
+  while copied < budget {
+    var job = @job.take() else break
+    wanted = min(job.incoming.size(), budget - copied)
+    free = storage.fast_space.available
+    if free >= wanted {
+      span = Span.of_size(job.incoming.start, wanted)
+      @allowance.spend(wanted)
+      copied += wanted
+      storage.promote(edit files[job.file].layout, span)
+      job.incoming = job.incoming.after(span) else break
+    } else {
+      piece = job.outgoing.pop() else panic("a move displaces enough blocks to make room")
+      size = min(piece.span.size(), wanted - free)
+      span = Span.of_size(piece.span.start, size)
+      edit layout = files[piece.file].layout
+      if layout.promoted.within(span).any(extent => extent.is_dirty) {
+        // It was priced as clean and has been written since, so the move may no longer pay.
+        if piece.cost == 0s { break }
+        @allowance.spend(size)
+        copied += size
+      }
+
+      storage.demote(edit layout, span)
+      if piece.span.after(span) is some(rest) { job.outgoing.push(Piece { ..piece, span: rest }) }
+    }
+
+    @job = job
+  }
+
+  copied
+}
+
+// Returns the parts of the runs that are on the slow device.
+fn candidates(all: [Run], files: Files) -> List<Run> {
+  var found = List<Run>()
+  for run in all {
+    var start = run.span.start
+    for extent in files[run.file].layout.promoted.within(run.span) {
+      if start < extent.span.start {
+        found.push(Run { ..run, span: Span { start, end: extent.span.start } })
+      }
+
+      start = extent.span.end
+    }
+
+    if start < run.span.end {
+      found.push(Run { ..run, span: Span { start, end: run.span.end } })
+    }
+  }
+
+  found
+}
+
+// Returns everything that's on the fast device, including what has no heat any more.
+fn residents(all: [Run], files: Files) -> List<Resident> {
+  var found = List<Resident>()
+  for id, file in files {
+    for extent in file.layout.promoted.extents {
+      for run in runs.covering(all, id, extent.span) {
+        found.push(Resident { run, is_dirty: extent.is_dirty })
+      }
+    }
+  }
+
+  found
+}

@@ -1,0 +1,100 @@
+import hotextents { Options, Span, Volume }
+
+// Blocks are single bytes, and each file has 10,000 of them.
+fn studio(fast_blocks: Size, daily_blocks: Size) -> Volume {
+  var volume = Volume(Options { fast_blocks, slow_blocks: 30_000, daily_blocks, block_size: 1 })
+  for name in ["forest", "harbor"] { volume.resize(volume.create(name), 10_000) }
+  volume
+}
+
+fn work_on(edit volume: Volume, name: Str, span: Span, times: Int) {
+  var file = volume.open(name)
+  for _ in 0..times {
+    _ = volume.read(edit file, span.start, span.end - span.start)
+  }
+}
+
+fn promoted(volume: Volume, name: Str) -> List<Span> { volume.promoted(volume.open(name)) }
+
+const trees = Span { start: 2000, end: 2100 }
+const docks = Span { start: 7000, end: 7100 }
+
+test "only the busy part of a file is promoted, and then the slow device isn't asked for it" {
+  var volume = studio(1000, 1000)
+  work_on(edit volume, "forest", trees, 5)
+  expect volume.migrate(1000).copied_blocks == 100
+  expect promoted(volume, "forest") == [trees]
+
+  before = volume.stats().slow
+  work_on(edit volume, "forest", trees, 5)
+  expect volume.stats().slow == before
+}
+
+test "a slightly busier run doesn't displace another, but one does as the other's counts decay" {
+  var volume = studio(100, 1000)
+  work_on(edit volume, "forest", trees, 20)
+  _ = volume.migrate(1000)
+  work_on(edit volume, "harbor", docks, 21)
+  expect volume.migrate(1000).begun.is_empty()
+
+  volume.advance(96h)
+  work_on(edit volume, "harbor", docks, 2)
+  [move] = volume.migrate(1000).begun else panic("expected one move")
+  expect move.incoming.name == "harbor" and move.outgoing.map(part => part.name) == ["forest"]
+  expect promoted(volume, "forest").is_empty() and promoted(volume, "harbor") == [docks]
+}
+
+test "a run that's larger than the allowance is promoted over several days" {
+  var volume = studio(1000, 40)
+  work_on(edit volume, "forest", trees, 100)
+  for expected in [40, 40, 20, 0] {
+    expect volume.migrate(1000).copied_blocks == expected
+    volume.advance(23h)
+    expect volume.migrate(1000).copied_blocks == 0
+    volume.advance(1h)
+  }
+
+  expect promoted(volume, "forest") == [trees]
+}
+
+test "a write across the front of a move is read back, during it and after it's undone" {
+  var volume = studio(100, 1000), forest = volume.open("forest")
+  work_on(edit volume, "forest", trees, 20)
+  _ = volume.migrate(50)
+  expect volume.stats().is_moving
+  volume.write(forest, 2047, "birches")
+  expect volume.read(edit forest, 2047, 7) == "birches".bytes
+
+  _ = volume.migrate(50)
+  work_on(edit volume, "harbor", docks, 100)
+  while volume.migrate(7).copied_blocks > 0 {
+    expect volume.read(edit forest, 2047, 7) == "birches".bytes
+  }
+
+  expect promoted(volume, "harbor") != [] and volume.read(edit forest, 2047, 7) == "birches".bytes
+}
+
+test "a move is judged again if what it displaces is written, and so costs more to move" {
+  var volume = studio(100, 1000)
+  work_on(edit volume, "forest", trees, 20)
+  _ = volume.migrate(1000)
+  work_on(edit volume, "harbor", docks, 22)
+  expect volume.migrate(10).begun.size == 1
+
+  volume.write(volume.open("forest"), 2099, "x")
+  expect volume.migrate(1000).copied_blocks == 0
+  expect promoted(volume, "forest") == [Span { start: 2010, end: 2100 }]
+}
+
+test "either file of a move can be removed while it's under way" {
+  var volume = studio(100, 1000)
+  work_on(edit volume, "forest", trees, 10)
+  _ = volume.migrate(1000)
+  work_on(edit volume, "harbor", docks, 50)
+  _ = volume.migrate(30)
+
+  (removed, kept, span) = each(("forest", "harbor", docks), ("harbor", "forest", trees))
+  volume.remove(removed)
+  _ = volume.migrate(1000)
+  expect promoted(volume, kept) == [span] and volume.stats().free_fast_blocks == 0
+}
