@@ -35,7 +35,7 @@ pub fn Device.new(capacity: Size, block_size: BlockSize, timing: Timing) -> Devi
 
 // Fills `out` with the bytes that start at a byte address.
 pub fn Device.read(edit self, address: Size, edit out: [u8]) {
-  require out.size > 0
+  require out.size > 0, address + out.size <= @capacity * @block_size
 
   @activity.blocks_read += @access(address, out.size)
 
@@ -52,7 +52,7 @@ pub fn Device.read(edit self, address: Size, edit out: [u8]) {
 }
 
 pub fn Device.write(edit self, address: Size, bytes: [u8]) {
-  require bytes.size > 0
+  require bytes.size > 0, address + bytes.size <= @capacity * @block_size
 
   @activity.blocks_written += @access(address, bytes.size)
 
@@ -69,6 +69,7 @@ pub fn Device.write(edit self, address: Size, bytes: [u8]) {
 // Copies blocks to another device, where they start at block `to`. Both devices spend the time.
 pub fn Device.copy_to(edit self, span: Span, edit target: Device, to: Size) {
   require target.block_size == @block_size
+  require span.end <= @capacity, to + span.size() <= target.capacity
 
   size = span.size() * @block_size
   @activity.blocks_read += @access(span.start * @block_size, size)
@@ -96,10 +97,7 @@ pub fn Device.discard(edit self, span: Span) {
 fn Device.access(edit self, address: Size, size: Size) -> Int {
   require size > 0
 
-  span = touched(address, size, @block_size)
-  if span.end > @capacity { panic("an access is past the end of the device") }
-
-  var transferred = span.size()
+  var transferred = touched(address, size, @block_size).size()
   if @head != address {
     @activity.seeks += 1
     @activity.busy += @timing.seek
