@@ -98,3 +98,25 @@ test "either file of a move can be removed while it's under way" {
   _ = volume.migrate(1000)
   expect promoted(volume, kept) == [span] and volume.stats().free_fast_blocks == 0
 }
+
+fn busy_time(volume: Volume) -> Duration { volume.stats().fast.busy + volume.stats().slow.busy }
+
+test "the estimates are what the devices then save and spend" {
+  var volume = studio(100, 1000)
+  work_on(edit volume, "forest", trees, 10)
+  _ = volume.migrate(1000)
+  volume.write(volume.open("forest"), trees.start, "x")
+
+  start = busy_time(volume)
+  work_on(edit volume, "harbor", docks, 50)
+  on_slow = busy_time(volume) - start
+  [move] = volume.migrate(1000).begun else panic("expected one move")
+  moving = busy_time(volume) - start - on_slow
+  work_on(edit volume, "harbor", docks, 50)
+  on_fast = busy_time(volume) - start - on_slow - moving
+
+  expect moving == move.incoming.cost + move.outgoing[0].cost
+
+  // The estimate leaves out one sequential read of each block, which would save 23 microseconds.
+  expect on_slow - on_fast == move.incoming.saving + 100 * 23us
+}

@@ -1,7 +1,7 @@
 // Runs a volume beside the plainest file system there is: a list of bytes for each name. After
 // every step it checks the rules against what the devices themselves did.
 
-import hotextents { Options, Volume }
+import hotextents { Move, Options, Part, Volume }
 import random
 
 const block_size = 4
@@ -31,6 +31,7 @@ type Trial {
   rng: random.Rng = random.new(1),
   hours: Int = 0,
   copied_on_day: Map<Int, Int> = Map(),
+  last_move: Move? = none,
   displacements: Int = 0,
   writes_during_moves: Int = 0,
 }
@@ -115,8 +116,24 @@ fn Trial.blocks_written(self) -> Int {
   @volume.stats().fast.blocks_written + @volume.stats().slow.blocks_written
 }
 
+fn Trial.fast_set(self) -> Set<(Text, Int)> {
+  var found = Set<(Text, Int)>()
+  for name, _ in @model {
+    for span in @volume.promoted(@volume.open(name)) {
+      for block in span.start..span.end { found.add((name, block)) }
+    }
+  }
+
+  found
+}
+
+fn covers(part: Part, name: Str, block: Int) -> Bool {
+  part.name == name and part.span.start <= block < part.span.end
+}
+
 fn Trial.migrate(edit self, max_blocks: Size) {
   before = @blocks_written()
+  was_fast = @fast_set()
   migration = @volume.migrate(max_blocks)
   copied = @blocks_written() - before
   expect copied == migration.copied_blocks and copied <= max_blocks
@@ -124,6 +141,25 @@ fn Trial.migrate(edit self, max_blocks: Size) {
   @copied_on_day.get_or_insert(@hours / 24, 0) += copied
   expect @copied_on_day[@hours / 24] <= daily_blocks
   @displacements += migration.begun.count(move => not move.outgoing.is_empty())
+
+  // No block changes devices except in a move that pays.
+  var moves = copy migration.begun
+  if @last_move is some(move) { moves.push(move) }
+  for move in moves {
+    var price = move.incoming.cost
+    for part in move.outgoing { price += part.saving + part.cost }
+    expect move.incoming.saving > price
+  }
+
+  for (name, block) in @fast_set().difference(was_fast) {
+    expect moves.any(move => covers(move.incoming, name, block))
+  }
+
+  for (name, block) in was_fast.difference(@fast_set()) {
+    expect moves.any(move => move.outgoing.any(part => covers(part, name, block)))
+  }
+
+  if migration.begun.last() is some(move) { @last_move = move }
 }
 
 // This reads a copy of the volume, so that checking leaves no trace on it.
