@@ -62,6 +62,9 @@ pub type Volume {
 }
 
 pub fn Volume.new(options: Options) -> Volume {
+  claim result.migrator.allowance.per_day == options.daily_blocks
+  claim result.heat_map.max_records == options.max_heat_records
+
   fast = Device(options.fast_blocks, options.block_size, options.fast_timing)
   slow = Device(options.slow_blocks, options.block_size, options.slow_timing)
   Volume {
