@@ -46,3 +46,13 @@ test "a handle follows its file through a rename, which never replaces another f
   expect volume.names() == ["a", "c"] and volume.size(volume.open("a")) == 2
   expect volume.open("b") fails :not_found
 }
+
+test "a removed file's handle is refused by every call" {
+  var volume = small_volume(), file = volume.create("a"), buffer = [u8(0); 4]
+  volume.remove("a")
+  _ = volume.create("a")
+  expect volume.write(file, 0, "x") fails :not_found
+  expect volume.resize(file, 1) fails :not_found
+  expect volume.read_into(edit file, 0, edit buffer) fails :not_found
+  expect volume.promoted(file) fails :not_found
+}

@@ -120,3 +120,9 @@ test "the estimates are what the devices then save and spend" {
   // The estimate leaves out one sequential read of each block, which would save 23 microseconds.
   expect on_slow - on_fast == move.incoming.saving + 100 * 23us
 }
+
+test "nothing moves if there's no fast device or no allowance" {
+  var volume = each(studio(0, 1000), studio(1000, 0))
+  work_on(edit volume, "forest", trees, 50)
+  expect volume.migrate(1000).copied_blocks == 0 and promoted(volume, "forest").is_empty()
+}
