@@ -1,0 +1,136 @@
+// Passes that begin 12 hours or more apart never add up, however they're made.
+
+import hotextents { Handle, Options, Timing, Volume }
+
+type Micros = Int where 0 <= it <= 20_000
+type Length = Int where 1 <= it <= 300
+type Few = Int where 0 <= it <= 9
+type Minutes = Int where 0 <= it <= 1500
+type HalfLife = Int where 1 <= it <= 10_000
+
+data Setup { seek: Micros, per_block: Micros, half_life_hours: HalfLife, size: Length }
+
+// No fast device could make a move more tempting than this one.
+fn Setup.volume(self, max_heat_records: hotextents.RecordLimit) -> Volume {
+  var volume = Volume(Options {
+    fast_blocks: 100,
+    slow_blocks: 1_000_000,
+    daily_blocks: 100,
+    block_size: 4,
+    half_life: @half_life_hours * 1h,
+    max_heat_records,
+    fast_timing: Timing { seek: 0s, per_block: 1us },
+    slow_timing: Timing { seek: @seek * 1us, per_block: (@per_block + 1) * 1us },
+  })
+
+  volume.resize(volume.create("scene"), @size)
+  volume
+}
+
+fn pass_over(edit volume: Volume, name: Str, length: Length) {
+  var file = volume.open(name)
+  for offset in 0..volume.size(file) by length { _ = volume.read(edit file, offset, length) }
+}
+
+data Reader { file: Handle, offset: Size = 0 }
+
+// `begin` says whether to use the handle of a pass that has ended.
+type Step = begin(Length, Bool) | go_on(Few, Length) | finish(Few) | wait(Minutes) | resize(Length)
+
+test "they copy nothing, even if they stall, overlap or reuse a handle" (
+  setup: Setup,
+  steps: List<Step>,
+) {
+  var volume = setup.volume(each(2, 1000)), readers = List<Reader>(), since_last_began = 12h
+  var spare = volume.open("scene")
+  for step in steps {
+    match step {
+      :begin(length, reuses) => {
+        volume.advance(max(12h - since_last_began, 0s))
+        since_last_began = 0s
+        var file = if reuses {
+          replace(edit spare, volume.open("scene"))
+        } else {
+          volume.open("scene")
+        }
+
+        offset = volume.read(edit file, 0, length).size
+        readers.push(Reader { file, offset })
+      }
+      :go_on(which, length) => if not readers.is_empty() {
+        edit reader = readers[which % readers.size]
+        reader.offset += volume.read(edit reader.file, reader.offset, length).size
+      }
+      :finish(which) => if not readers.is_empty() {
+        var reader = readers.remove(which % readers.size)
+        _ = volume.read(edit reader.file, reader.offset, 300)
+        spare = copy reader.file
+      }
+      :wait(minutes) => {
+        volume.advance(minutes * 1m)
+        since_last_began += minutes * 1m
+      }
+      :resize(size) => volume.resize(volume.open("scene"), size)
+    }
+
+    expect volume.migrate(100).copied_blocks == 0
+  }
+}
+
+test "passes that don't pay in one night don't pay in many" (
+  setup: Setup,
+  passes: Few,
+  length: Length,
+  pauses: List<Minutes>,
+) {
+  var volume = setup.volume(1000)
+  for _ in 0..passes { pass_over(edit volume, "scene", length) }
+  if volume.migrate(100).copied_blocks > 0 { return }
+
+  for minutes in pauses {
+    volume.advance(12h + minutes * 1m)
+    for _ in 0..passes { pass_over(edit volume, "scene", length) }
+    expect volume.migrate(100).copied_blocks == 0
+  }
+}
+
+test "a second pass each night doesn't either, whatever the sizes of the reads" (
+  setup: Setup,
+  nights: List<(Length, Length)>,
+  max_heat_records: Few,
+) {
+  var volume = setup.volume(max_heat_records + 2)
+  for (first, second) in nights {
+    for length in [first, second] {
+      pass_over(edit volume, "scene", length)
+      expect volume.migrate(100).copied_blocks == 0
+    }
+
+    volume.advance(12h)
+  }
+}
+
+// Each day an artist reads anywhere but at the scene's first byte, where a backup begins too.
+test "an artist gets the very same moves with backups as without" (
+  setup: Setup,
+  days: List<(List<(Length, Length, Few)>, Length)>,
+) {
+  var quiet = setup.volume(each(2, 8, 1000))
+  for i in 0..5 { quiet.resize(quiet.create("idle {i}"), 300) }
+  quiet.resize(quiet.open("scene"), setup.size + 600)
+
+  var backed_up = copy quiet, artist = quiet.open("scene"), twin = backed_up.open("scene")
+  for (reads, backup_length) in days {
+    for (offset, length, times) in reads {
+      for _ in 0..times {
+        _ = quiet.read(edit artist, offset, length)
+        _ = backed_up.read(edit twin, offset, length)
+      }
+    }
+
+    for name in backed_up.names() { pass_over(edit backed_up, name, backup_length) }
+    expect backed_up.migrate(100) == quiet.migrate(100)
+    quiet.advance(24h)
+    backed_up.advance(24h)
+  }
+}
