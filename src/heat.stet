@@ -6,8 +6,10 @@
 
 import ./blocks { Span }
 import ./joining
+import ./periods { Time }
 import ./runs { Heat, Run }
 import ./stream { Visit }
+import ./tallies { Tally }
 
 // A count below this for each block is forgotten, long before it could become a slow subnormal.
 const negligible = 1e-18
@@ -19,6 +21,9 @@ pub type HeatMap {
   half_life: Duration,
   pub readonly max_records: RecordLimit,
   sequential_weight: F64,
+  pub readonly now: Time = Time {},
+
+  // A record's `file` is a Tally's key, so that records of different tallies are never joined.
   settled: List<Run> = [],  // This is tidy.
   log: List<Run> = [],
 
@@ -43,29 +48,47 @@ pub fn HeatMap.record_count(self) -> Int {
   @settled.size + @log.size
 }
 
-// Counts a read. A jump is shared among all the blocks that were read, since the slow device is
-// only spared it if all of them are promoted.
+// Counts a read that's no part of a pass.
 pub fn HeatMap.record(edit self, file: Int, visit: Visit) {
+  @append(Tally.ordinary.key(file), visit.span, visit.heat())
+}
+
+// Counts a read of a pass that began in a period, unless that period's tally has been closed.
+pub fn HeatMap.record_pass(edit self, file: Int, period: Int, visit: Visit) {
+  if period >= @now.period - 1 {
+    @append(Tally.of(period).key(file), visit.span, visit.heat())
+  }
+}
+
+fn HeatMap.append(edit self, key: Int, span: Span, counts: Heat) {
   if @log.size >= @max_records / 2 { @settle() }
 
-  random = if visit.is_jump { 1.0 / F64(visit.span.size()) } else { 0.0 }
-  heat = Heat { random, sequential: 1.0 - random }.times(@weight)
+  heat = counts.times(@weight)
 
   // However long a pass is, it takes one record.
   if edit @log.last() is some(last)
-      and last.span.end == visit.span.start
-      and last.file == file
+      and last.span.end == span.start
+      and last.file == key
       and last.heat == heat {
-    last.span.end = visit.span.end
+    last.span.end = span.end
     return
   }
 
-  @log.push(Run { file, span: visit.span, heat })
+  @log.push(Run { file: key, span, heat })
 }
 
 pub fn HeatMap.decay(edit self, elapsed: Duration) {
+  require elapsed >= 0s
+
+  before = @now.period
+  @now = @now.after(elapsed)
   @weight *= (elapsed.float_seconds() / @half_life.float_seconds()).exp2()
-  if @weight > 2.0 { @settle() }
+  if @now.period == before and @weight <= 2.0 { return }
+
+  var all = @records()
+  if @now.period > before { tallies.close(edit all, before - 1) }
+  if @now.period > before + 1 { tallies.close(edit all, before) }
+  @keep(all)
 }
 
 // Forgets a file's blocks from `start` on.
@@ -75,9 +98,9 @@ pub fn HeatMap.forget(edit self, file: Int, start: Size) {
 }
 
 fn cut_off(edit records: List<Run>, file: Int, start: Size) {
-  records.retain(run => run.file != file or run.span.start < start)
+  records.retain(run => tallies.file_of(run) != file or run.span.start < start)
   for edit run in records {
-    if run.file == file and run.span.end > start { run.span.end = start }
+    if tallies.file_of(run) == file and run.span.end > start { run.span.end = start }
   }
 }
 
@@ -90,8 +113,9 @@ pub fn HeatMap.runs(self) -> List<Run> {
 }
 
 // Folds the log into the sorted records.
-pub fn HeatMap.settle(edit self) {
-  var all = @current()
+pub fn HeatMap.settle(edit self) { @keep(@records()) }
+
+fn HeatMap.keep(edit self, take all: List<Run>) {
   joining.shrink(edit all, @max_records / 2, @sequential_weight)
   all.shrink_to_fit()
   @settled = all
@@ -99,7 +123,9 @@ pub fn HeatMap.settle(edit self) {
   @weight = 1.0
 }
 
-fn HeatMap.current(self) -> List<Run> {
+fn HeatMap.current(self) -> List<Run> { tallies.combine(@records()) }
+
+fn HeatMap.records(self) -> List<Run> {
   var all = runs.add(@settled, runs.sum(@log))
   factor = 1.0 / @weight  // After an age the weight is infinite, and this is 0.
   for edit run in all { run.heat = run.heat.times(factor) }

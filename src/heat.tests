@@ -23,6 +23,44 @@ test "a long pass takes one record" {
   expect map.record_count() == 1
 }
 
+fn counts(map: HeatMap) -> List<(Size, Size, F64, F64)> {
+  map.current().map(run => {
+    (run.span.start, run.span.end, run.total().random.round(), run.total().sequential.round())
+  })
+}
+
+test "only the passes of the busiest period count, however long ago it was" {
+  var map = HeatMap(1_000_000h, 16, 0.01)
+  gap = each(12h, 24h, 36h)
+  for (passes, busiest) in [(2, 2.0), (1, 2.0), (5, 5.0), (3, 5.0), (4, 5.0), (0, 5.0), (6, 6.0)] {
+    for _ in 0..passes { map.record_pass(0, map.now.period, jump(0, 1)) }
+    expect counts(map) == [(0, 1, busiest, 0.0)]
+    map.decay(gap)
+  }
+
+  map.forget(0, 0)
+  expect map.record_count() == 0
+}
+
+test "a pass counts toward the period that it began in, until the next one ends" {
+  var map = HeatMap(1_000_000h, 16, 0.01)
+  for expected in [1.0, 2.0, 2.0, 2.0, 2.0] {
+    map.record_pass(0, 0, jump(0, 1))
+    expect counts(map) == [(0, 1, expected, 0.0)]
+    map.decay(12h)
+  }
+}
+
+test "the jumps of different periods don't add up when they're spread over different blocks" {
+  var map = HeatMap(1_000_000h, 16, 0.01)
+  for size in [1, 10, 100] {
+    map.record_pass(0, map.now.period, jump(0, size))
+    map.decay(12h)
+  }
+
+  expect map.current().sum(run => run.total().random).is_near(1.0, 1e-3)
+}
+
 test "the records stay within their limit, and keep the busiest block" {
   limit = each(2, 8, 9, 10, 11, 40)
   var map = HeatMap(10h, limit, 0.01)

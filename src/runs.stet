@@ -15,6 +15,10 @@ pub fn Heat.plus(self, other: Heat) -> Heat {
   Heat { random: @random + other.random, sequential: @sequential + other.sequential }
 }
 
+fn Heat.greater(self, other: Heat) -> Heat {
+  Heat { random: max(@random, other.random), sequential: max(@sequential, other.sequential) }
+}
+
 pub data Run { file: Int, span: Span, heat: Heat }
 
 // The reads of all of the run's blocks together.
@@ -44,8 +48,16 @@ pub fn sum(runs: [Run]) -> List<Run> {
   add(sum(runs[..half]), sum(runs[half..]))
 }
 
-// Adds two tidy lists. A run is split wherever one of the other list starts or ends inside it.
-pub fn add(left: [Run], right: [Run]) -> List<Run> {
+// Adds two tidy lists.
+pub fn add(left: [Run], right: [Run]) -> List<Run> { merge(left, right, (a, b) => a.plus(b)) }
+
+// Gives each block the greater of its counts in two tidy lists.
+pub fn greater(left: [Run], right: [Run]) -> List<Run> {
+  merge(left, right, (a, b) => a.greater(b))
+}
+
+// A run is split wherever one of the other list starts or ends inside it.
+fn merge(left: [Run], right: [Run], combine: fn(Heat, Heat) -> Heat) -> List<Run> {
   var out = List<Run>(), a = Cursor(left), b = Cursor(right)
   out.reserve(left.size + right.size)
   while a.head is some(x) and b.head is some(y) {
@@ -55,7 +67,7 @@ pub fn add(left: [Run], right: [Run]) -> List<Run> {
       out.push(b.take_until(if x.file == y.file { x.span.start } else { y.span.end }))
     } else {
       end = min(x.span.end, y.span.end)
-      out.push(Run { ..a.take_until(end), heat: x.heat.plus(b.take_until(end).heat) })
+      out.push(Run { ..a.take_until(end), heat: combine(x.heat, b.take_until(end).heat) })
     }
   }
 

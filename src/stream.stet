@@ -1,6 +1,7 @@
 // Tells a sequential read from a random one.
 
 import ./blocks { BlockSize, Span, touched }
+import ./runs { Heat }
 
 // The bytes that a read returned.
 pub data ByteRange { offset: Size, size: Size } where size > 0
@@ -9,6 +10,13 @@ fn ByteRange.end(self) -> Int { @offset + @size }
 
 // The blocks that a read counts toward, and whether it had to jump to the first of them.
 pub data Visit { span: Span, is_jump: Bool }
+
+// A jump is shared among all the blocks that were read, since the slow device is only spared it if
+// all of them are promoted.
+pub fn Visit.heat(self) -> Heat {
+  random = if @is_jump { 1.0 / F64(@span.size()) } else { 0.0 }
+  Heat { random, sequential: 1.0 - random }
+}
 
 // A read continues another if it moves forward without skipping a whole block. It may overlap the
 // other, as a parser's reads do.

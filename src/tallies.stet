@@ -1,0 +1,62 @@
+// Keeps the counts of passes that began in different periods apart, so that they never add up.
+
+import ./runs { Run }
+
+// A file's reads are counted in four tallies. Passes can outlast their period, so this period's and
+// the last one's are both open, as `even` and `odd`. Of older periods only the busiest is kept.
+pub type Tally = ordinary | even | odd | closed
+
+pub fn Tally.of(period: Int) -> Tally {
+  if period % 2 == 0 { :even } else { :odd }
+}
+
+// What a record has in place of its file's id.
+pub fn Tally.key(self, file: Int) -> Int { file * 4 + Int(self) }
+
+pub fn file_of(record: Run) -> Int { record.file / 4 }
+
+fn Tally.has(self, record: Run) -> Bool { record.file % 4 == Int(self) }
+
+fn Tally.runs(self, records: [Run]) -> List<Run> {
+  records.filter_map(record => {
+    if @has(record) { some(Run { ..record, file: file_of(record) }) } else { none }
+  })
+}
+
+// Empties a period's tally in a tidy list of records, and keeps its counts where it's the busiest.
+pub fn close(edit records: List<Run>, period: Int) {
+  tally = Tally.of(period)
+  kept = busier(Tally.closed.runs(records), tally.runs(records))
+  records.retain(record => not tally.has(record) and not Tally.closed.has(record))
+  records = runs.add(records, kept.map(run => Run { ..run, file: Tally.closed.key(run.file) }))
+}
+
+// Turns a tidy list of records into one of runs. Each block has the counts of its ordinary reads or
+// of its busiest period, whichever are greater.
+pub fn combine(records: [Run]) -> List<Run> {
+  open = busier(Tally.even.runs(records), Tally.odd.runs(records))
+  runs.greater(Tally.ordinary.runs(records), busier(Tally.closed.runs(records), open))
+}
+
+// Sequential reads are compared block by block. But the same jump to a file's start is spread over
+// more blocks or fewer, by the size of the read, so a file takes all of its jumps from one side.
+fn busier(take left: List<Run>, take right: List<Run>) -> List<Run> {
+  var lead_of_left = Map<Int, F64>()
+  for run in left {
+    lead_of_left.get_or_insert(run.file, 0.0) += run.total().random
+  }
+
+  for run in right {
+    lead_of_left.get_or_insert(run.file, 0.0) -= run.total().random
+  }
+
+  for edit run in left {
+    if lead_of_left[run.file] < 0.0 { run.heat.random = 0.0 }
+  }
+
+  for edit run in right {
+    if lead_of_left[run.file] >= 0.0 { run.heat.random = 0.0 }
+  }
+
+  runs.greater(left, right)
+}
