@@ -9,6 +9,7 @@ import ./src/device { Device }
 import ./src/files { File, Files }
 import ./src/heat { HeatMap }
 import ./src/migration { Migrator }
+import ./src/passes { Pass }
 import ./src/storage { Storage }
 import ./src/stream { ByteRange }
 
@@ -50,7 +51,7 @@ Error is Shown {
 // An open file. It follows the file through a rename, and finds nothing once the file is removed.
 // Use it only with the volume that it came from. It remembers its last read, so give each reader
 // its own.
-pub type Handle { file: Int, last_read: ByteRange? = none }
+pub type Handle { file: Int, last_read: ByteRange? = none, pass: Pass? = none }
 
 pub type Volume {
   storage: Storage,
@@ -137,7 +138,9 @@ pub fn Volume.resize(edit self, handle: Handle, size: Size) fails Error {
 
   // A file that was never read has no heat, and is in no move.
   if size < file.layout.size and file.last_read is not none {
-    @heat_map.forget(handle.file, size.ceil_div(@storage.block_size))
+    blocks_left = size.ceil_div(@storage.block_size)
+    @heat_map.forget(handle.file, blocks_left)
+    file.passes.forget(blocks_left)
     @migrator.leave_alone(handle.file)
   }
 
@@ -176,23 +179,63 @@ pub fn Volume.read_into(edit self, edit handle: Handle, offset: Size, edit out: 
 
   @storage.read(file.layout, offset, edit out[..size])
 
-  bytes = ByteRange { offset, size }
-  last = bytes.predecessor(handle.last_read, file.last_read, @storage.block_size)
-  if bytes.visit(last, @storage.block_size) is some(visit) { @heat_map.record(handle.file, visit) }
+  count_read(
+    edit @heat_map,
+    edit file,
+    edit handle,
+    ByteRange { offset, size },
+    @storage.block_size,
+  )
+  size
+}
+
+fn count_read(
+  edit heat_map: HeatMap,
+  edit file: File,
+  edit handle: Handle,
+  bytes: ByteRange,
+  block_size: BlockSize,
+) {
+  if handle.pass is some(pass)
+      and handle.last_read is some(last)
+      and not pass.includes(bytes, last, heat_map.now, block_size) {
+    if file.passes.break_off(pass, last) { heat_map.record_late(handle.file, pass.progress) }
+    handle.pass = none
+  }
+
+  // A pass begins with a jump, whatever was read before it.
+  begins_pass = bytes.offset == 0 and handle.pass is none
+  if begins_pass {
+    handle.pass = file.passes.begin(heat_map.now, file.layout.size)
+  }
+
+  last = if begins_pass {
+    none
+  } else {
+    bytes.predecessor(handle.last_read, file.last_read, block_size)
+  }
+
   handle.last_read = bytes
   file.last_read = bytes
-  size
+
+  visit = bytes.visit(last, block_size) else return
+  if edit handle.pass is some(pass) {
+    counted = file.passes.advance(edit pass, visit) else return
+    heat_map.record_pass(handle.file, pass.progress.began.period, counted)
+  } else {
+    heat_map.record(handle.file, visit)
+  }
 }
 
 // Blocks of a file that are used alike, with decaying counts of the block reads in all of them. A
 // read that jumps counts one random block, and the rest of its blocks are sequential.
 pub data Run { span: Span, random: F64, sequential: F64 }
 
-// Returns a file's runs in order. Blocks that aren't in any have no reads that are remembered.
+// Returns a file's runs in order. Blocks that aren't in any have no reads that are remembered. The
+// counts include the one pass that migration leaves out.
 pub fn Volume.heat(self, handle: Handle) -> List<Run> fails Error {
-  if not @files.has(handle.file) { fail :not_found }
-
-  @heat_map.runs().filter(run => run.file == handle.file).map(run => {
+  file = @files.get(handle.file) else fail :not_found
+  @heat_map.runs_with(handle.file, file.passes.uncounted()).map(run => {
     Run { span: run.span, random: run.total().random, sequential: run.total().sequential }
   })
 }

@@ -6,6 +6,7 @@
 
 import ./blocks { Span }
 import ./joining
+import ./passes { Progress }
 import ./periods { Time }
 import ./runs { Heat, Run }
 import ./stream { Visit }
@@ -60,6 +61,20 @@ pub fn HeatMap.record_pass(edit self, file: Int, period: Int, visit: Visit) {
   }
 }
 
+// Counts what was read from a file's start as ordinary reads after all.
+pub fn HeatMap.record_late(edit self, file: Int, progress: Progress) {
+  for run in @decayed(file, progress) { @append(Tally.ordinary.key(file), run.span, run.heat) }
+}
+
+fn HeatMap.decayed(self, file: Int, progress: Progress) -> List<Run> {
+  factor = 1.0 / @growth(@now.since(progress.began))
+  progress.visits().map(visit => Run { file, span: visit.span, heat: visit.heat().times(factor) })
+}
+
+fn HeatMap.growth(self, elapsed: Duration) -> F64 {
+  (elapsed.float_seconds() / @half_life.float_seconds()).exp2()
+}
+
 fn HeatMap.append(edit self, key: Int, span: Span, counts: Heat) {
   if @log.size >= @max_records / 2 { @settle() }
 
@@ -82,7 +97,7 @@ pub fn HeatMap.decay(edit self, elapsed: Duration) {
 
   before = @now.period
   @now = @now.after(elapsed)
-  @weight *= (elapsed.float_seconds() / @half_life.float_seconds()).exp2()
+  @weight *= @growth(elapsed)
   if @now.period == before and @weight <= 2.0 { return }
 
   var all = @records()
@@ -112,6 +127,14 @@ pub fn HeatMap.runs(self) -> List<Run> {
   all
 }
 
+// Returns one file's runs, as they would be if one more pass had been counted.
+pub fn HeatMap.runs_with(self, file: Int, pass: Progress) -> List<Run> {
+  records = @records().filter(record => tallies.file_of(record) == file)
+  var all = tallies.combine(records, @decayed(file, pass).filter(is_remembered))
+  joining.join_alike(edit all, @sequential_weight)
+  all
+}
+
 // Folds the log into the sorted records.
 pub fn HeatMap.settle(edit self) { @keep(@records()) }
 
@@ -129,6 +152,8 @@ fn HeatMap.records(self) -> List<Run> {
   var all = runs.add(@settled, runs.sum(@log))
   factor = 1.0 / @weight  // After an age the weight is infinite, and this is 0.
   for edit run in all { run.heat = run.heat.times(factor) }
-  all.retain(run => run.heat.random + run.heat.sequential >= negligible)
+  all.retain(is_remembered)
   all
 }
+
+fn is_remembered(run: Run) -> Bool { run.heat.random + run.heat.sequential >= negligible }

@@ -3,7 +3,7 @@
 
 const length = 12h
 
-pub data Time { period: Int = 0, into_period: Duration = 0s } where 0s <= into_period < length
+pub data Time { period: Size = 0, into_period: Duration = 0s } where 0s <= into_period < length
 
 pub spec fn Time.micros(self) -> Int { @period * 43_200_000_000 + @into_period.micros() }
 

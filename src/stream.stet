@@ -20,7 +20,7 @@ pub fn Visit.heat(self) -> Heat {
 
 // A read continues another if it moves forward without skipping a whole block. It may overlap the
 // other, as a parser's reads do.
-fn ByteRange.continues(self, last: ByteRange, block_size: BlockSize) -> Bool {
+pub fn ByteRange.continues(self, last: ByteRange, block_size: BlockSize) -> Bool {
   // A read that starts where the last one ended is never taken for a random one.
   claim if @offset == last.offset + last.size { result }
 

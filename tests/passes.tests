@@ -63,7 +63,7 @@ test "not while someone is busy in one part of the file" {
 test "but a file that's streamed again and again is promoted" {
   var volume = roomy_volume(), file = volume.create("texture")
   volume.resize(file, 5000)
-  for _ in 0..3 {
+  for _ in 0..4 {
     for offset in 0..5000 by 100 { _ = volume.read(edit file, offset, 100) }
   }
 
