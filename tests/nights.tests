@@ -134,3 +134,27 @@ test "an artist gets the very same moves with backups as without" (
     backed_up.advance(24h)
   }
 }
+
+// `true` is for a read through a new handle.
+test "an artist who's busy at a scene's start during its backups gets no other part promoted" (
+  setup: Setup,
+  nights: List<(Length, List<(Few, Few, Bool)>)>,
+) {
+  var volume = setup.volume(each(2, 1000)), artist = volume.open("scene")
+  size = setup.size + 20
+  volume.resize(artist, size)
+  for (length, reads) in nights {
+    var backup = volume.open("scene"), done = 0
+    for (offset, extra, reopens) in reads {
+      if reopens { artist = volume.open("scene") }
+      _ = volume.read(edit artist, offset, extra + 1)
+      done += volume.read(edit backup, done, length).size
+      _ = volume.migrate(100)
+    }
+
+    _ = volume.read(edit backup, done, size)
+    _ = volume.migrate(100)
+    expect volume.promoted(artist).all(span => span.end <= 5)
+    volume.advance(12h)
+  }
+}

@@ -1,0 +1,87 @@
+// Reads from a file's first byte that aren't a lone pass are still promoted.
+
+import hotextents { Handle, Options, Span, Volume }
+
+fn volume_with_scene() -> Volume {
+  var volume =
+    Volume(Options { fast_blocks: 9000, slow_blocks: 9000, daily_blocks: 9000, block_size: 1 })
+  volume.resize(volume.create("scene"), 5000)
+  volume
+}
+
+fn stream(edit volume: Volume, edit file: Handle, start: Size, end: Size) {
+  for offset in start..end by 100 { _ = volume.read(edit file, offset, 100) }
+}
+
+fn stream_to(edit volume: Volume, end: Size) {
+  var file = volume.open("scene")
+  stream(edit volume, edit file, 0, end)
+}
+
+fn promoted(edit volume: Volume) -> List<Span> {
+  _ = volume.migrate(9000)
+  volume.promoted(volume.open("scene"))
+}
+
+test "a header that's read once a day, on the way to somewhere else, backup or no backup" {
+  var volume = volume_with_scene()
+  has_backup = each(false, true)
+  for _ in 0..2 {
+    if has_backup { stream_to(edit volume, 5000) }
+    var artist = volume.open("scene")
+    for offset in [0, 3000] { _ = volume.read(edit artist, offset, 1) }
+    volume.advance(24h)
+  }
+
+  expect promoted(edit volume) == [Span { start: 0, end: 1 }, Span { start: 3000, end: 3001 }]
+}
+
+test "the front of a file, streamed by handles that stop there" {
+  var volume = volume_with_scene()
+  if each(false, true) { stream_to(edit volume, 5000) }
+  for _ in 0..10 { stream_to(edit volume, 2000) }
+  expect promoted(edit volume) == [Span { start: 0, end: 2000 }]
+}
+
+test "a file that's streamed eight times in 12 hours, whenever they start, even a day later" {
+  var volume = volume_with_scene()
+  volume.advance(each(0..24) * 1h)
+  for _ in 0..8 {
+    stream_to(edit volume, 5000)
+    volume.advance(1h)
+  }
+
+  volume.advance(each(0h, 16h))
+  expect promoted(edit volume) == [Span { start: 0, end: 5000 }]
+}
+
+test "a file whose readers are still streaming when the next period's pass begins" {
+  var volume = volume_with_scene(), readers = List.filled(10, volume.open("scene"))
+  volume.advance(11h)
+  for edit file in readers { stream(edit volume, edit file, 0, 1000) }
+  volume.advance(2h)
+  stream_to(edit volume, 5000)
+  for edit file in readers { stream(edit volume, edit file, 1000, 5000) }
+  expect promoted(edit volume) == [Span { start: 0, end: 5000 }]
+}
+
+test "reads that break off count once, as of when they were made" {
+  var volume = volume_with_scene(), file = volume.open("scene")
+  _ = volume.read(edit file, 0, 1)
+  volume.advance(48h)
+  for _ in 0..8 {
+    var twin = copy file
+    _ = volume.read(edit twin, 3000, 1)
+  }
+
+  expect volume.heat(file).map(run => run.random) == [0.5, 8.0]
+}
+
+test "reads that break off don't count for blocks that have been cut off" {
+  var volume = volume_with_scene(), readers = List.filled(10, volume.open("scene"))
+  for edit file in readers { stream(edit volume, edit file, 0, 2000) }
+  volume.resize(readers[0], 1000)
+  for edit file in readers { _ = volume.read(edit file, 500, 1) }
+  expect volume.heat(readers[0]).last()?.span.end == 1000
+  expect promoted(edit volume) == [Span { start: 0, end: 1000 }]
+}
