@@ -1,30 +1,37 @@
 # Notes
 
 ## Open questions about the spec
-- **Does the fast device add to the capacity?** We say no. A promoted block keeps its place on the
-  slow device, so moving it back can't run out of room, and is free if it hasn't been written to.
-- **What is a day?** We take each 24 hours from when the volume was made, and not a sliding window.
-  So two days' allowances can be spent close together, on either side of the boundary.
-- **How small is small?** We take a limit on the number of heat records in the whole volume, which
-  the caller sets, and which doesn't grow with the files, their sizes or the reads.
+- **Is a read of a file's start, by a handle that then does nothing, random?** It can't be told from
+  a backup that has stalled, so we treat it as a pass. It takes three in one period to promote a
+  header that way, and one or two a day never do. If the handle goes on to jump elsewhere, the read
+  counts in full.
 
 ## Rules that must always hold
 1. I read back the bytes that I last wrote, even while that part of the file is being moved.
 2. Migration never copies more in a day than the allowance that I set.
 3. A run is only pushed off the fast device by one whose estimated saving is more than what's lost
    plus the cost of moving.
-4. Reading a file once from start to end, as a backup does, never puts it on the fast device.
+4. Backing up a file every night never puts it on the fast device, and never uses my allowance.
+   Passes that begin 12 hours or more apart never add up, even in a file that someone is working in.
 5. The parts that save the most time per block are promoted first.
 6. Heat records stay within their limit, however many files I have and however I read them.
 7. I never see another file's bytes, or ones that I cut off, and a refused call changes nothing.
+8. What artists read at random is promoted, backup or no backup, also at the start of a file.
 
 ## Other rules that a user would notice
+- The fast device adds no capacity. A promoted block keeps its place on the slow device.
+- A day is each 24 hours from when the volume was made, so two days' allowances can be spent close
+  together, on either side of the boundary.
+- The caller sets the limit on heat records, which is for the whole volume.
 - A read is sequential if it moves forward from its handle's last read, or else the file's, without
   skipping a whole block. Reading backward is random. So is a pass that reopens the file for each
   read while someone else is reading that file.
-- The first read of a pass is a jump. It can't pay for a move alone, but it adds to other reads of
-  the same blocks.
-- A file that's read through several times can be promoted, if that pays.
+- A pass's first read is always a jump. Passes don't add to a block's other reads: the block has the
+  greater of the two counts.
+- A pass is complete once it has read as much as the file held when it began. What it reads after
+  the end of the period that follows its own isn't counted.
+- A handle that breaks off a pass has those reads counted as ordinary ones, unless the file has
+  shrunk since it began, or a later pass over that file has already broken off.
 - Writes add no heat, and new blocks start on the slow device.
 - A run that has gone cold stays on the fast device until something needs its room.
 - A write to a promoted extent means that any part of it that's later displaced has to be copied

@@ -49,12 +49,26 @@ device that's slower than the slow one, panic, and so does a negative size, offs
 
 - **Counting.** A read that jumps counts as one random block read, and the blocks after that as
   sequential ones. Both are spread over all the blocks of the read.
+- **Passes.** A pass is one handle reading a file in order from its first byte. Time is cut into
+  periods of 12 hours from when the volume was made, and a pass belongs to the one that it began in.
+  In each period the first pass over a block is left out (though `heat` shows it), and only the
+  busiest period counts. So passes that begin 12 hours or more apart never add up. With the default
+  timings, it takes four passes in a period to promote a large file, and three for a small one.
 - **Runs.** Records are split wherever a read starts or ends. Neighbors that differ by no more than
   chance are treated as one run. When the records reach their limit, the most alike are joined.
 - **Saving.** A run saves the time that its counted reads would have saved on the fast device,
   leaving out one sequential read of each block.
 - **Moving.** Runs are taken by saving per block. Each fills free blocks, and then displaces those
   that are cheapest to give up, if its saving exceeds theirs plus the time that the copying takes.
+
+## Limits
+
+- A backup can't be told from a person who reads a whole file once a day. Both are treated alike, so
+  that person's file is never promoted. Nor is one that's read whole twice in each period.
+- A backup has to keep one handle for each file. If it reopens the file for each read, it isn't a
+  pass, and its nights add up.
+- Blocks that are read from a file's start again and again take up to three more heat records than
+  others. With many thousands of busy files that are read whole, raise `max_heat_records`.
 
 ## Speed
 
@@ -74,7 +88,10 @@ files, which took 4 ms, or 12 ms with 300,000 files. So call it when idle, and n
   uses a few times as much memory.)
 - The counts of one pass, which are one jump and one read of each block, never give a saving above
   the cost of a move. That a pass is counted so is tested.
+- Times that are 12 hours or more apart are in different periods, and a pass's read is only counted
+  as far as the file remembers a pass of the same period reaching. That what's remembered is right,
+  and so that nightly backups copy nothing and leave an artist's moves as they were, is tested.
 
 The rest is only tested: that reads return the latest bytes during moves (against a model, and with
-several tasks), decay, splitting and joining, and the order of promotion. Indexes and arithmetic
-that the compiler can't prove safe are checked at run time.
+several tasks), decay, that only the busiest period counts, splitting and joining, and the order of
+promotion. Indexes and arithmetic that the compiler can't prove safe are checked at run time.

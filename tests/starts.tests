@@ -85,3 +85,13 @@ test "reads that break off don't count for blocks that have been cut off" {
   expect volume.heat(readers[0]).last()?.span.end == 1000
   expect promoted(edit volume) == [Span { start: 0, end: 1000 }]
 }
+
+test "it takes three passes in a period to promote a small file, and four for a large one" {
+  (blocks, needed) = each((16, 3), (5000, 4))
+  var volume = volume_with_scene()
+  volume.resize(volume.open("scene"), blocks)
+  for passes in 1..=needed {
+    stream_to(edit volume, blocks)
+    expect promoted(edit volume).is_empty() == (passes < needed)
+  }
+}
