@@ -110,10 +110,11 @@ test "a second pass each night doesn't either, whatever the sizes of the reads" 
   }
 }
 
-// Each day an artist reads anywhere but at the scene's first byte, where a backup begins too.
+type Offset = Int where 0 <= it <= 300
+
 test "an artist gets the very same moves with backups as without" (
   setup: Setup,
-  days: List<(List<(Length, Length, Few)>, Length)>,
+  days: List<(List<(Offset, Length, Few)>, Length)>,
 ) {
   var quiet = setup.volume(each(2, 8, 1000))
   for i in 0..5 { quiet.resize(quiet.create("idle {i}"), 300) }
@@ -126,6 +127,12 @@ test "an artist gets the very same moves with backups as without" (
         _ = quiet.read(edit artist, offset, length)
         _ = backed_up.read(edit twin, offset, length)
       }
+    }
+
+    // The day ends with a jump, or the artist might be in the middle of a pass.
+    for offset in [2, 1] {
+      _ = quiet.read(edit artist, offset, 1)
+      _ = backed_up.read(edit twin, offset, 1)
     }
 
     for name in backed_up.names() { pass_over(edit backed_up, name, backup_length) }

@@ -95,3 +95,10 @@ test "it takes three passes in a period to promote a small file, and four for a 
     expect promoted(edit volume).is_empty() == (passes < needed)
   }
 }
+
+test "but not a header that's read just once before a backup" {
+  var volume = volume_with_scene(), artist = volume.open("scene")
+  for (offset, size) in [(0, 1), (1, 15), (3000, 1)] { _ = volume.read(edit artist, offset, size) }
+  stream_to(edit volume, 5000)
+  expect promoted(edit volume).is_empty()
+}
