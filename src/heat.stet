@@ -130,7 +130,7 @@ pub fn HeatMap.runs(self) -> List<Run> {
 // Returns one file's runs, as they would be if one more pass had been counted.
 pub fn HeatMap.runs_with(self, file: Int, pass: Progress) -> List<Run> {
   records = @records().filter(record => tallies.file_of(record) == file)
-  var all = tallies.combine(records, @decayed(file, pass).filter(is_remembered))
+  var all = runs.add(tallies.combine(records), @decayed(file, pass).filter(is_remembered))
   joining.join_alike(edit all, @sequential_weight)
   all
 }

@@ -89,6 +89,10 @@ pub fn Passes.break_off(edit self, pass: Pass, last: ByteRange) -> Bool {
 
   if last.offset + last.size >= pass.goal or pass.number < @oldest_open { return false }
   @oldest_open = pass.number + 1
+
+  // Otherwise a backup that comes next would be taken for a second pass.
+  edit furthest = @furthest[pass.progress.began.period % 2]
+  if furthest == pass.progress { furthest.blocks = 0 }
   true
 }
 

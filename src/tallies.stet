@@ -32,11 +32,11 @@ pub fn close(edit records: List<Run>, period: Int) {
 }
 
 // Turns a tidy list of records into one of runs. Each block has the counts of its ordinary reads or
-// of its busiest period, whichever are greater. `extra` is added to that period's.
-pub fn combine(records: [Run], extra: [Run] = []) -> List<Run> {
+// of its busiest period, whichever are greater.
+pub fn combine(records: [Run]) -> List<Run> {
   open = busier(Tally.even.runs(records), Tally.odd.runs(records))
   busiest = busier(Tally.closed.runs(records), open)
-  runs.greater(Tally.ordinary.runs(records), runs.add(busiest, extra))
+  runs.greater(Tally.ordinary.runs(records), busiest)
 }
 
 // Sequential reads are compared block by block. But the same jump to a file's start is spread over

@@ -102,3 +102,14 @@ test "but not a header that's read just once before a backup" {
   stream_to(edit volume, 5000)
   expect promoted(edit volume).is_empty()
 }
+
+test "reads that break off take no more records than others, backup or no backup" {
+  var volume = volume_with_scene(), artist = volume.open("scene")
+  for _ in 0..3 {
+    for offset in [0, 3000] { _ = volume.read(edit artist, offset, 1) }
+  }
+
+  stream_to(edit volume, 5000)
+  _ = volume.migrate(9000)
+  expect volume.stats().heat_records == 2
+}
