@@ -2,9 +2,12 @@
 
 ## Open questions about the spec
 - **Is a read of a file's start, by a handle that then does nothing, random?** It can't be told from
-  a backup that has stalled, so we treat it as a pass. It takes three in one period to promote a
-  header that way, and one or two a day never do. If the handle goes on to jump elsewhere, the read
-  counts in full.
+  a backup that has stalled, so we treat it as a pass. It takes three passes in one period to
+  promote a header that way. If the handle goes on to jump elsewhere, the read counts in full.
+- **May a backup be the third of those passes?** Today it is. Its first read can't be told from a
+  third read of the header, and a whole backup can't be told from a third person's whole read. So
+  if two other passes over a file stand in its period, a backup can tip the blocks that they read
+  onto the fast device, and use the allowance for those. That's the one exception to rule 4.
 
 ## Rules that must always hold
 1. I read back the bytes that I last wrote, even while that part of the file is being moved.
@@ -13,6 +16,7 @@
    plus the cost of moving.
 4. Backing up a file every night never puts it on the fast device, and never uses my allowance.
    Passes that begin 12 hours or more apart never add up, even in a file that someone is working in.
+   An artist who reads at random through one handle gets the same moves, whenever the backup is made.
 5. The parts that save the most time per block are promoted first.
 6. Heat records stay within their limit, however many files I have and however I read them.
 7. I never see another file's bytes, or ones that I cut off, and a refused call changes nothing.

@@ -51,9 +51,10 @@ device that's slower than the slow one, panic, and so does a negative size, offs
   sequential ones. Both are spread over all the blocks of the read.
 - **Passes.** A pass is one handle reading a file in order from its first byte. Time is cut into
   periods of 12 hours from when the volume was made, and a pass belongs to the one that it began in.
-  In each period the first pass over a block is left out (though `heat` shows it), and only the
-  busiest period counts. So passes that begin 12 hours or more apart never add up. With the default
-  timings, it takes four passes in a period to promote a large file, and three for a small one.
+  In each period the first pass over a block is left out, and a file's second pass is held back
+  until there's a third (though `heat` shows both). Only the busiest period counts. So passes that
+  begin 12 hours or more apart never add up. With the default timings, it takes four passes in a
+  period to promote a large file, and three for a small one.
 - **Runs.** Records are split wherever a read starts or ends. Neighbors that differ by no more than
   chance are treated as one run. When the records reach their limit, the most alike are joined.
 - **Saving.** A run saves the time that its counted reads would have saved on the fast device,
@@ -65,6 +66,10 @@ device that's slower than the slow one, panic, and so does a negative size, offs
 
 - A backup can't be told from a person who reads a whole file once a day. Both are treated alike, so
   that person's file is never promoted. Nor is one that's read whole twice in each period.
+- A backup changes nothing for a file that has at most one other pass in that period, such as an
+  artist's latest read of its header. Reads that broke off don't count toward that. With two or
+  more, the backup is one more pass, and can tip what they read onto the fast device.
+- A read that happens to carry on from a backup's last one counts as sequential.
 - A backup has to keep one handle for each file. If it reopens the file for each read, it isn't a
   pass, and its nights add up.
 - Blocks that are read from a file's start again and again take up to three more heat records than
@@ -90,7 +95,8 @@ files, which took 4 ms, or 12 ms with 300,000 files. So call it when idle, and n
   the cost of a move. That a pass is counted so is tested.
 - Times that are 12 hours or more apart are in different periods, and a pass's read is only counted
   as far as the file remembers a pass of the same period reaching. That what's remembered is right,
-  and so that nightly backups copy nothing and leave an artist's moves as they were, is tested.
+  and so that nightly backups copy nothing and, within the limits above, leave an artist's moves as
+  they were, is tested.
 
 The rest is only tested: that reads return the latest bytes during moves (against a model, and with
 several tasks), decay, that only the busiest period counts, splitting and joining, and the order of

@@ -220,8 +220,11 @@ fn count_read(
 
   visit = bytes.visit(last, block_size) else return
   if edit handle.pass is some(pass) {
-    counted = file.passes.advance(edit pass, visit) else return
-    heat_map.record_pass(handle.file, pass.progress.began.period, counted)
+    counted = file.passes.advance(edit pass, visit)
+    if counted.held_back is some(earlier) { heat_map.record_held_back(handle.file, earlier) }
+    if counted.visit is some(part) {
+      heat_map.record_pass(handle.file, pass.progress.began.period, part)
+    }
   } else {
     heat_map.record(handle.file, visit)
   }
@@ -232,7 +235,7 @@ fn count_read(
 pub data Run { span: Span, random: F64, sequential: F64 }
 
 // Returns a file's runs in order. Blocks that aren't in any have no reads that are remembered. The
-// counts include the one pass that migration leaves out.
+// counts include the latest period's passes that migration leaves out.
 pub fn Volume.heat(self, handle: Handle) -> List<Run> fails Error {
   file = @files.get(handle.file) else fail :not_found
   @heat_map.runs_with(handle.file, file.passes.uncounted()).map(run => {

@@ -56,10 +56,20 @@ pub fn HeatMap.record(edit self, file: Int, visit: Visit) {
 
 // Counts a read of a pass that began in a period, unless that period's tally has been closed.
 pub fn HeatMap.record_pass(edit self, file: Int, period: Int, visit: Visit) {
-  if period >= @now.period - 1 {
+  if @is_open(period) {
     @append(Tally.of(period).key(file), visit.span, visit.heat())
   }
 }
+
+// Counts the reads that a pass has made so far in the same way.
+pub fn HeatMap.record_held_back(edit self, file: Int, progress: Progress) {
+  period = progress.began.period
+  if not @is_open(period) { return }
+
+  for run in @decayed(file, progress) { @append(Tally.of(period).key(file), run.span, run.heat) }
+}
+
+fn HeatMap.is_open(self, period: Int) -> Bool { period >= @now.period - 1 }
 
 // Counts what was read from a file's start as ordinary reads after all.
 pub fn HeatMap.record_late(edit self, file: Int, progress: Progress) {
@@ -127,10 +137,14 @@ pub fn HeatMap.runs(self) -> List<Run> {
   all
 }
 
-// Returns one file's runs, as they would be if one more pass had been counted.
-pub fn HeatMap.runs_with(self, file: Int, pass: Progress) -> List<Run> {
+// Returns one file's runs, as they would be if these passes had been counted too.
+pub fn HeatMap.runs_with(self, file: Int, passes: [Progress]) -> List<Run> {
   records = @records().filter(record => tallies.file_of(record) == file)
-  var all = runs.add(tallies.combine(records), @decayed(file, pass).filter(is_remembered))
+  var all = tallies.combine(records)
+  for pass in passes {
+    all = runs.add(all, @decayed(file, pass).filter(is_remembered))
+  }
+
   joining.join_alike(edit all, @sequential_weight)
   all
 }

@@ -1,8 +1,10 @@
 // Follows handles that read a file in order from its first byte.
 //
 // The first pass to reach a block in each period isn't counted, so a backup leaves no heat records
-// at all. Later ones go to that period's tally. Until a handle breaks off there's no telling its
-// reads from a pass's, so only then are they counted as ordinary reads.
+// at all. The second is held back until there's a third, since the two may be a backup and an
+// artist's read of the file's start. From then on they go to that period's tally. Until a handle
+// breaks off there's no telling its reads from a pass's, so only then are they counted as ordinary
+// reads.
 
 import ./blocks { BlockSize, Span }
 import ./periods { Time }
@@ -42,9 +44,68 @@ pub fn Pass.includes(
   bytes.continues(last, block_size) and (bytes.offset > 0 or now.period == @progress.began.period)
 }
 
+// What's to be counted after a pass's read: a pass that had been held back, and the read itself.
+pub data Counted { held_back: Progress? = none, visit: Visit? = none }
+
+// The passes of one period that haven't been counted. Once it's busy, that's just the furthest.
+type Uncounted {
+  period: Size = 0,
+  first: Pass? = none,
+  second: Pass? = none,
+  is_busy: Bool = false,
+}
+
+// A copy of a handle that reads the same blocks again makes a pass of its own.
+fn is_carried_on(known: Pass?, pass: Pass, visit: Visit) -> Bool {
+  known is some(earlier)
+    and earlier.number == pass.number
+    and earlier.progress.blocks <= visit.span.start
+}
+
+fn reach(pass: Pass?) -> Size { pass?.progress.blocks else 0 }
+
+// Takes in a pass that has just made a read.
+fn Uncounted.add(edit self, pass: Pass, visit: Visit) -> Counted {
+  var held_back: Progress? = none
+  if not @is_busy {
+    if @first is none or is_carried_on(@first, pass, visit) {
+      @first = pass
+      return Counted {}
+    }
+
+    if @second is none or is_carried_on(@second, pass, visit) {
+      @second = pass
+      return Counted {}
+    }
+
+    held_back = @release()
+  }
+
+  reached = reach(@first)
+  if visit.span.end > reached { @first = pass }
+  if visit.span.start >= reached { return Counted { held_back } }
+
+  span = Span { start: visit.span.start, end: min(visit.span.end, reached) }
+  Counted { held_back, visit: Visit { ..visit, span } }
+}
+
+// Makes the period busy, and returns the part of the second pass that the first has read too.
+fn Uncounted.release(edit self) -> Progress? {
+  @is_busy = true
+  second = try @second.take()
+  shared = Progress { ..second.progress, blocks: min(second.progress.blocks, reach(@first)) }
+  if second.progress.blocks > reach(@first) { @first = second }
+  shared
+}
+
+fn Uncounted.remove(edit self, pass: Pass) {
+  if @second == pass { @second = none }
+  if @first == pass { @first = @second.take() }
+}
+
 // What a file remembers of its passes. It's the same size however the file is read.
 pub type Passes {
-  furthest: [Progress; 2] = [Progress { began: Time {} }; 2],  // In an even period and an odd one.
+  recent: [Uncounted; 2] = [Uncounted {}; 2],  // In an even period and an odd one.
   begun: Int = 0,
 
   // Passes with lower numbers can't become ordinary reads. So one isn't counted twice through a
@@ -60,11 +121,12 @@ pub fn Passes.begin(edit self, now: Time, file_size: Size) -> Pass {
 }
 
 // Moves a pass on, and returns what's to be counted of its read.
-pub fn Passes.advance(edit self, edit pass: Pass, visit: Visit) -> Visit? {
+pub fn Passes.advance(edit self, edit pass: Pass, visit: Visit) -> Counted {
   // A block only counts if a pass that began in the same period has already reached it.
-  claim if result is some(counted) {
-    any earlier in old @furthest {
-      earlier.began.period == pass.progress.began.period and counted.span.end <= earlier.blocks
+  claim if result.visit is some(counted) {
+    any earlier in old @recent {
+      earlier.period == pass.progress.began.period
+        and counted.span.end <= max(reach(earlier.first), reach(earlier.second))
     }
   }
 
@@ -72,13 +134,10 @@ pub fn Passes.advance(edit self, edit pass: Pass, visit: Visit) -> Visit? {
   if visit.is_jump { pass.progress.by_jump = visit.span.end }
 
   period = pass.progress.began.period
-  edit furthest = @furthest[period % 2]
-  if furthest.began.period > period { return none }
-
-  reached = if furthest.began.period == period { furthest.blocks } else { 0 }
-  if visit.span.end > reached { furthest = pass.progress }
-  if visit.span.start >= reached { return none }
-  Visit { ..visit, span: Span { start: visit.span.start, end: min(visit.span.end, reached) } }
+  edit uncounted = @recent[period % 2]
+  if uncounted.period > period { return Counted {} }
+  if uncounted.period < period { uncounted = Uncounted { period } }
+  uncounted.add(pass, visit)
 }
 
 // Ends a pass whose handle has gone elsewhere. Returns true if it broke off before the file's end,
@@ -90,20 +149,27 @@ pub fn Passes.break_off(edit self, pass: Pass, last: ByteRange) -> Bool {
   if last.offset + last.size >= pass.goal or pass.number < @oldest_open { return false }
   @oldest_open = pass.number + 1
 
-  // Otherwise a backup that comes next would be taken for a second pass.
-  edit furthest = @furthest[pass.progress.began.period % 2]
-  if furthest == pass.progress { furthest.blocks = 0 }
+  // Otherwise its reads would add to those of the period's real passes.
+  @recent[pass.progress.began.period % 2].remove(pass)
   true
 }
 
 // Forgets the blocks from `start` on.
 pub fn Passes.forget(edit self, start: Size) {
   @oldest_open = @begun + 1
-  for edit furthest in @furthest { furthest.blocks = min(furthest.blocks, start) }
+  for edit uncounted in @recent {
+    cut_off(edit uncounted.first, start)
+    cut_off(edit uncounted.second, start)
+  }
 }
 
-// Returns the latest of the passes that weren't counted.
-pub fn Passes.uncounted(self) -> Progress {
-  [even, odd] = @furthest
-  if odd.began.period > even.began.period { odd } else { even }
+fn cut_off(edit known: Pass?, start: Size) {
+  if edit known is some(pass) { pass.progress.blocks = min(pass.progress.blocks, start) }
+}
+
+// Returns the latest period's passes that weren't counted.
+pub fn Passes.uncounted(self) -> List<Progress> {
+  [even, odd] = @recent
+  latest = if odd.period > even.period { odd } else { even }
+  [latest.first, latest.second].filter_map(pass => pass?.progress)
 }

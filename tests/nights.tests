@@ -129,12 +129,6 @@ test "an artist gets the very same moves with backups as without" (
       }
     }
 
-    // The day ends with a jump, or the artist might be in the middle of a pass.
-    for offset in [2, 1] {
-      _ = quiet.read(edit artist, offset, 1)
-      _ = backed_up.read(edit twin, offset, 1)
-    }
-
     for name in backed_up.names() { pass_over(edit backed_up, name, backup_length) }
     expect backed_up.migrate(100) == quiet.migrate(100)
     quiet.advance(24h)
