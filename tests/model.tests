@@ -1,7 +1,7 @@
 // Runs a volume beside the plainest file system there is: a list of bytes for each name. After
 // every step it checks the rules against what the devices themselves did.
 
-import hotextents { Move, Options, Part, Volume }
+import hotextents { Handle, Move, Options, Part, Volume }
 import random
 
 const block_size = 4
@@ -10,30 +10,50 @@ const slow_blocks = 40
 const daily_blocks = 20
 const max_heat_records = 12
 
-type Name = a | b | c
+type Name = a | b | c | spare
 type Offset = Int where 0 <= it <= 64
 type Length = Int where 0 <= it <= 24
 
 type Few = Int where 0 <= it <= 9
+type Seat = Int where 0 <= it < 4
 
 type Step =
   | write(Name, Offset, Length)
   | read(Name, Offset, Length)
   | resize(Name, Offset)
   | remove(Name)
+  | rename(Name, Name)
   | work_on(Name, Offset, Length)
+  | begin_pass(Seat, Name, Length)
+  | go_on(Seat, Length)
+  | jump(Seat, Offset, Length)
+  | write_through(Seat, Offset, Length)
+  | copy_handle(Seat, Seat)
   | migrate(Few)
   | wait(Few)
+
+// A handle that's kept open. It has its file's present name, or none once that file is removed.
+data Reader { file: Handle, name: Name?, offset: Size = 0, is_in_pass: Bool = true }
+
+// How often a run has met the cases that are hard to reach.
+data Seen {
+  displacements: Int = 0,
+  writes_during_moves: Int = 0,
+  renames_during_moves: Int = 0,
+  passes_carried_on: Int = 0,
+  passes_broken_off: Int = 0,
+  stale_handles: Int = 0,
+}
 
 type Trial {
   volume: Volume,
   model: Map<Text, List<u8>> = Map(),
+  readers: [Reader?; 4] = [none; 4],
   rng: random.Rng = random.new(1),
   hours: Int = 0,
   copied_on_day: Map<Int, Int> = Map(),
   last_move: Move? = none,
-  displacements: Int = 0,
-  writes_during_moves: Int = 0,
+  seen: Seen = Seen {},
 }
 
 fn Trial.new() -> Trial {
@@ -49,7 +69,7 @@ fn Trial.new() -> Trial {
   Trial { volume: Volume(options) }
 }
 
-fn Trial.open(edit self, name: Name) -> hotextents.Handle {
+fn Trial.open(edit self, name: Name) -> Handle {
   if @model.has(name.name) { return @volume.open(name.name) }
   @model[name.name] = []
   @volume.create(name.name)
@@ -66,31 +86,17 @@ fn Trial.fits(self, name: Name, size: Int) -> Bool {
 
 fn Trial.apply(edit self, step: Step) {
   match step {
-    :write(name, offset, size) => {
-      file = @open(name)
-      bytes = @rng.bytes(size)
-      if size > 0 and not @fits(name, offset + size) {
-        expect @volume.write(file, offset, bytes) fails :no_space
-        return
-      }
-
-      @volume.write(file, offset, bytes)
-      @writes_during_moves += Int(@volume.stats().is_moving)
-      for i, byte in bytes {
-        @model[name.name].grow_to(offset + i + 1, 0)
-        @model[name.name][offset + i] = byte
-      }
-    }
+    :write(name, offset, size) => @write(@open(name), name, offset, size)
     :read(name, offset, size) => {
       var file = @open(name)
-      bytes = @model[name.name]
-      expect @volume.read(edit file, offset, size)
-        == bytes[min(offset, bytes.size)..].first_items(size)
+      expect @volume.read(edit file, offset, size) == @expected(name, offset, size)
     }
     :resize(name, size) => {
       file = @open(name)
       if not @fits(name, size) {
+        before = @volume.stats()
         expect @volume.resize(file, size) fails :no_space
+        expect @volume.stats() == before
         return
       }
 
@@ -102,7 +108,22 @@ fn Trial.apply(edit self, step: Step) {
       expect @volume.remove(name.name) fails :not_found
     } else {
       @volume.remove(name.name)
+      @follow(name, none)
     }
+    :rename(name, new_name) => @rename(name, new_name)
+    :begin_pass(seat, name, size) => {
+      @readers[seat] = Reader { file: @open(name), name }
+      @read_as(seat, 0, size)
+    }
+    :go_on(seat, size) => if @readers[seat] is some(reader) { @read_as(seat, reader.offset, size) }
+    :jump(seat, offset, size) => @read_as(seat, offset, size)
+    :write_through(seat, offset, size) => if @readers[seat] is some(reader) {
+      match reader.name {
+        some(name) => @write(reader.file, name, offset, size)
+        none => expect @volume.write(reader.file, offset, @rng.bytes(size)) fails :not_found
+      }
+    }
+    :copy_handle(seat, other) => @readers[other] = @readers[seat]
     :work_on(name, offset, size) => for _ in 0..6 { @apply(:read(name, offset, size)) }
     :migrate(max_blocks) => @migrate(max_blocks)
     :wait(hours) => {
@@ -110,6 +131,82 @@ fn Trial.apply(edit self, step: Step) {
       @hours += hours
     }
   }
+}
+
+fn Trial.expected(self, name: Name, offset: Size, size: Size) -> List<u8> {
+  bytes = @model[name.name]
+  copy bytes[min(offset, bytes.size)..].first_items(size)
+}
+
+fn Trial.write(edit self, file: Handle, name: Name, offset: Size, size: Size) {
+  bytes = @rng.bytes(size)
+  if size > 0 and not @fits(name, offset + size) {
+    before = @volume.stats()
+    expect @volume.write(file, offset, bytes) fails :no_space
+    expect @volume.stats() == before
+    return
+  }
+
+  @volume.write(file, offset, bytes)
+  @seen.writes_during_moves += Int(@volume.stats().is_moving)
+  for i, byte in bytes {
+    @model[name.name].grow_to(offset + i + 1, 0)
+    @model[name.name][offset + i] = byte
+  }
+}
+
+// Reads through a handle that's kept open. What the read doesn't fill has to be left alone.
+fn Trial.read_as(edit self, seat: Seat, offset: Size, size: Size) {
+  var reader = copy @readers[seat] else return
+  var buffer = List.filled(size, u8(0xee))
+  name = reader.name else {
+    expect @volume.read_into(edit reader.file, offset, edit buffer) fails :not_found
+    @seen.stale_handles += 1
+    return
+  }
+
+  expected = @expected(name, offset, size)
+  expect @volume.read_into(edit reader.file, offset, edit buffer) == expected.size
+  expect buffer == expected + List.filled(size - expected.size, u8(0xee))
+  if expected.is_empty() { return }
+
+  if reader.is_in_pass and 0 < reader.offset < @model[name.name].size {
+    if offset == reader.offset { @seen.passes_carried_on += 1 }
+    if offset >= reader.offset + 2 * block_size { @seen.passes_broken_off += 1 }
+  }
+
+  reader.is_in_pass = offset == 0 or (reader.is_in_pass and offset == reader.offset)
+  reader.offset = offset + expected.size
+  @readers[seat] = reader
+}
+
+fn Trial.rename(edit self, name: Name, new_name: Name) {
+  if not @model.has(name.name) {
+    expect @volume.rename(name.name, new_name.name) fails :not_found
+  } else if @model.has(new_name.name) {
+    expect @volume.rename(name.name, new_name.name) fails :already_exists
+  } else {
+    @volume.rename(name.name, new_name.name)
+    @model[new_name.name] = @model.swap_remove(name.name) else panic("it was just seen")
+    @follow(name, new_name)
+    @seen.renames_during_moves += Int(@volume.stats().is_moving)
+  }
+}
+
+// Open handles and the move that's under way stay with a file, and not with its name.
+fn Trial.follow(edit self, name: Name, new_name: Name?) {
+  for edit seat in @readers {
+    if edit seat is some(reader) and reader.name == name { reader.name = new_name }
+  }
+
+  if edit @last_move is some(move) {
+    rename_part(edit move.incoming, name, new_name)
+    for edit part in move.outgoing { rename_part(edit part, name, new_name) }
+  }
+}
+
+fn rename_part(edit part: Part, name: Name, new_name: Name?) {
+  if part.name == name.name { part.name = new_name?.name else "removed" }
 }
 
 fn Trial.blocks_written(self) -> Int {
@@ -140,7 +237,7 @@ fn Trial.migrate(edit self, max_blocks: Size) {
 
   @copied_on_day.get_or_insert(@hours / 24, 0) += copied
   expect @copied_on_day[@hours / 24] <= daily_blocks
-  @displacements += migration.begun.count(move => not move.outgoing.is_empty())
+  @seen.displacements += migration.begun.count(move => not move.outgoing.is_empty())
 
   // No block changes devices except in a move that pays.
   var moves = copy migration.begun
@@ -174,6 +271,11 @@ fn Trial.check(self) {
     var file = volume.open(name)
     expect volume.read(edit file, 0, 1000) == bytes
     on_fast += volume.promoted(file).sum(span => span.end - span.start)
+
+    // Nothing is remembered or promoted past a file's end.
+    blocks = bytes.size.ceil_div(block_size)
+    expect volume.promoted(file).all(span => span.end <= blocks)
+    expect @volume.heat(file).all(run => run.span.end <= blocks)
   }
 
   expect volume.stats().free_fast_blocks == fast_blocks - on_fast
@@ -189,25 +291,39 @@ test "a volume agrees with the model" (steps: List<Step>) {
 
 fn any_step(edit rng: random.Rng) -> Step {
   name = Name.all[rng.below(3)]
-  (offset, size) = (rng.below(65), rng.below(25))
-  match rng.below(40) {
+  (offset, size, seat) = (rng.below(65), rng.below(25), rng.below(4))
+  match rng.below(64) {
     0 => :remove(name)
     1..=2 => :resize(name, offset)
     3..=12 => :write(name, offset, size)
     13..=16 => :read(name, offset, size)
     17..=22 => :work_on(name, offset, size)
     23..=34 => :migrate(rng.below(5))
-    else => :wait(rng.below(10))
+    35..=39 => :wait(rng.below(10))
+    40..=41 => :rename(name, :spare)
+    42..=45 => :rename(:spare, name)
+    46..=50 => :begin_pass(seat, name, size / 2)
+    51..=57 => :go_on(seat, size)
+    58..=60 => :jump(seat, offset, size)
+    61..=62 => :write_through(seat, offset, size)
+    else => :copy_handle(seat, rng.below(4))
   }
 }
 
 // Generated lists are mostly too short to fill the fast device and then displace something.
 test "it agrees through a long and busy run" {
   var trial = Trial(), rng = random.new(each(0..8))
-  for _ in 0..1500 {
+  for _ in 0..8000 {
     trial.apply(any_step(edit rng))
+    if trial.volume.stats().is_moving {
+      trial.apply(:rename(Name.all[rng.below(4)], Name.all[rng.below(4)]))
+    }
+
     trial.check()
   }
 
-  expect trial.displacements >= 20 and trial.writes_during_moves >= 20
+  seen = trial.seen
+  expect seen.displacements >= 20 and seen.writes_during_moves >= 20
+  expect seen.renames_during_moves >= 10 and seen.stale_handles >= 20
+  expect seen.passes_carried_on >= 100 and seen.passes_broken_off >= 10
 }
