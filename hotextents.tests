@@ -1,0 +1,247 @@
+// Puts drawn loads on a volume, and judges its heat and its moves by ledgers that are kept apart
+// from it. The only thing that's taken from inside the volume is where its runs begin and end.
+
+import random
+import ./tests/ledger { Count, Ledger, Reader, block_size, max_blocks }
+
+type FileId = Int where 0 <= it < 2
+type Seat = Int where 0 <= it < 3
+type Offset = Int where 0 <= it <= max_blocks * block_size
+type Length = Int where 1 <= it <= 40
+type Few = Int where 1 <= it <= 9
+type Minutes = Int where 0 <= it <= 900
+
+type Step =
+  | read(FileId, Seat, Offset, Length, Few)
+  | read_start(FileId, Seat, Length)
+  | go_on(FileId, Seat, Length)
+  | reopen(FileId, Seat)
+  | stream(FileId, Few)
+  | write(FileId, Offset)
+  | resize(FileId, Offset)
+  | wait(Minutes)
+  | migrate(Length)
+
+// Both are slower than the fast device, which takes 80 us to seek and 2 us for a block.
+table Disk        | seek: Duration | per_block: Duration {
+  quick_transfers | 8ms            | 25us
+  slow_transfers  | 3ms            | 900us
+}
+
+data Setup { disk: Disk, fast_blocks: Length, daily_blocks: Offset, half_life_hours: Length }
+
+type Scene {
+  name: Text,
+  ledger: Ledger,
+  handles: List<Handle>,
+  readers: List<Reader>,
+  streamed_in: Int? = none,
+  is_written: [Bool; max_blocks] = [false; max_blocks],  // Since the block was promoted.
+}
+
+type Trial { setup: Setup, volume: Volume, scenes: List<Scene>, now: Duration = 0s }
+
+fn Trial.new(setup: Setup) -> Trial {
+  var volume = Volume(Options {
+    fast_blocks: setup.fast_blocks,
+    slow_blocks: 2 * max_blocks,
+    daily_blocks: setup.daily_blocks,
+    block_size,
+    half_life: setup.half_life_hours * 1h,
+    slow_timing: Timing { seek: setup.disk.seek, per_block: setup.disk.per_block },
+  })
+
+  scenes = ["forest", "harbor"].map(name => {
+    file = volume.create(name)
+    volume.resize(file, max_blocks * block_size)
+    Scene {
+      name,
+      ledger: Ledger(max_blocks * block_size),
+      handles: List.filled(3, file),
+      readers: List.filled(3, Reader()),
+    }
+  })
+
+  Trial { setup, volume, scenes }
+}
+
+fn Trial.apply(edit self, step: Step) {
+  match step {
+    :read(id, seat, offset, size, times) => for _ in 0..times { @work(id, seat, offset, size) }
+    :read_start(id, seat, size) => @work(id, seat, 0, size)
+    :go_on(id, seat, size) => @work(id, seat, @scenes[id].readers[seat].offset(), size)
+    :reopen(id, seat) => @reopen(id, seat)
+    :stream(id, times) => @stream(id, times)
+    :write(id, offset) => if offset < @scenes[id].ledger.size {
+      @volume.write(@scenes[id].handles[0], offset, "x")
+      @scenes[id].is_written[offset / block_size] = true
+    }
+    :resize(id, size) => {
+      @volume.resize(@scenes[id].handles[0], size)
+      @scenes[id].ledger.resize(size)
+    }
+    :wait(minutes) => @wait(minutes * 1m)
+    :migrate(blocks) => @migrate(blocks)
+  }
+
+  for scene in @scenes {
+    expect_counts(@volume.heat(scene.handles[0]), scene.ledger.shown())
+  }
+}
+
+fn Trial.reopen(edit self, id: FileId, seat: Seat) {
+  @scenes[id].handles[seat] = @volume.open(@scenes[id].name)
+  @scenes[id].readers[seat] = Reader()
+}
+
+fn Trial.read(edit self, id: FileId, seat: Seat, offset: Size, size: Size) {
+  edit scene = @scenes[id]
+  _ = @volume.read(edit scene.handles[seat], offset, size)
+  scene.ledger.read(edit scene.readers[seat], offset, size, @now / 12h)
+}
+
+// The ledger only follows a period with three passes if they're alike, so any other waits its turn.
+fn Trial.work(edit self, id: FileId, seat: Seat, offset: Size, size: Size) {
+  is_full = @scenes[id].ledger.standing(@now / 12h) >= 2 or @scenes[id].streamed_in == @now / 12h
+  if offset == 0 and is_full { @wait(12h - @now % 12h) }
+  @read(id, seat, offset, size)
+}
+
+fn Trial.stream(edit self, id: FileId, times: Few) {
+  @wait(12h - @now % 12h)
+  @scenes[id].streamed_in = @now / 12h
+  for _ in 0..times {
+    @reopen(id, 0)
+    @read(id, 0, 0, block_size)
+    for offset in block_size..@scenes[id].ledger.size by 30 { @read(id, 0, offset, 30) }
+    @wait(50m)
+  }
+
+  @reopen(id, 0)
+  if times >= 3 { @scenes[id].ledger.count_period(@now / 12h) }
+}
+
+fn Trial.wait(edit self, elapsed: Duration) {
+  @volume.advance(elapsed)
+  @now += elapsed
+  half_lives = elapsed.float_seconds() / (F64(@setup.half_life_hours) * 3600.0)
+  for edit scene in @scenes { scene.ledger.decay(F64(0.5).pow(half_lives)) }
+}
+
+// Each run has just the reads of its blocks, and no read is outside the runs.
+fn expect_counts(runs: [Run], counts: [Count]) {
+  var next = 0
+  for run in runs {
+    expect next <= run.span.start
+    expect_near(Count {}, ledger.total(counts[next..run.span.start]))
+    expect_near(
+      Count { random: run.random, sequential: run.sequential },
+      ledger.total(counts[run.span.start..run.span.end]),
+    )
+    next = run.span.end
+  }
+
+  expect_near(Count {}, ledger.total(counts[next..]))
+}
+
+fn expect_near(found: Count, expected: Count) {
+  expect (found.random - expected.random).abs() < 1e-9
+  expect (found.sequential - expected.sequential).abs() < 1e-9
+}
+
+// What each block of each file saves on the fast device, in microseconds. Blocks share evenly in
+// their run's saving.
+fn Trial.savings(self) -> List<List<F64>> {
+  var heat_map = copy @volume.heat_map
+  heat_map.settle()
+
+  per_sequential = F64(@setup.disk.per_block.micros() - 2)
+  per_random = F64(@setup.disk.seek.micros() - 80) + per_sequential
+  counts = @scenes.map(scene => scene.ledger.counted())
+  var savings = List.filled(2, List.filled(max_blocks, 0.0))
+  for run in heat_map.runs() {
+    reads = ledger.total(counts[run.file][run.span.start..run.span.end])
+    size = F64(run.span.size())
+    saving = reads.random * per_random + max(reads.sequential - size, 0.0) * per_sequential
+    savings[run.file][run.span.start..run.span.end].fill(saving / size)
+  }
+
+  savings
+}
+
+// The package rounds to a thousandth of a random read, a whole sequential one and a microsecond.
+fn Disk.rounding(self) -> F64 {
+  F64((@seek + @per_block).micros()) / 2000.0 + F64(@per_block.micros()) / 2.0 + 1.0
+}
+
+fn Disk.move_cost(self, blocks: Int) -> Duration { @seek + 80us + (@per_block + 2us) * blocks }
+
+fn id_of(part: Part) -> FileId {
+  if part.name == "forest" { 0 } else { 1 }
+}
+
+fn Trial.fast_blocks(self, id: FileId) -> List<Bool> {
+  spans = @volume.promoted(@scenes[id].handles[0])
+  List.filled_by(max_blocks, block => spans.any(span => span.start <= block < span.end))
+}
+
+fn Trial.migrate(edit self, blocks: Size) {
+  for id in 0..2 {
+    for block, is_fast in @fast_blocks(id) {
+      if not is_fast { @scenes[id].is_written[block] = false }
+    }
+  }
+
+  savings = @savings()
+  for move in @volume.migrate(blocks).begun {
+    @check_estimates(move, savings)
+
+    // It may have been copied home earlier in this call, by the move that was under way.
+    span = move.incoming.span
+    @scenes[id_of(move.incoming)].is_written[span.start..span.end].fill(false)
+  }
+}
+
+fn Trial.check_estimates(self, move: Move, savings: [List<F64>]) {
+  disk = @setup.disk
+  for part in [move.incoming] + move.outgoing {
+    expected = savings[id_of(part)][part.span.start..part.span.end].sum()
+    expect (F64(part.saving.micros()) - expected).abs() <= disk.rounding()
+  }
+
+  expect move.incoming.cost == disk.move_cost(move.incoming.span.size())
+  for part in move.outgoing {
+    // A part that wasn't written may still share an extent with one that was.
+    is_written = @scenes[id_of(part)].is_written[part.span.start..part.span.end].has(true)
+    expect part.cost == disk.move_cost(part.span.size()) or (part.cost == 0s and not is_written)
+  }
+}
+
+test "the heat and the moves agree with the ledgers" (setup: Setup, steps: List<Step>) {
+  var trial = Trial(setup)
+  for step in steps { trial.apply(step) }
+  trial.migrate(1000)
+}
+
+fn any_step(edit rng: random.Rng) -> Step {
+  (id, seat) = (rng.below(2), rng.below(3))
+  offset = rng.below(max_blocks * block_size)
+  (size, few) = (rng.below(40) + 1, rng.below(9) + 1)
+  match rng.below(40) {
+    0..=13 => :read(id, seat, offset, size, few)
+    14..=16 => :read_start(id, seat, size)
+    17..=21 => :go_on(id, seat, size)
+    22 => :reopen(id, seat)
+    23 => :stream(id, few)
+    24..=27 => :write(id, offset)
+    28 => :resize(id, max(offset, rng.below(max_blocks * block_size)))
+    29..=31 => :wait(rng.below(900))
+    else => :migrate(size)
+  }
+}
+
+// Generated lists are mostly too short to fill the fast device and then displace something.
+test "they agree through a long and busy run" (setup: Setup, seed: u64) {
+  var trial = Trial(setup), rng = random.new(seed)
+  for _ in 0..100 { trial.apply(any_step(edit rng)) }
+}

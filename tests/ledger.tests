@@ -1,0 +1,168 @@
+// Counts one file's reads by the rules in README.md and NOTES.md, and shares no code with the
+// package. It has a count for every block, and shrinks them all as time passes.
+
+pub const block_size = 4
+pub const max_blocks = 48
+
+pub data Count { random: F64 = 0.0, sequential: F64 = 0.0 }
+
+pub type Counts = [Count; max_blocks]
+
+pub fn total(counts: [Count]) -> Count {
+  Count {
+    random: counts.sum(count => count.random),
+    sequential: counts.sum(count => count.sequential),
+  }
+}
+
+fn blocks_in(bytes: Int) -> Int { bytes.ceil_div(block_size) }
+
+// One jump is spread over the blocks before `jump_end`, and all the other reads are sequential.
+fn add_reads(edit counts: Counts, start: Int, jump_end: Int, end: Int, weight: F64) {
+  for block in start..end {
+    share = if block < jump_end { 1.0 / F64(min(jump_end, end) - start) } else { 0.0 }
+    counts[block].random += share * weight
+    counts[block].sequential += (1.0 - share) * weight
+  }
+}
+
+fn greater(a: Counts, b: Counts) -> Counts {
+  var out = a
+  for block, count in b {
+    out[block].random = max(out[block].random, count.random)
+    out[block].sequential = max(out[block].sequential, count.sequential)
+  }
+
+  out
+}
+
+data Bytes { start: Int, end: Int }
+
+// It moves forward, and the gap between the two holds no whole block.
+fn Bytes.follows(self, last: Bytes?) -> Bool {
+  last is some(before)
+    and @start >= before.start
+    and @end > before.end
+    and @start < (blocks_in(before.end) + 1) * block_size
+}
+
+data Pass {
+  period: Int,
+  goal: Int,
+  first_blocks: Int,
+  blocks: Int,
+  weight: F64 = 1.0,
+  can_break_off: Bool = true,
+  is_counted: Bool = false,
+}
+
+// What's known of a handle. Its pass is a position in the ledger's list.
+pub type Reader { last: Bytes? = none, pass: Int? = none }
+
+pub fn Reader.new() -> Reader { Reader {} }
+
+pub fn Reader.offset(self) -> Int { @last?.end else 0 }
+
+pub type Ledger {
+  pub readonly size: Int,
+  last: Bytes? = none,
+  ordinary: Counts = [Count {}; max_blocks],
+  busiest: Counts = [Count {}; max_blocks],
+  passes: List<Pass> = [],
+}
+
+pub fn Ledger.new(size: Int) -> Ledger { Ledger { size } }
+
+// Counts a read. If it begins a period's third pass, call `count_period` once that's complete.
+pub fn Ledger.read(edit self, edit reader: Reader, offset: Int, size: Int, period: Int) {
+  bytes = Bytes { start: offset, end: min(offset + size, @size) }
+  if bytes.end <= bytes.start { return }
+
+  if reader.pass is some(at)
+      and (not bytes.follows(reader.last) or (offset == 0 and @passes[at].period != period)) {
+    if @passes[at].can_break_off and reader.offset() < @passes[at].goal { @break_off(at) }
+    reader.pass = none
+  }
+
+  end = blocks_in(bytes.end)
+  if reader.pass is some(at) {
+    if end > blocks_in(reader.offset()) { @passes[at].blocks = end }
+  } else if offset == 0 {
+    reader.pass = @passes.size
+    @passes.push(Pass { period, goal: @size, first_blocks: end, blocks: end })
+  } else if [reader.last, @last].first_where(last => bytes.follows(last)) is some(some(last)) {
+    add_reads(edit @ordinary, blocks_in(last.end), 0, end, 1.0)
+  } else {
+    add_reads(edit @ordinary, offset / block_size, end, end, 1.0)
+  }
+
+  reader.last = bytes
+  @last = bytes
+}
+
+fn Ledger.break_off(edit self, at: Int) {
+  pass = @passes[at]
+  add_reads(edit @ordinary, 0, pass.first_blocks, pass.blocks, pass.weight)
+  @passes[at].is_counted = true
+  for edit earlier in @passes[..at] { earlier.can_break_off = false }
+}
+
+// The passes of a period that haven't broken off.
+pub fn Ledger.standing(self, period: Int) -> Int {
+  @passes.count(pass => pass.period == period and not pass.is_counted)
+}
+
+// Counts all but the first of a period's passes, which have to be alike.
+pub fn Ledger.count_period(edit self, period: Int) {
+  var counts = [Count {}; max_blocks], is_first = true
+  for edit pass in @passes {
+    if pass.period != period or pass.is_counted { continue }
+    if not is_first {
+      add_reads(edit counts, 0, pass.first_blocks, pass.blocks, pass.weight)
+    }
+
+    pass.is_counted = not is_first
+    is_first = false
+  }
+
+  @busiest = greater(@busiest, counts)
+}
+
+pub fn Ledger.decay(edit self, factor: F64) {
+  for block in 0..max_blocks {
+    @ordinary[block].random *= factor
+    @ordinary[block].sequential *= factor
+    @busiest[block].random *= factor
+    @busiest[block].sequential *= factor
+  }
+
+  for edit pass in @passes { pass.weight *= factor }
+}
+
+pub fn Ledger.resize(edit self, size: Int) {
+  if size < @size {
+    @ordinary[blocks_in(size)..].fill(Count {})
+    @busiest[blocks_in(size)..].fill(Count {})
+    for edit pass in @passes {
+      pass.blocks = min(pass.blocks, blocks_in(size))
+      pass.can_break_off = false
+    }
+  }
+
+  @size = size
+}
+
+// The counts that migration should act on.
+pub fn Ledger.counted(self) -> Counts { greater(@ordinary, @busiest) }
+
+// The counts that `heat` should show.
+pub fn Ledger.shown(self) -> Counts {
+  var counts = @counted()
+  for pass in @passes {
+    if pass.period == @passes.last()?.period and not pass.is_counted {
+      add_reads(edit counts, 0, pass.first_blocks, pass.blocks, pass.weight)
+    }
+  }
+
+  counts
+}
