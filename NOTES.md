@@ -40,6 +40,8 @@
 - A run that has gone cold stays on the fast device until something needs its room.
 - A write to a promoted extent means that any part of it that's later displaced has to be copied
   back, which counts toward the allowance. Unused allowance doesn't carry over.
+- A run that can't pay for the cheapest blocks to give up, because those have to be copied back,
+  tries the cheapest clean ones instead. It doesn't search the other written ones for a better deal.
 - A run that's larger than the room or the allowance is promoted from its front, as far as it fits.
 - A move is judged when it begins. It's dropped, and what's left is judged again, if the day ends,
   if one of its files shrinks or is removed, or if a clean part that it displaces has been written.

@@ -1,5 +1,6 @@
 // Puts drawn loads on a volume, and judges its heat and its moves by ledgers that are kept apart
-// from it. The only thing that's taken from inside the volume is where its runs begin and end.
+// from it. All that's taken from inside the volume is where its runs begin and end, and which
+// extents are dirty.
 
 import random
 import ./tests/ledger { Count, Ledger, Reader, block_size, max_blocks }
@@ -149,24 +150,54 @@ fn expect_near(found: Count, expected: Count) {
   expect (found.sequential - expected.sequential).abs() < 1e-9
 }
 
-// What each block of each file saves on the fast device, in microseconds. Blocks share evenly in
-// their run's saving.
-fn Trial.savings(self) -> List<List<F64>> {
+// `arrived` is for a block that the present call of `migrate` has promoted.
+type Place = slow | clean | dirty | arrived
+
+// The saving is in microseconds, and is an even share of the run's.
+data Block { run: Int? = none, saving: F64 = 0.0, place: Place = :slow }
+
+// Both files' blocks, and how many more may be copied today.
+data Survey { files: List<List<Block>>, allowance: Int }
+
+fn Trial.survey(self) -> Survey {
   var heat_map = copy @volume.heat_map
   heat_map.settle()
 
   per_sequential = F64(@setup.disk.per_block.micros() - 2)
   per_random = F64(@setup.disk.seek.micros() - 80) + per_sequential
   counts = @scenes.map(scene => scene.ledger.counted())
-  var savings = List.filled(2, List.filled(max_blocks, 0.0))
-  for run in heat_map.runs() {
+  var files = List.filled(2, List.filled(max_blocks, Block {}))
+  for index, run in heat_map.runs() {
     reads = ledger.total(counts[run.file][run.span.start..run.span.end])
     size = F64(run.span.size())
     saving = reads.random * per_random + max(reads.sequential - size, 0.0) * per_sequential
-    savings[run.file][run.span.start..run.span.end].fill(saving / size)
+    files[run.file][run.span.start..run.span.end].fill(Block { run: index, saving: saving / size })
   }
 
-  savings
+  for id in 0..2 {
+    for extent in @volume.files[id].layout.promoted.extents {
+      for edit block in files[id][extent.span.start..extent.span.end] {
+        block.place = if extent.is_dirty { :dirty } else { :clean }
+      }
+    }
+  }
+
+  Survey { files, allowance: @setup.daily_blocks - @volume.stats().copied_today }
+}
+
+fn Survey.blocks(self, part: Part) -> [Block] {
+  @files[id_of(part)][part.span.start..part.span.end]
+}
+
+fn Survey.put(edit self, part: Part, place: Place) {
+  for edit block in @files[id_of(part)][part.span.start..part.span.end] { block.place = place }
+  if place is :arrived or part.cost > 0s { @allowance -= part.span.size() }
+}
+
+// What the clean blocks on the fast device save, from the least to the most.
+fn Survey.clean_savings(self) -> List<F64> {
+  clean = @files.flat_map(blocks => blocks.filter(block => block.place is :clean))
+  clean.sorted_by(block => block.saving).map(block => block.saving)
 }
 
 // The package rounds to a thousandth of a random read, a whole sequential one and a microsecond.
@@ -180,32 +211,69 @@ fn id_of(part: Part) -> FileId {
   if part.name == "forest" { 0 } else { 1 }
 }
 
-fn Trial.fast_blocks(self, id: FileId) -> List<Bool> {
-  spans = @volume.promoted(@scenes[id].handles[0])
-  List.filled_by(max_blocks, block => spans.any(span => span.start <= block < span.end))
-}
-
 fn Trial.migrate(edit self, blocks: Size) {
+  var survey = @survey()
   for id in 0..2 {
-    for block, is_fast in @fast_blocks(id) {
-      if not is_fast { @scenes[id].is_written[block] = false }
+    for at, block in survey.files[id] {
+      if block.place is :slow { @scenes[id].is_written[at] = false }
     }
   }
 
-  savings = @savings()
-  for move in @volume.migrate(blocks).begun {
-    @check_estimates(move, savings)
+  // Otherwise the move that's under way changes where blocks are before the next is chosen.
+  is_survey_exact = not @volume.stats().is_moving
+  slack = 2.0 * @setup.disk.rounding()
+  migration = @volume.migrate(blocks)
+  var previous = F64.infinity()
+  for move in migration.begun {
+    @check_estimates(move, survey)
+
+    saving = survey.blocks(move.incoming)[0].saving
+    expect saving <= previous + slack
+    previous = saving
+    if is_survey_exact { expect not @could_promote(survey, saving + slack) }
+
+    survey.put(move.incoming, :arrived)
+    for part in move.outgoing { survey.put(part, :slow) }
+    if is_survey_exact and survey.clean_savings().first() is some(least) {
+      for part in move.outgoing {
+        expect part.cost > 0s or survey.blocks(part)[0].saving <= least + slack
+      }
+    }
 
     // It may have been copied home earlier in this call, by the move that was under way.
     span = move.incoming.span
     @scenes[id_of(move.incoming)].is_written[span.start..span.end].fill(false)
   }
+
+  if is_survey_exact and migration.copied_blocks < blocks { expect not @could_promote(survey, 0.0) }
 }
 
-fn Trial.check_estimates(self, move: Move, savings: [List<F64>]) {
+// Says whether any part that saves more than `floor` for each block would clearly pay for its move,
+// if it took the free blocks and then the cheapest clean ones.
+fn Trial.could_promote(self, survey: Survey, floor: F64) -> Bool {
+  disk = @setup.disk
+  slack = 2.0 * disk.rounding()
+  used = survey.files.sum(blocks => blocks.count(block => block.place is not :slow))
+  prices = List.filled(@setup.fast_blocks - used, 0.0)
+    + survey.clean_savings().map(saving => saving + slack)
+  for blocks in survey.files {
+    for part in blocks.chunks_by(block => (block.run, block.place)) {
+      if part[0].place is not :slow or part[0].saving <= floor { continue }
+
+      for size in 1..=min(part.size, min(prices.size, survey.allowance)) {
+        price = prices[..size].sum() + F64(disk.move_cost(size).micros())
+        if part[0].saving * F64(size) > price + slack { return true }
+      }
+    }
+  }
+
+  false
+}
+
+fn Trial.check_estimates(self, move: Move, survey: Survey) {
   disk = @setup.disk
   for part in [move.incoming] + move.outgoing {
-    expected = savings[id_of(part)][part.span.start..part.span.end].sum()
+    expected = survey.blocks(part).sum(block => block.saving)
     expect (F64(part.saving.micros()) - expected).abs() <= disk.rounding()
   }
 
@@ -213,7 +281,9 @@ fn Trial.check_estimates(self, move: Move, savings: [List<F64>]) {
   for part in move.outgoing {
     // A part that wasn't written may still share an extent with one that was.
     is_written = @scenes[id_of(part)].is_written[part.span.start..part.span.end].has(true)
-    expect part.cost == disk.move_cost(part.span.size()) or (part.cost == 0s and not is_written)
+    is_dirty = survey.blocks(part).any(block => block.place is :dirty)
+    expect is_dirty or not is_written
+    expect part.cost == if is_dirty { disk.move_cost(part.span.size()) } else { 0s }
   }
 }
 

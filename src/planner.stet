@@ -11,8 +11,11 @@ pub data Resident { run: Run, is_dirty: Bool }
 // It's only good while the heat and the files stay as they were, apart from the moves it returns.
 pub type Planner {
   costs: Costs,
-  candidates: List<Run>,      // The best is last.
-  residents: List<Resident>,  // The cheapest to give up is last.
+  candidates: List<Run>,  // The best is last.
+
+  // In each, the cheapest to give up is last.
+  clean: List<Resident>,
+  dirty: List<Resident>,
 }
 
 // `candidates` are runs on the slow device.
@@ -25,24 +28,27 @@ pub fn Planner.new(
   if candidates.is_empty() { residents.clear() }
 
   candidates.sort_by(run => per_block(incoming(costs, run).saving, run.span))
-  residents.sort_by(resident => {
-    piece = outgoing(costs, resident)
-    -per_block(piece.saving + piece.cost, piece.span)
-  })
-
-  Planner { costs, candidates, residents }
+  residents.sort_by(resident => -price_per_block(costs, resident))
+  dirty = residents.filter(resident => resident.is_dirty)
+  residents.retain(resident => not resident.is_dirty)
+  Planner { costs, candidates, clean: residents, dirty }
 }
 
 // Returns the best move that fits in `free` blocks plus those that it displaces, and that copies no
 // more than `allowance` blocks. A run that's too large is moved in part.
 pub fn Planner.next(edit self, free: Size, allowance: Size) -> Move? {
   while @candidates.pop() is some(candidate) {
-    move = @propose(candidate, free, allowance) else continue
+    // Copying a dirty resident home takes a seek, however little of it goes. A small run may not
+    // pay for that, and mustn't then lose the clean blocks to one that saves less.
+    move = @propose(candidate, free, allowance, @dirty)
+      else @propose(candidate, free, allowance, [])
+      else continue
     if candidate.after(move.incoming.span) is some(rest) { @candidates.push(rest) }
     for piece in move.outgoing {
-      resident = @residents.pop() else panic("each outgoing piece came from a resident")
+      edit residents = if piece.cost > 0s { @dirty } else { @clean }
+      resident = residents.pop() else panic("each outgoing piece came from a resident")
       if resident.run.after(piece.span) is some(rest) {
-        @residents.push(Resident { ..resident, run: rest })
+        residents.push(Resident { ..resident, run: rest })
       }
     }
 
@@ -52,10 +58,11 @@ pub fn Planner.next(edit self, free: Size, allowance: Size) -> Move? {
   none
 }
 
-fn Planner.propose(self, candidate: Run, free: Size, allowance: Size) -> Move? {
+fn Planner.propose(self, candidate: Run, free: Size, allowance: Size, dirty: [Resident]) -> Move? {
   var size = min(candidate.span.size(), min(free, allowance))
   var copies_left = allowance - size, displaced = List<Piece>()
-  for resident in reverse @residents {
+  var queue = Queue { clean: @clean, dirty }
+  while queue.take_cheapest(@costs) is some(resident) {
     copies_per_block = if resident.is_dirty { 2 } else { 1 }
     more = min(
       resident.run.span.size(),
@@ -77,6 +84,24 @@ fn Planner.propose(self, candidate: Run, free: Size, allowance: Size) -> Move? {
 
   if size == 0 { return none }
   Move.approve(incoming(@costs, candidate.front(size)), displaced)
+}
+
+// The residents that a proposal hasn't come to yet.
+type Queue { clean: [Resident], dirty: [Resident] }
+
+fn Queue.take_cheapest(edit self, costs: Costs) -> Resident? {
+  is_dirty = @dirty.last() is some(dirty)
+    and not (@clean.last() is some(clean)
+      and price_per_block(costs, clean) <= price_per_block(costs, dirty))
+  edit side = if is_dirty { @dirty } else { @clean }
+  cheapest = copy try side.last()
+  side = side[..side.size - 1]
+  cheapest
+}
+
+fn price_per_block(costs: Costs, resident: Resident) -> F64 {
+  piece = outgoing(costs, resident)
+  per_block(piece.saving + piece.cost, piece.span)
 }
 
 fn incoming(costs: Costs, run: Run) -> Piece {

@@ -86,6 +86,20 @@ test "a move is judged again if what it displaces is written, and so costs more 
   expect promoted(volume, "forest") == [Span { start: 2010, end: 2100 }]
 }
 
+test "a small run that can't pay to have a dirty one copied home takes clean blocks first" {
+  var volume = studio(200, 1000), forest = volume.open("forest")
+  work_on(edit volume, "forest", trees, 2)
+  work_on(edit volume, "forest", docks, 6)
+  expect volume.migrate(1000).copied_blocks == 200
+  volume.write(forest, trees.start, "x")
+
+  lamp = Span { start: 100, end: 101 }
+  work_on(edit volume, "harbor", lamp, 2)
+  work_on(edit volume, "harbor", Span { start: 5000, end: 5200 }, 30)
+  expect volume.migrate(1000).begun.map(move => move.incoming.span)
+    == [lamp, Span { start: 5000, end: 5199 }]
+}
+
 test "either file of a move can be removed while it's under way" {
   var volume = studio(100, 1000)
   work_on(edit volume, "forest", trees, 10)
