@@ -7,6 +7,21 @@ pub data Span { start: Size, end: Size } where start < end
 
 pub fn Span.size(self) -> Size { @end - @start }
 
+pub spec fn Span.has(self, block: Int) -> Bool { @start <= block < @end }
+
+pub spec fn covers(spans: [Span], block: Int) -> Bool {
+  any span in spans { span.has(block) }
+}
+
+// No block is in two of the spans.
+pub spec fn are_apart(spans: [Span]) -> Bool {
+  every j in 0..spans.size {
+    every i in 0..j {
+      spans[i].end <= spans[j].start or spans[j].end <= spans[i].start
+    }
+  }
+}
+
 pub fn Span.of_size(start: Size, size: Size) -> Span { Span { start, end: start + size } }
 
 // Returns the blocks that are in both spans, or none if there aren't any.
