@@ -28,8 +28,24 @@ pub type Device {
   head: Size? = none,                   // The byte after the last one accessed.
   pub readonly activity: Activity = Activity {},
 }
+  claim every _, bytes in @written { bytes.size == @block_size }
+
+// The byte at a position in a block.
+pub spec fn Device.byte(self, block: Int, at: Int) -> u8 {
+  if @written.get(block) is some(bytes) and 0 <= at < bytes.size { bytes[at] } else { 0 }
+}
+
+pub spec fn Device.byte_at(self, address: Int) -> u8 {
+  @byte(address / @block_size, address % @block_size)
+}
+
+pub spec fn Device.holds_the_same_as(self, other: Device) -> Bool {
+  @block_size == other.block_size and identical(@written, other.written)
+}
 
 pub fn Device.new(capacity: Size, block_size: BlockSize, timing: Timing) -> Device {
+  claim every block: Int, at: Int { result.byte(block, at) == 0 }
+
   Device { capacity, block_size, timing }
 }
 
@@ -37,10 +53,17 @@ pub fn Device.new(capacity: Size, block_size: BlockSize, timing: Timing) -> Devi
 pub fn Device.read(edit self, address: Size, edit out: [u8]) {
   require out.size > 0, address + out.size <= @capacity * @block_size
 
+  claim @holds_the_same_as(old self)
+  claim every i in 0..out.size { out[i] == @byte_at(address + i) }
+
   @activity.blocks_read += @access(address, out.size)
 
   var block = address / @block_size, skip = address % @block_size, done = 0
   while done < out.size {
+    invariant 0 <= done <= out.size and 0 <= skip < @block_size and block >= 0
+    invariant done == out.size or block * @block_size + skip == address + done
+    invariant every i in 0..done { out[i] == @byte_at(address + i) }
+
     end = min(out.size, done + @block_size - skip)
     match @written.get(block) {
       some(bytes) => out[done..end].copy_from(bytes[skip..skip + end - done])
@@ -51,18 +74,57 @@ pub fn Device.read(edit self, address: Size, edit out: [u8]) {
   }
 }
 
+// The bytes are at the address, and all others are as they were.
+pub spec fn Device.has_written(self, before: Device, address: Int, bytes: [u8]) -> Bool {
+  @block_size == before.block_size and every block: Int, at: Int {
+    i = block * @block_size + at - address
+    @byte(block, at)
+      == if 0 <= at < @block_size and 0 <= i < bytes.size {
+        bytes[i]
+      } else {
+        before.byte(block, at)
+      }
+  }
+}
+
 pub fn Device.write(edit self, address: Size, bytes: [u8]) {
   require bytes.size > 0, address + bytes.size <= @capacity * @block_size
+
+  claim @has_written(old self, address, bytes)
 
   @activity.blocks_written += @access(address, bytes.size)
 
   block_size = @block_size
   var block = address / block_size, skip = address % block_size, done = 0
   while done < bytes.size {
+    invariant 0 <= done <= bytes.size and 0 <= skip < block_size and block >= 0
+    invariant done == bytes.size or block * block_size + skip == address + done
+    invariant every _, stored in @written { stored.size == @block_size }
+    invariant @has_written(old self, address, bytes[..done])
+
     end = min(bytes.size, done + block_size - skip)
     edit stored = @written.get_or_insert_by(block, () => List.filled(block_size, u8(0)))
     stored[skip..skip + end - done].copy_from(bytes[done..end])
     (block, skip, done) = (block + 1, 0, end)
+  }
+}
+
+// `size` blocks from `to` on are the source's from `start` on, and all others are as they were.
+pub spec fn Device.has_copied(
+  self,
+  before: Device,
+  source: Device,
+  start: Int,
+  to: Int,
+  size: Int,
+) -> Bool {
+  @block_size == before.block_size and every block: Int, at: Int {
+    @byte(block, at)
+      == if to <= block < to + size {
+        source.byte(start + (block - to), at)
+      } else {
+        before.byte(block, at)
+      }
   }
 }
 
@@ -71,11 +133,17 @@ pub fn Device.copy_to(edit self, span: Span, edit target: Device, to: Size) {
   require target.block_size == @block_size
   require span.end <= @capacity, to + span.size() <= target.capacity
 
+  claim @holds_the_same_as(old self)
+  claim target.has_copied(old target, self, span.start, to, span.size())
+
   size = span.size() * @block_size
   @activity.blocks_read += @access(span.start * @block_size, size)
   target.activity.blocks_written += target.access(to * @block_size, size)
 
   for i in 0..span.size() {
+    invariant every _, stored in target.written { stored.size == @block_size }
+    invariant target.has_copied(old target, self, span.start, to, i)
+
     match @written.get(span.start + i) {
       some(bytes) => target.written[to + i] = bytes
       none => target.written.swap_remove(to + i)
@@ -85,8 +153,18 @@ pub fn Device.copy_to(edit self, span: Span, edit target: Device, to: Size) {
 
 // Makes blocks read as zeros again. Like a drive's TRIM, it takes no time.
 pub fn Device.discard(edit self, span: Span) {
+  claim every block: Int, at: Int {
+    @byte(block, at) == if span.has(block) { 0 } else { (old self).byte(block, at) }
+  }
+
   if span.size() < @written.size {
-    for block in span.start..span.end { @written.swap_remove(block) }
+    for next in span.start..span.end {
+      invariant every block: Int, at: Int {
+        @byte(block, at) == if span.start <= block < next { 0 } else { (old self).byte(block, at) }
+      }
+
+      @written.swap_remove(next)
+    }
   } else {
     @written.retain((block, _) => not span.start <= block < span.end)
   }
