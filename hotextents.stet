@@ -6,7 +6,7 @@ pub module
 import ./src/blocks
 import ./src/costs { Costs, Piece }
 import ./src/device { Device }
-import ./src/files { File, Files }
+import ./src/files { File, Files, are_sound, one_file_changed }
 import ./src/heat { HeatMap }
 import ./src/migration { Migrator }
 import ./src/passes { Pass }
@@ -61,6 +61,8 @@ pub type Volume {
   files: Files = Map(),
   next_id: Int = 0,  // Ids are never reused, so an old handle can't reach a new file.
 }
+  // No block of either device has two owners, or is free while a file has it.
+  claim are_sound(@files, @storage)
 
 pub fn Volume.new(options: Options) -> Volume {
   claim result.migrator.allowance.per_day == options.daily_blocks
@@ -145,6 +147,7 @@ pub fn Volume.resize(edit self, handle: Handle, size: Size) fails Error {
   }
 
   @storage.resize(edit file.layout, size)
+  proof one_file_changed(@files, @storage, old @files, old @storage, handle.file)
 }
 
 // Writes all of the bytes, or none. The file grows if it has to, with zeros in any gap.
@@ -159,6 +162,7 @@ pub fn Volume.write(edit self, handle: Handle, offset: Size, bytes: [u8]) fails 
   }
 
   @storage.write(edit file.layout, offset, bytes)
+  proof one_file_changed(@files, @storage, old @files, old @storage, handle.file)
 }
 
 // Returns `size` bytes, or fewer if the file ends first.
@@ -186,6 +190,7 @@ pub fn Volume.read_into(edit self, edit handle: Handle, offset: Size, edit out: 
     ByteRange { offset, size },
     @storage.block_size,
   )
+  proof one_file_changed(@files, @storage, old @files, old @storage, handle.file)
   size
 }
 

@@ -25,6 +25,14 @@ pub spec fn Extent.slot(self, block: Int) -> Slot {
   Slot { address: @address + (block - @span.start), is_dirty: @is_dirty }
 }
 
+pub spec fn Extent.lies_on(self, address: Int) -> Bool {
+  @address <= address < @address + @span.size()
+}
+
+pub spec fn lie_on(extents: [Extent], address: Int) -> Bool {
+  any extent in extents { extent.lies_on(address) }
+}
+
 pub spec fn is_in_order(extents: [Extent]) -> Bool {
   every j in 0..extents.size {
     every i in 0..j { extents[i].span.end <= extents[j].span.start }

@@ -1,7 +1,7 @@
 // What the volume keeps for each file.
 
 import ./passes { Passes }
-import ./storage { Layout }
+import ./storage { Layout, Storage, other_file_is_spared }
 import ./stream { ByteRange }
 
 pub data File {
@@ -13,3 +13,41 @@ pub data File {
 
 // The files by their ids.
 pub type Files = Map<Int, File>
+
+// Each file owns its blocks, and no block belongs to two files.
+pub spec fn are_sound(files: Files, storage: Storage) -> Bool {
+  (every id: Int {
+    if files.get(id) is some(file) { storage.holds(file.layout) }
+  })
+    and every a: Int, b: Int {
+      if a != b and files.get(a) is some(one) and files.get(b) is some(other) {
+        one.layout.is_apart_from(other.layout)
+      }
+    }
+}
+
+// A change to one file that spares the others leaves all of them sound.
+pub proof fn one_file_changed(
+  files: Files,
+  storage: Storage,
+  were: Files,
+  before: Storage,
+  id: Int,
+) {
+  require are_sound(were, before), files.has(id), were.has(id)
+  require every other: Int { other == id or identical(files.get(other), were.get(other)) }
+  require storage.holds(files[id].layout)
+  require storage.spares_others(files[id].layout, before, were[id].layout)
+
+  claim are_sound(files, storage)
+
+  prove every other: Int {
+    if other != id and were.has(other) {
+      storage.holds(were[other].layout)
+        and files[id].layout.is_apart_from(were[other].layout)
+        and were[other].layout.is_apart_from(files[id].layout)
+    }
+  } by {
+    other_file_is_spared(storage, files[id].layout, before, were[id].layout, were[other].layout)
+  }
+}

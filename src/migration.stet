@@ -6,7 +6,7 @@
 import ./allowance { Allowance }
 import ./blocks { Span }
 import ./costs { Costs, Move, Piece }
-import ./files { Files }
+import ./files { Files, are_sound, one_file_changed }
 import ./heat { HeatMap }
 import ./planner { Planner, Resident }
 import ./runs { Run }
@@ -49,6 +49,9 @@ pub fn Migrator.run(
   edit heat_map: HeatMap,
   max_blocks: Size,
 ) -> Progress {
+  proved require are_sound(files, storage)
+
+  claim are_sound(files, storage)
   claim result.copied <= max_blocks
   claim @allowance.spent == old @allowance.spent + result.copied
   claim @allowance.is_same_day_as(old @allowance)
@@ -61,6 +64,8 @@ pub fn Migrator.run(
   current = heat_map.runs()
   var planner = Planner(@costs, candidates(current, files), residents(current, files))
   while copied < budget {
+    invariant are_sound(files, storage)
+
     move = planner.next(storage.fast_space.available, @allowance.left()) else break
     @job = Job(move)
     begun.push(move)
@@ -74,12 +79,17 @@ pub fn Migrator.run(
 // Pieces leave only as their room is needed, so they go on serving reads for as long as they can.
 fn Migrator.resume(edit self, edit storage: Storage, edit files: Files, budget: Size) -> Size {
   proved require budget <= @allowance.left()
+  proved require are_sound(files, storage)
+
+  claim are_sound(files, storage)
   claim result <= budget
   claim @allowance.spent == old @allowance.spent + result
   claim @allowance.is_same_day_as(old @allowance)
 
   var copied = 0
   while copied < budget {
+    invariant are_sound(files, storage)
+
     var job = @job.take() else break
     wanted = min(job.incoming.size(), budget - copied)
     free = storage.fast_space.available
@@ -87,21 +97,20 @@ fn Migrator.resume(edit self, edit storage: Storage, edit files: Files, budget: 
       span = Span.of_size(job.incoming.start, wanted)
       @allowance.spend(wanted)
       copied += wanted
-      storage.promote(edit files[job.file].layout, span)
+      promote(edit storage, edit files, job.file, span)
       job.incoming = job.incoming.after(span) else break
     } else {
       piece = job.outgoing.pop() else panic("a move displaces enough blocks to make room")
       size = min(piece.span.size(), wanted - free)
       span = Span.of_size(piece.span.start, size)
-      edit layout = files[piece.file].layout
-      if layout.promoted.within(span).any(extent => extent.is_dirty) {
+      if files[piece.file].layout.promoted.within(span).any(extent => extent.is_dirty) {
         // It was priced as clean and has been written since, so the move may no longer pay.
         if piece.cost == 0s { break }
         @allowance.spend(size)
         copied += size
       }
 
-      storage.demote(edit layout, span)
+      demote(edit storage, edit files, piece.file, span)
       if piece.span.after(span) is some(rest) { job.outgoing.push(Piece { ..piece, span: rest }) }
     }
 
@@ -109,6 +118,22 @@ fn Migrator.resume(edit self, edit storage: Storage, edit files: Files, budget: 
   }
 
   copied
+}
+
+fn promote(edit storage: Storage, edit files: Files, id: Int, span: Span) {
+  proved require are_sound(files, storage)
+  claim are_sound(files, storage)
+
+  storage.promote(edit files[id].layout, span)
+  proof one_file_changed(files, storage, old files, old storage, id)
+}
+
+fn demote(edit storage: Storage, edit files: Files, id: Int, span: Span) {
+  proved require are_sound(files, storage)
+  claim are_sound(files, storage)
+
+  storage.demote(edit files[id].layout, span)
+  proof one_file_changed(files, storage, old files, old storage, id)
 }
 
 // Returns the parts of the runs that are on the slow device.

@@ -4,9 +4,11 @@
 // its reads and writes go there. A block's copy and its change of place happen in one call, so
 // there's never a moment when a write could go to a place that's about to be abandoned.
 
+part ownership
+
 import ./blocks { BlockSize, Span, touched }
 import ./device { Device }
-import ./extents { Extent, ExtentMap }
+import ./extents { Extent, ExtentMap, lie_on }
 import ./space { FreeSpace }
 
 // Where one file's bytes are. The bytes of its last block that are past its end are always zeros.
@@ -16,7 +18,14 @@ pub type Layout {
   pub readonly promoted: ExtentMap = ExtentMap(),
 }
 
-pub fn Layout.new() -> Layout { Layout {} }
+pub fn Layout.new() -> Layout {
+  claim result.size == 0
+  claim every block: Int {
+    not result.home.has(block) and not result.promoted.has(block)
+  }
+
+  Layout {}
+}
 
 // A free block of the slow device always reads as zeros.
 pub type Storage {
@@ -55,6 +64,10 @@ pub fn Storage.read(edit self, file: Layout, offset: Size, edit out: [u8]) {
 
 pub fn Storage.write(edit self, edit file: Layout, offset: Size, bytes: [u8]) {
   require bytes.size > 0, offset + bytes.size <= file.size
+  proved require @keeps(file)
+
+  claim @keeps(file) and @spares_others(file, old self, old file)
+  claim file.size == old file.size and identical(file.home, old file.home)
 
   file.promoted.mark_dirty(touched(offset, bytes.size, @block_size))
   var done = 0
@@ -75,6 +88,10 @@ pub fn Storage.has_room(self, file: Layout, size: Int) -> Bool {
 // Cuts a file short, or adds zeros to it.
 pub fn Storage.resize(edit self, edit file: Layout, size: Size) {
   require @has_room(file, size)
+  proved require @holds(file)
+
+  claim @holds(file) and @spares_others(file, old self, old file)
+  claim file.size == size
 
   had = file.size.ceil_div(@block_size)
   needs = size.ceil_div(@block_size)
@@ -88,20 +105,75 @@ pub fn Storage.resize(edit self, edit file: Layout, size: Size) {
 }
 
 fn Storage.grow(edit self, edit file: Layout, span: Span) {
+  proved require @keeps(file) and file.has_blocks(span.start)
+
+  claim @keeps(file) and @spares_others(file, old self, old file)
+  claim file.has_blocks(span.end) and file.size == old file.size
+
   after_last = file.home.extents.last().map(extent => extent.on_device().end)
   file.home.insert_all(span.start, @slow_space.allocate(span.size(), after_last))
 }
 
 fn Storage.free(edit self, edit file: Layout, span: Span) {
-  for extent in file.promoted.remove(span) { @fast_space.release(extent.on_device()) }
-  for extent in file.home.remove(span) {
+  proved require @keeps(file) and file.has_blocks(span.end)
+
+  claim @keeps(file) and @spares_others(file, old self, old file)
+  claim file.has_blocks(span.start) and file.size == old file.size
+
+  _ = give_up(edit file.promoted, edit @fast_space, span)
+  for extent in give_up(edit file.home, edit @slow_space, span) {
     @slow.discard(extent.on_device())
-    @slow_space.release(extent.on_device())
   }
+}
+
+// Takes a span out of a map and frees its blocks, which keep their bytes. Returns where they were.
+fn give_up(edit map: ExtentMap, edit space: FreeSpace, span: Span) -> List<Extent> {
+  proved require owns(map, space)
+
+  claim owns(map, space) and (old map).is_cut_into(result, span)
+  claim every block: Int {
+    if span.has(block) { not map.has(block) } else { map.slot(block) == (old map).slot(block) }
+  }
+
+  claim every address: Int {
+    space.is_free(address) == ((old space).is_free(address) or lie_on(result, address))
+  }
+
+  claim every address: Int {
+    if lie_on(result, address) {
+      any block: Int { span.has(block) and (old map).address(block) == address }
+    }
+  }
+
+  removed = map.remove(span)
+  for at, extent in removed {
+    invariant every address: Int {
+      space.is_free(address) == ((old space).is_free(address) or lie_on(removed[..at], address))
+    }
+
+    space.release(extent.on_device())
+  }
+
+  prove every extent in removed {
+    every address: Int {
+      if extent.lies_on(address) {
+        block = extent.span.start + (address - extent.address)
+        span.has(block) and (old map).address(block) == address
+      }
+    }
+  }
+
+  removed
 }
 
 // Copies blocks that aren't on the fast device to it.
 pub fn Storage.promote(edit self, edit file: Layout, span: Span) {
+  require span.end <= file.size.ceil_div(@block_size)
+  proved require @holds(file)
+
+  claim @holds(file) and @spares_others(file, old self, old file)
+  claim file.size == old file.size
+
   file.promoted.insert_all(span.start, @fast_space.allocate(span.size()))
   for extent in file.promoted.within(span) {
     for home in file.home.within(extent.span) {
@@ -112,15 +184,18 @@ pub fn Storage.promote(edit self, edit file: Layout, span: Span) {
 
 // Takes blocks off the fast device, and copies the dirty ones home.
 pub fn Storage.demote(edit self, edit file: Layout, span: Span) {
-  for extent in file.promoted.remove(span) {
+  proved require @holds(file)
+
+  claim @holds(file) and @spares_others(file, old self, old file)
+  claim file.size == old file.size
+
+  for extent in give_up(edit file.promoted, edit @fast_space, span) {
     if extent.is_dirty {
       for home in file.home.within(extent.span) {
         source = Span.of_size(extent.address_of(home.span.start), home.span.size())
         @fast.copy_to(source, edit @slow, home.address)
       }
     }
-
-    @fast_space.release(extent.on_device())
   }
 }
 
