@@ -4,24 +4,38 @@ part of storage
 
 // Each block in the map has an address of its own, which isn't free.
 pub spec fn owns(map: ExtentMap, space: FreeSpace) -> Bool {
-  (every block: Int {
+  is_one_to_one(map) and every block: Int {
     if map.has(block) { not space.is_free(map.address(block)) }
-  })
-    and every a: Int, b: Int {
-      if a != b and map.has(a) { map.address(a) != map.address(b) }
-    }
-}
-
-// The file owns its blocks on both devices, and each promoted one has a home.
-pub spec fn Storage.keeps(self, file: Layout) -> Bool {
-  owns(file.home, @slow_space) and owns(file.promoted, @fast_space) and every block: Int {
-    if file.promoted.has(block) { file.home.has(block) }
   }
 }
 
-// It also has just the blocks that its size calls for. That's false in the middle of a resize.
+pub spec fn is_one_to_one(map: ExtentMap) -> Bool {
+  every a: Int, b: Int {
+    if a != b and map.has(a) { map.address(a) != map.address(b) }
+  }
+}
+
+// The file owns its blocks on both devices, and each promoted one has a home, which is up to date
+// unless it's dirty.
+pub spec fn Storage.keeps(self, file: Layout) -> Bool {
+  owns(file.home, @slow_space)
+    and owns(file.promoted, @fast_space)
+    and (every block: Int {
+      if file.promoted.has(block) { file.home.has(block) }
+    })
+    and every block: Int, at: Int {
+      if file.promoted.has(block) and not file.promoted.slot(block).is_dirty {
+        @fast.byte(file.promoted.address(block), at) == @slow.byte(file.home.address(block), at)
+      }
+    }
+}
+
+// It also has just the blocks that its size calls for, and only zeros past its end. That's false in
+// the middle of a resize.
 pub spec fn Storage.holds(self, file: Layout) -> Bool {
-  @keeps(file) and file.has_blocks(file.size.ceil_div(@block_size))
+  @keeps(file) and file.has_blocks(file.size.ceil_div(@block_size)) and every block: Int, at: Int {
+    if block * @block_size + at >= file.size { @block_byte(file, block, at) == 0 }
+  }
 }
 
 pub spec fn Layout.has_blocks(self, count: Int) -> Bool {
@@ -44,17 +58,19 @@ pub spec fn is_foreign(address: Int, map: ExtentMap, space: FreeSpace) -> Bool {
   address >= 0 and not space.is_free(address) and every block: Int { map.address(block) != address }
 }
 
-// A change to a file has neither freed nor taken a block of any other.
+// A change to a file hasn't freed, taken or altered a block of any other.
 pub spec fn Storage.spares_others(self, file: Layout, before: Storage, was: Layout) -> Bool {
   @block_size == before.block_size
     and (every address: Int {
       if is_foreign(address, was.home, before.slow_space) {
         is_foreign(address, file.home, @slow_space)
+          and every at: Int { @slow.byte(address, at) == before.slow.byte(address, at) }
       }
     })
     and every address: Int {
       if is_foreign(address, was.promoted, before.fast_space) {
         is_foreign(address, file.promoted, @fast_space)
+          and every at: Int { @fast.byte(address, at) == before.fast.byte(address, at) }
       }
     }
 }
@@ -69,6 +85,7 @@ pub proof fn other_file_is_spared(
   require storage.spares_others(file, before, was), before.holds(other), was.is_apart_from(other)
 
   claim storage.holds(other) and file.is_apart_from(other) and other.is_apart_from(file)
+  claim storage.has_same_bytes(other, before, other)
 
   prove every block: Int {
     if other.home.has(block) {

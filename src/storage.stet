@@ -4,7 +4,7 @@
 // its reads and writes go there. A block's copy and its change of place happen in one call, so
 // there's never a moment when a write could go to a place that's about to be abandoned.
 
-part ownership
+part ownership, contents
 
 import ./blocks { BlockSize, Span, touched }
 import ./device { Device }
@@ -27,7 +27,6 @@ pub fn Layout.new() -> Layout {
   Layout {}
 }
 
-// A free block of the slow device always reads as zeros.
 pub type Storage {
   pub readonly block_size: BlockSize,
   pub readonly fast: Device,
@@ -35,9 +34,16 @@ pub type Storage {
   pub readonly fast_space: FreeSpace,
   pub readonly slow_space: FreeSpace,
 }
+  claim @fast.block_size == @block_size and @slow.block_size == @block_size
+
+  // A free block of the slow device reads as zeros, so no file sees what another left there.
+  claim every address: Int, at: Int {
+    if @slow_space.is_free(address) { @slow.byte(address, at) == 0 }
+  }
 
 pub fn Storage.new(take fast: Device, take slow: Device) -> Storage {
   require fast.block_size == slow.block_size
+  proved require every address: Int, at: Int { slow.byte(address, at) == 0 }
 
   Storage {
     block_size: slow.block_size,
@@ -51,33 +57,86 @@ pub fn Storage.new(take fast: Device, take slow: Device) -> Storage {
 // Fills `out` with the file's bytes from `offset` on.
 pub fn Storage.read(edit self, file: Layout, offset: Size, edit out: [u8]) {
   require offset + out.size <= file.size
+  proved require @holds(file)
+
+  claim @holds_the_same_as(old self)
+  claim every i in 0..out.size { out[i] == (old self).byte(file, offset + i) }
 
   var done = 0
   while done < out.size {
+    invariant 0 <= done <= out.size and @holds_the_same_as(old self)
+    invariant every i in 0..done { out[i] == (old self).byte(file, offset + i) }
+
     place = file.locate(offset + done, @block_size)
     end = min(out.size, done + place.size)
     edit device = if place.is_fast { @fast } else { @slow }
     device.read(place.address, edit out[done..end])
+    prove every i in done..end { out[i] == (old self).byte(file, offset + i) } by {
+      byte_is_found(old self, file, offset + done, place, i - done)
+    }
+
     done = end
   }
 }
 
 pub fn Storage.write(edit self, edit file: Layout, offset: Size, bytes: [u8]) {
   require bytes.size > 0, offset + bytes.size <= file.size
-  proved require @keeps(file)
+  proved require @keeps(file) and file.has_homes(offset, offset + bytes.size, @block_size)
 
+  claim @has_written(file, old self, old file, offset, bytes)
   claim @keeps(file) and @spares_others(file, old self, old file)
   claim file.size == old file.size and identical(file.home, old file.home)
+  claim if (old self).holds(old file) { @holds(file) }
 
   file.promoted.mark_dirty(touched(offset, bytes.size, @block_size))
   var done = 0
   while done < bytes.size {
-    place = file.locate(offset + done, @block_size)
-    end = min(bytes.size, done + place.size)
-    edit device = if place.is_fast { @fast } else { @slow }
-    device.write(place.address, bytes[done..end])
-    done = end
+    invariant 0 <= done <= bytes.size
+    invariant @keeps(file) and @spares_others(file, old self, old file)
+    invariant @has_written(file, old self, old file, offset, bytes[..done])
+
+    done += @write_front(file, offset + done, bytes[done..])
   }
+}
+
+// Writes as many of the bytes as one access can reach, and returns how many that is.
+fn Storage.write_front(edit self, file: Layout, offset: Size, bytes: [u8]) -> Size {
+  proved require @keeps(file) and file.has_homes(offset, offset + bytes.size, @block_size)
+  proved require bytes.size > 0 and every block: Int {
+    if is_touched(block, offset, offset + bytes.size, @block_size) and file.promoted.has(block) {
+      file.promoted.slot(block).is_dirty
+    }
+  }
+
+  claim 0 < result <= bytes.size
+  claim @keeps(file) and @spares_others(file, old self, file)
+  claim @has_written(file, old self, file, offset, bytes[..result])
+
+  place = file.locate(offset, @block_size)
+  size = min(bytes.size, place.size)
+  edit device = if place.is_fast { @fast } else { @slow }
+  device.write(place.address, bytes[..size])
+  proof write_lands(
+    device,
+    if place.is_fast { (old self).fast } else { (old self).slow },
+    offset,
+    (place.address - offset) / @block_size,
+    bytes[..size],
+  )
+  spec shift = (place.address - offset) / @block_size
+  prove file.lies_at(offset, offset + size, @block_size, place.is_fast, shift)
+  prove every address: Int {
+    if is_touched(address - shift, offset, offset + size, @block_size) {
+      address
+        == if place.is_fast {
+          file.promoted.address(address - shift)
+        } else {
+          file.home.address(address - shift)
+        }
+    }
+  }
+
+  size
 }
 
 // Says whether there's room for a file to have this many bytes.
@@ -92,6 +151,14 @@ pub fn Storage.resize(edit self, edit file: Layout, size: Size) {
 
   claim @holds(file) and @spares_others(file, old self, old file)
   claim file.size == size
+  claim every block: Int, at: Int {
+    @block_byte(file, block, at)
+      == if block * @block_size + at < size {
+        (old self).block_byte(old file, block, at)
+      } else {
+        0
+      }
+  }
 
   had = file.size.ceil_div(@block_size)
   needs = size.ceil_div(@block_size)
@@ -108,7 +175,7 @@ fn Storage.grow(edit self, edit file: Layout, span: Span) {
   proved require @keeps(file) and file.has_blocks(span.start)
 
   claim @keeps(file) and @spares_others(file, old self, old file)
-  claim file.has_blocks(span.end) and file.size == old file.size
+  claim file.has_blocks(span.end) and @has_same_bytes(file, old self, old file)
 
   after_last = file.home.extents.last().map(extent => extent.on_device().end)
   file.home.insert_all(span.start, @slow_space.allocate(span.size(), after_last))
@@ -119,9 +186,21 @@ fn Storage.free(edit self, edit file: Layout, span: Span) {
 
   claim @keeps(file) and @spares_others(file, old self, old file)
   claim file.has_blocks(span.start) and file.size == old file.size
+  claim every block: Int, at: Int {
+    if block < span.start {
+      @block_byte(file, block, at) == (old self).block_byte(old file, block, at)
+    }
+  }
 
   _ = give_up(edit file.promoted, edit @fast_space, span)
-  for extent in give_up(edit file.home, edit @slow_space, span) {
+  homes = give_up(edit file.home, edit @slow_space, span)
+  for done, extent in homes {
+    invariant @slow.block_size == @block_size
+    invariant every address: Int, at: Int {
+      @slow.byte(address, at)
+        == if lie_on(homes[..done], address) { 0 } else { (old self).slow.byte(address, at) }
+    }
+
     @slow.discard(extent.on_device())
   }
 }
@@ -172,14 +251,13 @@ pub fn Storage.promote(edit self, edit file: Layout, span: Span) {
   proved require @holds(file)
 
   claim @holds(file) and @spares_others(file, old self, old file)
-  claim file.size == old file.size
+  claim @has_same_bytes(file, old self, old file)
+  claim every block: Int {
+    file.promoted.has(block) == ((old file).promoted.has(block) or span.has(block))
+  }
 
   file.promoted.insert_all(span.start, @fast_space.allocate(span.size()))
-  for extent in file.promoted.within(span) {
-    for home in file.home.within(extent.span) {
-      @slow.copy_to(home.on_device(), edit @fast, extent.address_of(home.span.start))
-    }
-  }
+  copy_blocks(edit @slow, file.home, edit @fast, file.promoted, span)
 }
 
 // Takes blocks off the fast device, and copies the dirty ones home.
@@ -187,14 +265,111 @@ pub fn Storage.demote(edit self, edit file: Layout, span: Span) {
   proved require @holds(file)
 
   claim @holds(file) and @spares_others(file, old self, old file)
-  claim file.size == old file.size
+  claim @has_same_bytes(file, old self, old file)
+  claim every block: Int {
+    file.promoted.has(block) == ((old file).promoted.has(block) and not span.has(block))
+  }
 
-  for extent in give_up(edit file.promoted, edit @fast_space, span) {
-    if extent.is_dirty {
-      for home in file.home.within(extent.span) {
-        source = Span.of_size(extent.address_of(home.span.start), home.span.size())
-        @fast.copy_to(source, edit @slow, home.address)
+  leaving = file.promoted.within(span)
+  for done, extent in leaving {
+    invariant @slow.block_size == @block_size and @fast.holds_the_same_as((old self).fast)
+    invariant every block: Int, at: Int {
+      if (any earlier in leaving[..done] { earlier.span.has(block) }) {
+        @slow.byte(file.home.address(block), at) == @fast.byte(file.promoted.address(block), at)
       }
+    }
+
+    invariant every address: Int, at: Int {
+      if (every block: Int {
+        not (span.has(block)
+          and file.promoted.slot(block).is_dirty
+          and file.home.address(block) == address)
+      }) {
+        @slow.byte(address, at) == (old self).slow.byte(address, at)
+      }
+    }
+
+    if extent.is_dirty {
+      copy_blocks(edit @fast, file.promoted, edit @slow, file.home, extent.span)
+    }
+  }
+
+  _ = give_up(edit file.promoted, edit @fast_space, span)
+}
+
+// Copies a span of a file from where one map has it to where another does.
+fn copy_blocks(
+  edit source: Device,
+  from: ExtentMap,
+  edit target: Device,
+  to: ExtentMap,
+  span: Span,
+) {
+  proved require is_one_to_one(to)
+  proved require every block: Int {
+    if span.has(block) { from.has(block) and to.has(block) }
+  }
+
+  claim source.holds_the_same_as(old source)
+  claim has_copied(target, old target, to, old source, from, span.start, span.end)
+
+  places = to.within(span)
+  for i, place in places {
+    invariant source.holds_the_same_as(old source)
+    invariant has_copied(
+      target,
+      old target,
+      to,
+      old source,
+      from,
+      span.start,
+      if i == 0 { span.start } else { places[i - 1].span.end },
+    )
+
+    parts = from.within(place.span)
+    for j, part in parts {
+      invariant source.holds_the_same_as(old source)
+      invariant has_copied(
+        target,
+        old target,
+        to,
+        old source,
+        from,
+        span.start,
+        if j == 0 { place.span.start } else { parts[j - 1].span.end },
+      )
+
+      prove part.span.start == if j == 0 { place.span.start } else { parts[j - 1].span.end } by {
+        prove from.has(if j == 0 { place.span.start } else { parts[j - 1].span.end })
+      }
+
+      spec shift = place.address - place.span.start
+      prove every block: Int {
+        if part.span.has(block) {
+          to.address(block) == block + shift
+            and from.address(block) == part.address + (block - part.span.start)
+        }
+      }
+
+      prove every address: Int {
+        if part.span.has(address - shift) { to.address(address - shift) == address }
+      }
+
+      spec before = target
+      source.copy_to(part.on_device(), edit target, place.address_of(part.span.start))
+      prove every block: Int, at: Int { source.byte(block, at) == (old source).byte(block, at) }
+      prove has_copied(target, before, to, old source, from, part.span.start, part.span.end)
+      proof copies_join(
+        target,
+        before,
+        old target,
+        to,
+        old source,
+        from,
+        span.start,
+        part.span.start,
+        part.span.end,
+      )
     }
   }
 }
@@ -203,6 +378,12 @@ pub fn Storage.demote(edit self, edit file: Layout, span: Span) {
 data Place { is_fast: Bool, address: Size, size: Size }
 
 fn Layout.locate(self, offset: Size, block_size: BlockSize) -> Place {
+  proved require @home.has(offset / block_size)
+
+  spec shift = (result.address - offset) / block_size
+  claim result.size > 0 and result.address == offset + shift * block_size
+  claim @lies_at(offset, offset + result.size, block_size, result.is_fast, shift)
+
   block = offset / block_size
   promoted = @promoted.at_or_after(block)
   if promoted is some(extent) and extent.span.start <= block {
