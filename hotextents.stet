@@ -63,6 +63,46 @@ pub type Volume {
 }
   // No block of either device has two owners, or is free while a file has it.
   claim are_sound(@files, @storage)
+  claim every id, _ in @files { id < @next_id }
+
+  // A call that's refused changes nothing.
+  claim every pub method {
+    if fails { identical(self, old self) }
+  }
+
+  // Only these calls change which files there are, or their bytes. So `migrate` never does.
+  claim every pub method except [create, remove, resize, write] {
+    every handle: Handle { @keeps(handle, old self) }
+  }
+
+pub spec fn Volume.has(self, handle: Handle) -> Bool { @files.has(handle.file) }
+
+// A file's size in bytes, which is 0 once it has been removed.
+pub spec fn Volume.length(self, handle: Handle) -> Int {
+  if @has(handle) { @files[handle.file].layout.size } else { 0 }
+}
+
+// A byte of a file, from whichever device has it. Those past the file's end are zeros.
+pub spec fn Volume.byte(self, handle: Handle, offset: Int) -> u8 {
+  if @has(handle) { @storage.byte(@files[handle.file].layout, offset) } else { 0 }
+}
+
+// The handle's file is just as it was, or else is still missing.
+pub spec fn Volume.keeps(self, handle: Handle, before: Volume) -> Bool {
+  @has(handle) == before.has(handle)
+    and @length(handle) == before.length(handle)
+    and every offset: Size { @byte(handle, offset) == before.byte(handle, offset) }
+}
+
+pub spec fn Volume.keeps_all_but(self, handle: Handle, before: Volume) -> Bool {
+  every other: Handle { other.file == handle.file or @keeps(other, before) }
+}
+
+// There are enough free blocks for the file to have this many bytes.
+pub spec fn Volume.fits(self, handle: Handle, size: Int) -> Bool {
+  size.ceil_div(@storage.block_size) - @length(handle).ceil_div(@storage.block_size)
+    <= @storage.slow_space.available
+}
 
 pub fn Volume.new(options: Options) -> Volume {
   claim result.migrator.allowance.per_day == options.daily_blocks
@@ -94,6 +134,14 @@ pub fn Volume.advance(edit self, elapsed: Duration) {
 
 // Makes an empty file, and opens it.
 pub fn Volume.create(edit self, name: Str) -> Handle fails Error {
+  claim fails == (old @ids).has(name)
+  claim if succeeds {
+    not (old self).has(result)
+      and @has(result)
+      and @length(result) == 0
+      and @keeps_all_but(result, old self)
+  }
+
   if @ids.has(name) { fail :already_exists }
 
   id = @next_id
@@ -108,6 +156,12 @@ pub fn Volume.open(self, name: Str) -> Handle fails Error {
 }
 
 pub fn Volume.remove(edit self, name: Str) fails Error {
+  claim if succeeds {
+    (old self).open(name) returns removed
+      and not @has(removed)
+      and @keeps_all_but(removed, old self)
+  }
+
   handle = @open(name)
   @resize(handle, 0)
   @files.swap_remove(handle.file)
@@ -129,12 +183,26 @@ pub fn Volume.names(self) -> List<Text> { @ids.keys().sorted() }
 
 // Returns a file's size in bytes.
 pub fn Volume.size(self, handle: Handle) -> Size fails Error {
+  claim if @has(handle) { succeeds and result == @length(handle) } else { fails :not_found }
+
   file = @files.get(handle.file) else fail :not_found
   file.layout.size
 }
 
 // Cuts a file short, or adds zeros to it. The zeros take up blocks, but none of your memory.
 pub fn Volume.resize(edit self, handle: Handle, size: Size) fails Error {
+  claim succeeds == ((old self).has(handle) and (old self).fits(handle, size))
+  claim @keeps_all_but(handle, old self)
+  claim if succeeds { @has(handle) and @length(handle) == size }
+
+  // What's cut off is gone for good, and what's added is zeros.
+  claim if succeeds {
+    every at: Size {
+      @byte(handle, at)
+        == if at < min(size, (old self).length(handle)) { (old self).byte(handle, at) } else { 0 }
+    }
+  }
+
   edit file = @files.get(handle.file) else fail :not_found
   if not @storage.has_room(file.layout, size) { fail :no_space }
 
@@ -152,6 +220,24 @@ pub fn Volume.resize(edit self, handle: Handle, size: Size) fails Error {
 
 // Writes all of the bytes, or none. The file grows if it has to, with zeros in any gap.
 pub fn Volume.write(edit self, handle: Handle, offset: Size, bytes: [u8]) fails Error {
+  spec had = (old self).length(handle)
+  spec new_size = if bytes.is_empty() { had } else { max(had, offset + bytes.size) }
+  claim succeeds == ((old self).has(handle) and (old self).fits(handle, new_size))
+  claim @keeps_all_but(handle, old self)
+  claim if succeeds { @has(handle) and @length(handle) == new_size }
+  claim if succeeds {
+    every at: Size {
+      @byte(handle, at)
+        == if offset <= at < offset + bytes.size {
+          bytes[at - offset]
+        } else if at < had {
+          (old self).byte(handle, at)
+        } else {
+          0
+        }
+    }
+  }
+
   edit file = @files.get(handle.file) else fail :not_found
   if bytes.is_empty() { return }
 
@@ -168,6 +254,17 @@ pub fn Volume.write(edit self, handle: Handle, offset: Size, bytes: [u8]) fails 
 // Returns `size` bytes, or fewer if the file ends first.
 pub fn Volume.read(edit self, edit handle: Handle, offset: Size, size: Size) -> List<u8>
     fails Error {
+  claim succeeds == (old self).has(handle)
+  claim if succeeds {
+    result.size == ((old self).length(handle) - offset).clamp(0, size)
+  }
+
+  claim if succeeds {
+    every i, byte in result { byte == (old self).byte(handle, offset + i) }
+  }
+
+  claim handle.file == old handle.file
+
   var bytes = List.filled((@size(handle) - offset).clamp(0, size), u8(0))
   _ = @read_into(edit handle, offset, edit bytes)
   bytes
@@ -177,6 +274,17 @@ pub fn Volume.read(edit self, edit handle: Handle, offset: Size, size: Size) -> 
 // first.
 pub fn Volume.read_into(edit self, edit handle: Handle, offset: Size, edit out: [u8]) -> Size
     fails Error {
+  claim succeeds == (old self).has(handle)
+  claim if succeeds {
+    result == ((old self).length(handle) - offset).clamp(0, out.size)
+  }
+
+  claim every i, byte in out {
+    byte == if succeeds and i < result { (old self).byte(handle, offset + i) } else { (old out)[i] }
+  }
+
+  claim handle.file == old handle.file
+
   edit file = @files.get(handle.file) else fail :not_found
   size = min(out.size, file.layout.size - offset)
   if size <= 0 { return 0 }

@@ -26,7 +26,19 @@ pub spec fn are_sound(files: Files, storage: Storage) -> Bool {
     }
 }
 
-// A change to one file that spares the others leaves all of them sound.
+// A file is there now if it was before, and has the same bytes.
+pub spec fn is_kept(id: Int, files: Files, storage: Storage, were: Files, before: Storage) -> Bool {
+  files.has(id) == were.has(id)
+    and (not files.has(id) or storage.has_same_bytes(files[id].layout, before, were[id].layout))
+}
+
+pub spec fn are_kept(files: Files, storage: Storage, were: Files, before: Storage) -> Bool {
+  storage.block_size == before.block_size
+    and every id: Int { is_kept(id, files, storage, were, before) }
+}
+
+// A change to one file that spares the others leaves all of them sound, and the others as they
+// were.
 pub proof fn one_file_changed(
   files: Files,
   storage: Storage,
@@ -40,10 +52,12 @@ pub proof fn one_file_changed(
   require storage.spares_others(files[id].layout, before, were[id].layout)
 
   claim are_sound(files, storage)
+  claim every other: Int { other == id or is_kept(other, files, storage, were, before) }
 
   prove every other: Int {
     if other != id and were.has(other) {
       storage.holds(were[other].layout)
+        and storage.has_same_bytes(were[other].layout, before, were[other].layout)
         and files[id].layout.is_apart_from(were[other].layout)
         and were[other].layout.is_apart_from(files[id].layout)
     }

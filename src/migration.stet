@@ -6,7 +6,7 @@
 import ./allowance { Allowance }
 import ./blocks { Span }
 import ./costs { Costs, Move, Piece }
-import ./files { Files, are_sound, one_file_changed }
+import ./files { Files, are_kept, are_sound, one_file_changed }
 import ./heat { HeatMap }
 import ./planner { Planner, Resident }
 import ./runs { Run }
@@ -51,7 +51,7 @@ pub fn Migrator.run(
 ) -> Progress {
   proved require are_sound(files, storage)
 
-  claim are_sound(files, storage)
+  claim are_sound(files, storage) and are_kept(files, storage, old files, old storage)
   claim result.copied <= max_blocks
   claim @allowance.spent == old @allowance.spent + result.copied
   claim @allowance.is_same_day_as(old @allowance)
@@ -64,7 +64,7 @@ pub fn Migrator.run(
   current = heat_map.runs()
   var planner = Planner(@costs, candidates(current, files), residents(current, files))
   while copied < budget {
-    invariant are_sound(files, storage)
+    invariant are_sound(files, storage) and are_kept(files, storage, old files, old storage)
 
     move = planner.next(storage.fast_space.available, @allowance.left()) else break
     @job = Job(move)
@@ -81,14 +81,14 @@ fn Migrator.resume(edit self, edit storage: Storage, edit files: Files, budget: 
   proved require budget <= @allowance.left()
   proved require are_sound(files, storage)
 
-  claim are_sound(files, storage)
+  claim are_sound(files, storage) and are_kept(files, storage, old files, old storage)
   claim result <= budget
   claim @allowance.spent == old @allowance.spent + result
   claim @allowance.is_same_day_as(old @allowance)
 
   var copied = 0
   while copied < budget {
-    invariant are_sound(files, storage)
+    invariant are_sound(files, storage) and are_kept(files, storage, old files, old storage)
 
     var job = @job.take() else break
     wanted = min(job.incoming.size(), budget - copied)
@@ -122,7 +122,7 @@ fn Migrator.resume(edit self, edit storage: Storage, edit files: Files, budget: 
 
 fn promote(edit storage: Storage, edit files: Files, id: Int, span: Span) {
   proved require are_sound(files, storage)
-  claim are_sound(files, storage)
+  claim are_sound(files, storage) and are_kept(files, storage, old files, old storage)
 
   storage.promote(edit files[id].layout, span)
   proof one_file_changed(files, storage, old files, old storage, id)
@@ -130,7 +130,7 @@ fn promote(edit storage: Storage, edit files: Files, id: Int, span: Span) {
 
 fn demote(edit storage: Storage, edit files: Files, id: Int, span: Span) {
   proved require are_sound(files, storage)
-  claim are_sound(files, storage)
+  claim are_sound(files, storage) and are_kept(files, storage, old files, old storage)
 
   storage.demote(edit files[id].layout, span)
   proof one_file_changed(files, storage, old files, old storage, id)
