@@ -104,6 +104,33 @@ pub spec fn Volume.fits(self, handle: Handle, size: Int) -> Bool {
     <= @storage.slow_space.available
 }
 
+// A read at this offset is a new handle's first in a pass, or the next in that pass, and the file
+// has had at most one other pass in the period.
+pub spec fn Volume.is_lone_pass(self, handle: Handle, offset: Int) -> Bool {
+  @files.get(handle.file) is some(file)
+    and is_lone_pass(file, handle, offset, @heat_map.now.period, @storage.block_size)
+}
+
+spec fn is_lone_pass(
+  file: File,
+  handle: Handle,
+  offset: Int,
+  period: Size,
+  block_size: BlockSize,
+) -> Bool {
+  match handle.pass {
+    none => offset == 0 and file.passes.has_room(period)
+    some(pass) => handle.last_read is some(last)
+      and offset == last.offset + last.size
+      and file.passes.holds_back(pass, offset.ceil_div(block_size))
+  }
+}
+
+// Migration has just the same counts to go by, and the same move under way.
+pub spec fn Volume.has_same_heat(self, before: Volume) -> Bool {
+  identical(@heat_map, before.heat_map) and identical(@migrator, before.migrator)
+}
+
 pub fn Volume.new(options: Options) -> Volume {
   claim result.migrator.allowance.per_day == options.daily_blocks
   claim result.heat_map.max_records == options.max_heat_records
@@ -265,6 +292,11 @@ pub fn Volume.read(edit self, edit handle: Handle, offset: Size, size: Size) -> 
 
   claim handle.file == old handle.file
 
+  // A lone pass leaves nothing for migration to act on.
+  claim if (old self).is_lone_pass(old handle, offset) {
+    succeeds and @has_same_heat(old self) and @is_lone_pass(handle, offset + result.size)
+  }
+
   var bytes = List.filled((@size(handle) - offset).clamp(0, size), u8(0))
   _ = @read_into(edit handle, offset, edit bytes)
   bytes
@@ -284,6 +316,11 @@ pub fn Volume.read_into(edit self, edit handle: Handle, offset: Size, edit out: 
   }
 
   claim handle.file == old handle.file
+
+  // A lone pass leaves nothing for migration to act on.
+  claim if (old self).is_lone_pass(old handle, offset) {
+    succeeds and @has_same_heat(old self) and @is_lone_pass(handle, offset + result)
+  }
 
   edit file = @files.get(handle.file) else fail :not_found
   size = min(out.size, file.layout.size - offset)
@@ -309,6 +346,12 @@ fn count_read(
   bytes: ByteRange,
   block_size: BlockSize,
 ) {
+  claim identical(file.layout, old file.layout) and handle.file == old handle.file
+  claim if is_lone_pass(old file, old handle, bytes.offset, old heat_map.now.period, block_size) {
+    identical(heat_map, old heat_map)
+      and is_lone_pass(file, handle, bytes.offset + bytes.size, heat_map.now.period, block_size)
+  }
+
   if handle.pass is some(pass)
       and handle.last_read is some(last)
       and not pass.includes(bytes, last, heat_map.now, block_size) {

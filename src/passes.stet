@@ -113,6 +113,30 @@ pub type Passes {
   oldest_open: Int = 0,
 }
 
+// A pass that begins in this period won't be counted, since it's at most the second.
+pub spec fn Passes.has_room(self, period: Size) -> Bool {
+  uncounted = @recent[period % 2]
+  uncounted.period != period or (not uncounted.is_busy and uncounted.second is none)
+}
+
+// The pass isn't being counted, and won't be if it goes on from this block.
+pub spec fn Passes.holds_back(self, pass: Pass, block: Int) -> Bool {
+  period = pass.progress.began.period
+  uncounted = @recent[period % 2]
+  @has_room(period)
+    or (not uncounted.is_busy
+      and (is_behind(uncounted.first, pass, block) or is_behind(uncounted.second, pass, block)))
+}
+
+spec fn is_behind(known: Pass?, pass: Pass, block: Int) -> Bool {
+  known is some(earlier) and earlier.number == pass.number and earlier.progress.blocks <= block
+}
+
+// No pass is remembered that began after this period.
+pub spec fn Passes.end_by(self, period: Int) -> Bool {
+  every uncounted in @recent { uncounted.period <= period }
+}
+
 pub fn Passes.new() -> Passes { Passes {} }
 
 pub fn Passes.begin(edit self, now: Time, file_size: Size) -> Pass {
@@ -128,6 +152,11 @@ pub fn Passes.advance(edit self, edit pass: Pass, visit: Visit) -> Counted {
       earlier.period == pass.progress.began.period
         and counted.span.end <= max(reach(earlier.first), reach(earlier.second))
     }
+  }
+
+  // A pass that's held back stays so, however far it goes.
+  claim if (old self).holds_back(old pass, visit.span.start) {
+    result.held_back is none and result.visit is none and @holds_back(pass, visit.span.end)
   }
 
   pass.progress.blocks = visit.span.end
