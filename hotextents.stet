@@ -53,6 +53,10 @@ Error is Shown {
 // its own.
 pub type Handle { file: Int, last_read: ByteRange? = none, pass: Pass? = none }
 
+pub spec fn Handle.is_for_the_file_of(self, other: Handle) -> Bool { @file == other.file }
+
+pub spec fn Handle.is_new(self) -> Bool { @last_read is none and @pass is none }
+
 pub type Volume {
   storage: Storage,
   heat_map: HeatMap,
@@ -95,7 +99,7 @@ pub spec fn Volume.keeps(self, handle: Handle, before: Volume) -> Bool {
 }
 
 pub spec fn Volume.keeps_all_but(self, handle: Handle, before: Volume) -> Bool {
-  every other: Handle { other.file == handle.file or @keeps(other, before) }
+  every other: Handle { other.is_for_the_file_of(handle) or @keeps(other, before) }
 }
 
 // There are enough free blocks for the file to have this many bytes.
@@ -126,6 +130,29 @@ spec fn is_lone_pass(
   }
 }
 
+// Nothing that the file or the handle has begun can crowd a pass in a period after this one.
+pub spec fn Volume.has_room_after(self, handle: Handle, period: Int) -> Bool {
+  @files.get(handle.file) is some(file) and has_room_after(file, handle, period)
+}
+
+spec fn has_room_after(file: File, handle: Handle, period: Int) -> Bool {
+  file.passes.has_room_after(period)
+    and (handle.pass is none
+      or (handle.pass is some(pass) and pass.progress.began.period <= period))
+}
+
+// The time since the volume was made, in microseconds and in whole periods of 12 hours.
+pub spec fn Volume.micros(self) -> Int { @heat_map.now.micros() }
+
+pub spec fn Volume.period(self) -> Int {
+  claim result == @micros() / 43_200_000_000
+
+  @heat_map.now.period
+}
+
+// There are no heat records, and no move is under way.
+pub spec fn Volume.is_cold(self) -> Bool { @heat_map.is_empty() and not @migrator.is_moving() }
+
 // Migration has just the same counts to go by, and the same move under way.
 pub spec fn Volume.has_same_heat(self, before: Volume) -> Bool {
   identical(@heat_map, before.heat_map) and identical(@migrator, before.migrator)
@@ -155,6 +182,10 @@ pub fn Volume.new(options: Options) -> Volume {
 pub fn Volume.advance(edit self, elapsed: Duration) {
   require elapsed >= 0s
 
+  claim @micros() == (old self).micros() + elapsed.micros()
+  claim if (old self).is_cold() { @is_cold() }
+  claim identical(@files, old @files) and identical(@storage, old @storage)
+
   @heat_map.decay(elapsed)
   @migrator.advance(elapsed)
 }
@@ -179,6 +210,9 @@ pub fn Volume.create(edit self, name: Str) -> Handle fails Error {
 }
 
 pub fn Volume.open(self, name: Str) -> Handle fails Error {
+  claim succeeds == @ids.has(name)
+  claim if succeeds { result.is_new() and result.file == @ids[name] }
+
   Handle { file: @ids.get(name) else fail :not_found }
 }
 
@@ -290,11 +324,19 @@ pub fn Volume.read(edit self, edit handle: Handle, offset: Size, size: Size) -> 
     every i, byte in result { byte == (old self).byte(handle, offset + i) }
   }
 
-  claim handle.file == old handle.file
+  claim handle.is_for_the_file_of(old handle)
 
   // A lone pass leaves nothing for migration to act on.
   claim if (old self).is_lone_pass(old handle, offset) {
     succeeds and @has_same_heat(old self) and @is_lone_pass(handle, offset + result.size)
+  }
+
+  claim every period: Int {
+    if (old self).is_lone_pass(old handle, offset)
+        and (old self).has_room_after(old handle, period)
+        and (offset > 0 or @period() <= period) {
+      @has_room_after(handle, period)
+    }
   }
 
   var bytes = List.filled((@size(handle) - offset).clamp(0, size), u8(0))
@@ -315,11 +357,19 @@ pub fn Volume.read_into(edit self, edit handle: Handle, offset: Size, edit out: 
     byte == if succeeds and i < result { (old self).byte(handle, offset + i) } else { (old out)[i] }
   }
 
-  claim handle.file == old handle.file
+  claim handle.is_for_the_file_of(old handle)
 
   // A lone pass leaves nothing for migration to act on.
   claim if (old self).is_lone_pass(old handle, offset) {
     succeeds and @has_same_heat(old self) and @is_lone_pass(handle, offset + result)
+  }
+
+  claim every period: Int {
+    if (old self).is_lone_pass(old handle, offset)
+        and (old self).has_room_after(old handle, period)
+        and (offset > 0 or @period() <= period) {
+      @has_room_after(handle, period)
+    }
   }
 
   edit file = @files.get(handle.file) else fail :not_found
@@ -350,6 +400,14 @@ fn count_read(
   claim if is_lone_pass(old file, old handle, bytes.offset, old heat_map.now.period, block_size) {
     identical(heat_map, old heat_map)
       and is_lone_pass(file, handle, bytes.offset + bytes.size, heat_map.now.period, block_size)
+  }
+
+  claim every period: Int {
+    if is_lone_pass(old file, old handle, bytes.offset, old heat_map.now.period, block_size)
+        and has_room_after(old file, old handle, period)
+        and (bytes.offset > 0 or heat_map.now.period <= period) {
+      has_room_after(file, handle, period)
+    }
   }
 
   if handle.pass is some(pass)
@@ -420,6 +478,15 @@ pub fn Volume.migrate(edit self, max_blocks: Size) -> Migration {
   claim result.copied_blocks <= max_blocks
   claim @stats().copied_today == (old self).stats().copied_today + result.copied_blocks
   claim @stats().copied_today <= old @migrator.allowance.per_day
+
+  // With no heat, there's nothing to do.
+  claim if (old self).is_cold() {
+    result.copied_blocks == 0
+      and @is_cold()
+      and @micros() == (old self).micros()
+      and identical(@files, old @files)
+      and identical(@storage, old @storage)
+  }
 
   progress = @migrator.run(edit @storage, edit @files, edit @heat_map, max_blocks)
   begun = progress.begun.map(move => {

@@ -49,6 +49,8 @@ pub fn HeatMap.record_count(self) -> Int {
   @settled.size + @log.size
 }
 
+pub spec fn HeatMap.is_empty(self) -> Bool { @settled.is_empty() and @log.is_empty() }
+
 // Counts a read that's no part of a pass.
 pub fn HeatMap.record(edit self, file: Int, visit: Visit) {
   @append(Tally.ordinary.key(file), visit.span, visit.heat())
@@ -105,6 +107,9 @@ fn HeatMap.append(edit self, key: Int, span: Span, counts: Heat) {
 pub fn HeatMap.decay(edit self, elapsed: Duration) {
   require elapsed >= 0s
 
+  claim @now.micros() == (old @now).micros() + elapsed.micros()
+  claim if (old self).is_empty() { @is_empty() }
+
   before = @now.period
   @now = @now.after(elapsed)
   @weight *= @growth(elapsed)
@@ -132,6 +137,8 @@ fn cut_off(edit records: List<Run>, file: Int, start: Size) {
 // Returns a tidy list of runs with their counts as they are now, split only where their use
 // differs.
 pub fn HeatMap.runs(self) -> List<Run> {
+  claim if @is_empty() { result.is_empty() }
+
   var all = @current()
   joining.join_alike(edit all, @sequential_weight)
   all
@@ -150,7 +157,12 @@ pub fn HeatMap.runs_with(self, file: Int, passes: [Progress]) -> List<Run> {
 }
 
 // Folds the log into the sorted records.
-pub fn HeatMap.settle(edit self) { @keep(@records()) }
+pub fn HeatMap.settle(edit self) {
+  claim @now == old @now
+  claim if (old self).is_empty() { @is_empty() }
+
+  @keep(@records())
+}
 
 fn HeatMap.keep(edit self, take all: List<Run>) {
   joining.shrink(edit all, @max_records / 2, @sequential_weight)

@@ -15,6 +15,8 @@ const max_rounds = 32
 // Joins the runs of a tidy list that differ by no more than chance would explain.
 // `sequential_weight` is the time that a sequential read takes, as a fraction of a random one's.
 pub fn join_alike(edit runs: List<Run>, sequential_weight: F64) {
+  claim runs.size <= old runs.size
+
   var losses = List<F64?>.filled(runs.size, none)
   for _ in 0..max_rounds {
     for at in 0..runs.size {
@@ -30,7 +32,7 @@ pub fn join_alike(edit runs: List<Run>, sequential_weight: F64) {
 // Shrinks a tidy list to a limit, by giving up the detail that says least. Runs of different files
 // are never joined, so a file's only run may be forgotten instead.
 pub fn shrink(edit runs: List<Run>, limit: Size, sequential_weight: F64) {
-  claim runs.size <= limit
+  claim runs.size <= min(limit, old runs.size)
 
   var losses = List<F64?>.filled(runs.size, none), ranked = List<F64>()
   while runs.size > limit {

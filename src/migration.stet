@@ -56,6 +56,16 @@ pub fn Migrator.run(
   claim @allowance.spent == old @allowance.spent + result.copied
   claim @allowance.is_same_day_as(old @allowance)
 
+  spec is_cold = (old heat_map).is_empty() and old @job is none
+  claim if is_cold {
+    result.copied == 0
+      and @job is none
+      and heat_map.is_empty()
+      and heat_map.now == old heat_map.now
+      and identical(files, old files)
+      and identical(storage, old storage)
+  }
+
   budget = min(max_blocks, @allowance.left())
   var copied = @resume(edit storage, edit files, budget), begun = List<Move>()
   if copied == budget { return Progress { copied, begun } }
@@ -65,6 +75,13 @@ pub fn Migrator.run(
   var planner = Planner(@costs, candidates(current, files), residents(current, files))
   while copied < budget {
     invariant are_sound(files, storage) and are_kept(files, storage, old files, old storage)
+    invariant if is_cold {
+      planner.is_done()
+        and copied == 0
+        and @job is none
+        and identical(files, old files)
+        and identical(storage, old storage)
+    }
 
     move = planner.next(storage.fast_space.available, @allowance.left()) else break
     @job = Job(move)
@@ -85,10 +102,19 @@ fn Migrator.resume(edit self, edit storage: Storage, edit files: Files, budget: 
   claim result <= budget
   claim @allowance.spent == old @allowance.spent + result
   claim @allowance.is_same_day_as(old @allowance)
+  claim if old @job is none {
+    result == 0 and @job is none and identical(files, old files) and identical(storage, old storage)
+  }
 
   var copied = 0
   while copied < budget {
     invariant are_sound(files, storage) and are_kept(files, storage, old files, old storage)
+    invariant if old @job is none {
+      copied == 0
+        and @job is none
+        and identical(files, old files)
+        and identical(storage, old storage)
+    }
 
     var job = @job.take() else break
     wanted = min(job.incoming.size(), budget - copied)

@@ -132,9 +132,11 @@ spec fn is_behind(known: Pass?, pass: Pass, block: Int) -> Bool {
   known is some(earlier) and earlier.number == pass.number and earlier.progress.blocks <= block
 }
 
-// No pass is remembered that began after this period.
-pub spec fn Passes.end_by(self, period: Int) -> Bool {
-  every uncounted in @recent { uncounted.period <= period }
+// Every period after this one has room.
+pub spec fn Passes.has_room_after(self, period: Int) -> Bool {
+  every uncounted in @recent {
+    uncounted.period <= period or (not uncounted.is_busy and uncounted.second is none)
+  }
 }
 
 pub fn Passes.new() -> Passes { Passes {} }
@@ -157,6 +159,14 @@ pub fn Passes.advance(edit self, edit pass: Pass, visit: Visit) -> Counted {
   // A pass that's held back stays so, however far it goes.
   claim if (old self).holds_back(old pass, visit.span.start) {
     result.held_back is none and result.visit is none and @holds_back(pass, visit.span.end)
+  }
+
+  // It takes no room in any later period.
+  claim pass.progress.began == old pass.progress.began
+  claim every after: Int {
+    if (old self).has_room_after(after) and pass.progress.began.period <= after {
+      @has_room_after(after)
+    }
   }
 
   pass.progress.blocks = visit.span.end

@@ -18,12 +18,16 @@ pub type Planner {
   dirty: List<Resident>,
 }
 
+pub spec fn Planner.is_done(self) -> Bool { @candidates.is_empty() }
+
 // `candidates` are runs on the slow device.
 pub fn Planner.new(
   costs: Costs,
   take candidates: List<Run>,
   take residents: List<Resident>,
 ) -> Planner {
+  claim if (old candidates).is_empty() { result.is_done() }
+
   candidates.retain(run => Move.approve(incoming(costs, run), []) is not none)
   if candidates.is_empty() { residents.clear() }
 
@@ -37,6 +41,8 @@ pub fn Planner.new(
 // Returns the best move that fits in `free` blocks plus those that it displaces, and that copies no
 // more than `allowance` blocks. A run that's too large is moved in part.
 pub fn Planner.next(edit self, free: Size, allowance: Size) -> Move? {
+  claim if (old self).is_done() { result is none }
+
   while @candidates.pop() is some(candidate) {
     // Copying a dirty resident home takes a seek, however little of it goes. A small run may not
     // pay for that, and mustn't then lose the clean blocks to one that saves less.

@@ -40,6 +40,8 @@ pub fn covering(runs: [Run], file: Int, span: Span) -> List<Run> {
 
 // Adds up runs that may overlap and be in any order, and returns a tidy list.
 pub fn sum(runs: [Run]) -> List<Run> {
+  claim if runs.is_empty() { result.is_empty() }
+
   if runs.size <= 1 { return runs.list() }
 
   half = runs.size / 2
@@ -58,6 +60,8 @@ pub fn greater(left: [Run], right: [Run]) -> List<Run> {
 
 // A run is split wherever one of the other list starts or ends inside it.
 fn merge(left: [Run], right: [Run], combine: fn(Heat, Heat) -> Heat) -> List<Run> {
+  claim if left.is_empty() and right.is_empty() { result.is_empty() }
+
   var out = List<Run>(), a = Cursor(left), b = Cursor(right)
   out.reserve(left.size + right.size)
   while a.head is some(x) and b.head is some(y) {
