@@ -3,6 +3,8 @@
 
 pub module
 
+part terms
+
 import ./src/blocks
 import ./src/costs { Costs, Piece }
 import ./src/device { Device }
@@ -53,10 +55,6 @@ Error is Shown {
 // its own.
 pub type Handle { file: Int, last_read: ByteRange? = none, pass: Pass? = none }
 
-pub spec fn Handle.is_for_the_file_of(self, other: Handle) -> Bool { @file == other.file }
-
-pub spec fn Handle.is_new(self) -> Bool { @last_read is none and @pass is none }
-
 pub type Volume {
   storage: Storage,
   heat_map: HeatMap,
@@ -78,85 +76,6 @@ pub type Volume {
   claim every pub method except [create, remove, resize, write] {
     every handle: Handle { @keeps(handle, old self) }
   }
-
-pub spec fn Volume.has(self, handle: Handle) -> Bool { @files.has(handle.file) }
-
-// A file's size in bytes, which is 0 once it has been removed.
-pub spec fn Volume.length(self, handle: Handle) -> Int {
-  if @has(handle) { @files[handle.file].layout.size } else { 0 }
-}
-
-// A byte of a file, from whichever device has it. Those past the file's end are zeros.
-pub spec fn Volume.byte(self, handle: Handle, offset: Int) -> u8 {
-  if @has(handle) { @storage.byte(@files[handle.file].layout, offset) } else { 0 }
-}
-
-// The handle's file is just as it was, or else is still missing.
-pub spec fn Volume.keeps(self, handle: Handle, before: Volume) -> Bool {
-  @has(handle) == before.has(handle)
-    and @length(handle) == before.length(handle)
-    and every offset: Size { @byte(handle, offset) == before.byte(handle, offset) }
-}
-
-pub spec fn Volume.keeps_all_but(self, handle: Handle, before: Volume) -> Bool {
-  every other: Handle { other.is_for_the_file_of(handle) or @keeps(other, before) }
-}
-
-// There are enough free blocks for the file to have this many bytes.
-pub spec fn Volume.fits(self, handle: Handle, size: Int) -> Bool {
-  size.ceil_div(@storage.block_size) - @length(handle).ceil_div(@storage.block_size)
-    <= @storage.slow_space.available
-}
-
-// A read at this offset is a new handle's first in a pass, or the next in that pass, and the file
-// has had at most one other pass in the period.
-pub spec fn Volume.is_lone_pass(self, handle: Handle, offset: Int) -> Bool {
-  @files.get(handle.file) is some(file)
-    and is_lone_pass(file, handle, offset, @heat_map.now.period, @storage.block_size)
-}
-
-spec fn is_lone_pass(
-  file: File,
-  handle: Handle,
-  offset: Int,
-  period: Size,
-  block_size: BlockSize,
-) -> Bool {
-  match handle.pass {
-    none => offset == 0 and file.passes.has_room(period)
-    some(pass) => handle.last_read is some(last)
-      and offset == last.offset + last.size
-      and file.passes.holds_back(pass, offset.ceil_div(block_size))
-  }
-}
-
-// Nothing that the file or the handle has begun can crowd a pass in a period after this one.
-pub spec fn Volume.has_room_after(self, handle: Handle, period: Int) -> Bool {
-  @files.get(handle.file) is some(file) and has_room_after(file, handle, period)
-}
-
-spec fn has_room_after(file: File, handle: Handle, period: Int) -> Bool {
-  file.passes.has_room_after(period)
-    and (handle.pass is none
-      or (handle.pass is some(pass) and pass.progress.began.period <= period))
-}
-
-// The time since the volume was made, in microseconds and in whole periods of 12 hours.
-pub spec fn Volume.micros(self) -> Int { @heat_map.now.micros() }
-
-pub spec fn Volume.period(self) -> Int {
-  claim result == @micros() / 43_200_000_000
-
-  @heat_map.now.period
-}
-
-// There are no heat records, and no move is under way.
-pub spec fn Volume.is_cold(self) -> Bool { @heat_map.is_empty() and not @migrator.is_moving() }
-
-// Migration has just the same counts to go by, and the same move under way.
-pub spec fn Volume.has_same_heat(self, before: Volume) -> Bool {
-  identical(@heat_map, before.heat_map) and identical(@migrator, before.migrator)
-}
 
 pub fn Volume.new(options: Options) -> Volume {
   claim result.migrator.allowance.per_day == options.daily_blocks
