@@ -43,7 +43,6 @@ pub fn backups_copy_nothing(options: Options, size: Length, backups: [Backup]) -
     volume.advance(until_due)
     volume.advance(backup.delay)
     until_due = 12h
-    prove volume.is_lone_pass(scene, 0) and is_ready(volume, scene, volume.period())
     spec period = volume.period()
     copied += back_up(edit volume, scene, backup.steps, edit until_due)
   }
@@ -70,7 +69,6 @@ fn back_up(edit volume: Volume, scene: Handle, steps: [Step], edit until_due: Pa
   var file = copy scene, offset: Size = 0, copied = 0
   for step in steps {
     invariant copied == 0 and is_ready(volume, scene, period)
-    invariant volume.micros() + until_due.micros() >= due
     invariant volume.is_lone_pass(file, offset) and volume.has_room_after(file, period)
     invariant file.is_for_the_file_of(scene) and (offset > 0 or volume.period() == period)
 

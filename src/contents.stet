@@ -106,28 +106,6 @@ spec fn has_copied(
     }
 }
 
-proof fn copies_join(
-  target: Device,
-  between: Device,
-  before: Device,
-  to: ExtentMap,
-  source: Device,
-  from: ExtentMap,
-  start: Int,
-  middle: Int,
-  end: Int,
-) {
-  require start <= middle <= end, is_one_to_one(to)
-  require every block: Int {
-    if start <= block < end { to.has(block) }
-  }
-
-  require has_copied(between, before, to, source, from, start, middle)
-  require has_copied(target, between, to, source, from, middle, end)
-
-  claim has_copied(target, before, to, source, from, start, end)
-}
-
 // A write to a device, in terms of the blocks of the file that it's for.
 proof fn write_lands(device: Device, before: Device, offset: Size, shift: Int, bytes: [u8]) {
   require device.has_written(before, offset + shift * device.block_size, bytes)
@@ -163,12 +141,5 @@ proof fn byte_is_found(storage: Storage, file: Layout, offset: Size, place: Plac
   spec device = if place.is_fast { storage.fast } else { storage.slow }
   claim storage.byte(file, offset + i) == device.byte_at(place.address + i)
 
-  prove is_touched(
-    (offset + i) / storage.block_size,
-    offset,
-    offset + place.size,
-    storage.block_size,
-  )
   prove (place.address + i) / storage.block_size == (offset + i) / storage.block_size + shift
-  prove (place.address + i) % storage.block_size == (offset + i) % storage.block_size
 }

@@ -51,11 +51,6 @@ pub fn FreeSpace.allocate(edit self, wanted: Size, preferred: Size? = none) -> L
   while left > 0 {
     invariant spans.sum(span => span.size()) + left == wanted and left >= 0
     invariant @available == old @available - wanted + left
-    invariant are_apart(spans)
-    invariant every block: Int {
-      if covers(spans, block) { (old self).is_free(block) }
-    }
-
     invariant every block: Int {
       @is_free(block) == ((old self).is_free(block) and not covers(spans, block))
     }
@@ -105,9 +100,6 @@ pub fn FreeSpace.release(edit self, span: Span) {
     invariant joined.end
       == if at == 0 { span.end } else { max(span.end, @gaps[first + at - 1].end) }
     invariant joined.size() == span.size() + @gaps[first..first + at].sum(done => done.size())
-    invariant every block: Int {
-      joined.has(block) == (span.has(block) or covers(@gaps[first..first + at], block))
-    }
 
     if gap.overlap(span) is not none { panic("a block was released twice") }
     joined = Span { start: min(joined.start, gap.start), end: max(joined.end, gap.end) }

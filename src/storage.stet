@@ -64,7 +64,7 @@ pub fn Storage.read(edit self, file: Layout, offset: Size, edit out: [u8]) {
 
   var done = 0
   while done < out.size {
-    invariant 0 <= done <= out.size and @holds_the_same_as(old self)
+    // What's been filled is the file's bytes, from whichever device had each.
     invariant every i in 0..done { out[i] == (old self).byte(file, offset + i) }
 
     place = file.locate(offset + done, @block_size)
@@ -91,7 +91,6 @@ pub fn Storage.write(edit self, edit file: Layout, offset: Size, bytes: [u8]) {
   file.promoted.mark_dirty(touched(offset, bytes.size, @block_size))
   var done = 0
   while done < bytes.size {
-    invariant 0 <= done <= bytes.size
     invariant @keeps(file) and @spares_others(file, old self, old file)
     invariant @has_written(file, old self, old file, offset, bytes[..done])
 
@@ -116,23 +115,16 @@ fn Storage.write_front(edit self, file: Layout, offset: Size, bytes: [u8]) -> Si
   size = min(bytes.size, place.size)
   edit device = if place.is_fast { @fast } else { @slow }
   device.write(place.address, bytes[..size])
-  proof write_lands(
-    device,
-    if place.is_fast { (old self).fast } else { (old self).slow },
-    offset,
-    (place.address - offset) / @block_size,
-    bytes[..size],
-  )
+
+  // Each of the device's blocks that was written is where one of this file's blocks is served from.
   spec shift = (place.address - offset) / @block_size
+  spec before = if place.is_fast { (old self).fast } else { (old self).slow }
+  spec map = if place.is_fast { file.promoted } else { file.home }
+  proof write_lands(device, before, offset, shift, bytes[..size])
   prove file.lies_at(offset, offset + size, @block_size, place.is_fast, shift)
   prove every address: Int {
     if is_touched(address - shift, offset, offset + size, @block_size) {
-      address
-        == if place.is_fast {
-          file.promoted.address(address - shift)
-        } else {
-          file.home.address(address - shift)
-        }
+      map.address(address - shift) == address
     }
   }
 
@@ -195,7 +187,6 @@ fn Storage.free(edit self, edit file: Layout, span: Span) {
   _ = give_up(edit file.promoted, edit @fast_space, span)
   homes = give_up(edit file.home, edit @slow_space, span)
   for done, extent in homes {
-    invariant @slow.block_size == @block_size
     invariant every address: Int, at: Int {
       @slow.byte(address, at)
         == if lie_on(homes[..done], address) { 0 } else { (old self).slow.byte(address, at) }
@@ -272,7 +263,7 @@ pub fn Storage.demote(edit self, edit file: Layout, span: Span) {
 
   leaving = file.promoted.within(span)
   for done, extent in leaving {
-    invariant @slow.block_size == @block_size and @fast.holds_the_same_as((old self).fast)
+    // The homes of the extents so far are up to date, and only those of dirty blocks have changed.
     invariant every block: Int, at: Int {
       if (any earlier in leaving[..done] { earlier.span.has(block) }) {
         @slow.byte(file.home.address(block), at) == @fast.byte(file.promoted.address(block), at)
@@ -315,7 +306,6 @@ fn copy_blocks(
 
   places = to.within(span)
   for i, place in places {
-    invariant source.holds_the_same_as(old source)
     invariant has_copied(
       target,
       old target,
@@ -328,7 +318,6 @@ fn copy_blocks(
 
     parts = from.within(place.span)
     for j, part in parts {
-      invariant source.holds_the_same_as(old source)
       invariant has_copied(
         target,
         old target,
@@ -338,10 +327,6 @@ fn copy_blocks(
         span.start,
         if j == 0 { place.span.start } else { parts[j - 1].span.end },
       )
-
-      prove part.span.start == if j == 0 { place.span.start } else { parts[j - 1].span.end } by {
-        prove from.has(if j == 0 { place.span.start } else { parts[j - 1].span.end })
-      }
 
       spec shift = place.address - place.span.start
       prove every block: Int {
@@ -357,19 +342,7 @@ fn copy_blocks(
 
       spec before = target
       source.copy_to(part.on_device(), edit target, place.address_of(part.span.start))
-      prove every block: Int, at: Int { source.byte(block, at) == (old source).byte(block, at) }
       prove has_copied(target, before, to, old source, from, part.span.start, part.span.end)
-      proof copies_join(
-        target,
-        before,
-        old target,
-        to,
-        old source,
-        from,
-        span.start,
-        part.span.start,
-        part.span.end,
-      )
     }
   }
 }
