@@ -156,6 +156,13 @@ pub fn Passes.advance(edit self, edit pass: Pass, visit: Visit) -> Counted {
     }
   }
 
+  claim if result.held_back is some(released) {
+    any earlier in old @recent {
+      earlier.period == pass.progress.began.period
+        and released.blocks <= min(reach(earlier.first), reach(earlier.second))
+    }
+  }
+
   // A pass that's held back stays so, however far it goes.
   claim if (old self).holds_back(old pass, visit.span.start) {
     result.held_back is none and result.visit is none and @holds_back(pass, visit.span.end)
