@@ -7,7 +7,7 @@
 - **May a backup be the third of those passes?** Today it is. Its first read can't be told from a
   third read of the header, and a whole backup can't be told from a third person's whole read. So
   if two other passes over a file stand in its period, a backup can tip the blocks that they read
-  onto the fast device, and use the allowance for those. That's the one exception to rule 4.
+  onto the fast device, and use the allowance for those. That's an exception to rule 4.
 
 ## Rules that must always hold
 1. I read back the bytes that I last wrote, even while that part of the file is being moved.
@@ -16,7 +16,7 @@
    plus the cost of moving.
 4. Backing up a file every night never puts it on the fast device, and never uses my allowance.
    Passes that begin 12 hours or more apart never add up, even in a file that someone is working in.
-   An artist who reads at random through one handle gets the same moves, whenever the backup is made.
+   An artist who reads at random through one handle gets the same moves, backup or no backup.
 5. The parts that save the most time per block are promoted first.
 6. Heat records stay within their limit, however many files I have and however I read them.
 7. I never see another file's bytes, or ones that I cut off, and a refused call changes nothing.
@@ -34,8 +34,9 @@
   greater of the two counts.
 - A pass is complete once it has read as much as the file held when it began. What it reads after
   the end of the period that follows its own isn't counted.
-- A handle that breaks off a pass has those reads counted as ordinary ones, unless the file has
-  shrunk since it began, or a later pass over that file has already broken off.
+- A handle that breaks off a pass has those reads counted as ordinary ones. If the file has shrunk
+  since it began, they're dropped instead. Otherwise, if a later pass over that file has already
+  broken off, it stays a pass.
 - Writes add no heat, and new blocks start on the slow device.
 - A run that has gone cold stays on the fast device until something needs its room.
 - A write to a promoted extent means that any part of it that's later displaced has to be copied

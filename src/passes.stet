@@ -99,8 +99,8 @@ fn Uncounted.release(edit self) -> Progress? {
 }
 
 fn Uncounted.remove(edit self, pass: Pass) {
-  if @second == pass { @second = none }
-  if @first == pass { @first = @second.take() }
+  if @second?.number == pass.number { @second = none }
+  if @first?.number == pass.number { @first = @second.take() }
 }
 
 // What a file remembers of its passes. It's the same size however the file is read.
@@ -111,6 +111,7 @@ pub type Passes {
   // Passes with lower numbers can't become ordinary reads. So one isn't counted twice through a
   // copy of its handle, or for blocks that have been cut off.
   oldest_open: Int = 0,
+  begun_before_cut: Int = 0,  // How many had begun when the file last shrank.
 }
 
 // A pass that begins in this period won't be counted, since it's at most the second.
@@ -192,17 +193,22 @@ pub fn Passes.break_off(edit self, pass: Pass, last: ByteRange) -> Bool {
   // A complete pass is never taken for ordinary reads.
   claim if last.offset + last.size >= pass.goal { not result }
 
-  if last.offset + last.size >= pass.goal or pass.number < @oldest_open { return false }
-  @oldest_open = pass.number + 1
+  if last.offset + last.size >= pass.goal { return false }
 
   // Otherwise its reads would add to those of the period's real passes.
-  @recent[pass.progress.began.period % 2].remove(pass)
-  true
+  is_open = pass.number >= @oldest_open
+  if is_open or pass.number <= @begun_before_cut {
+    @recent[pass.progress.began.period % 2].remove(pass)
+  }
+
+  if is_open { @oldest_open = pass.number + 1 }
+  is_open
 }
 
 // Forgets the blocks from `start` on.
 pub fn Passes.forget(edit self, start: Size) {
   @oldest_open = @begun + 1
+  @begun_before_cut = @begun
   for edit uncounted in @recent {
     cut_off(edit uncounted.first, start)
     cut_off(edit uncounted.second, start)

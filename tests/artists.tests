@@ -33,6 +33,15 @@ test "an artist whose last read is of the first block gets no more promoted afte
   expect promoted(edit volume) == [Span { start: 10, end: 11 }, Span { start: 30, end: 35 }]
 }
 
+test "nor does one who reads the header before and after the scene is cut short" {
+  var volume = volume_with_scene(), artist = volume.open("scene")
+  _ = volume.read(edit artist, 0, block)
+  volume.resize(artist, 30 * block)
+  _ = volume.read(edit artist, 0, block)
+  read_start(edit volume, 30)
+  expect promoted(edit volume).is_empty()
+}
+
 // This is the limit that README.md gives. A backup's first read is just like a third such read.
 test "two handles that stop after the header don't promote it, but a third or a backup does" {
   var volume = volume_with_scene()
@@ -64,6 +73,7 @@ type Step =
   | go_on(Length)
   | back_up(Length)
   | finish_backup
+  | rewrite_from(Block)
   | migrate(Length)
   | wait(Minutes)
 
@@ -132,6 +142,10 @@ test "the moves are the same, with backups before, between and after the reads" 
       :go_on(length) => twins.read(twins.artist_at, length)
       :back_up(length) => twins.back_up(length)
       :finish_backup => twins.back_up(40)
+      :rewrite_from(start) => for blocks in [Size(start), 40] {
+        twins.quiet.resize(twins.artist, blocks * block)
+        twins.backed_up.resize(twins.twin, blocks * block)
+      }
       :migrate(blocks) => expect twins.backed_up.migrate(blocks) == twins.quiet.migrate(blocks)
       :wait(minutes) => twins.wait(minutes * 1m)
     }

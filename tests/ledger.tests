@@ -53,7 +53,8 @@ data Pass {
   blocks: Int,
   weight: F64 = 1.0,
   can_break_off: Bool = true,
-  is_counted: Bool = false,
+  has_seen_a_cut: Bool = false,
+  is_standing: Bool = true,
 }
 
 // What's known of a handle. Its pass is a position in the ledger's list.
@@ -80,7 +81,7 @@ pub fn Ledger.read(edit self, edit reader: Reader, offset: Int, size: Int, perio
 
   if reader.pass is some(at)
       and (not bytes.follows(reader.last) or (offset == 0 and @passes[at].period != period)) {
-    if @passes[at].can_break_off and reader.offset() < @passes[at].goal { @break_off(at) }
+    if reader.offset() < @passes[at].goal { @break_off(at) }
     reader.pass = none
   }
 
@@ -102,26 +103,29 @@ pub fn Ledger.read(edit self, edit reader: Reader, offset: Int, size: Int, perio
 
 fn Ledger.break_off(edit self, at: Int) {
   pass = @passes[at]
+  if pass.has_seen_a_cut { @passes[at].is_standing = false }
+  if pass.has_seen_a_cut or not pass.can_break_off { return }
+
   add_reads(edit @ordinary, 0, pass.first_blocks, pass.blocks, pass.weight)
-  @passes[at].is_counted = true
+  @passes[at].is_standing = false
   for edit earlier in @passes[..at] { earlier.can_break_off = false }
 }
 
 // The passes of a period that haven't broken off.
 pub fn Ledger.standing(self, period: Int) -> Int {
-  @passes.count(pass => pass.period == period and not pass.is_counted)
+  @passes.count(pass => pass.period == period and pass.is_standing)
 }
 
 // Counts all but the first of a period's passes, which have to be alike.
 pub fn Ledger.count_period(edit self, period: Int) {
   var counts = [Count {}; max_blocks], is_first = true
   for edit pass in @passes {
-    if pass.period != period or pass.is_counted { continue }
+    if pass.period != period or not pass.is_standing { continue }
     if not is_first {
       add_reads(edit counts, 0, pass.first_blocks, pass.blocks, pass.weight)
     }
 
-    pass.is_counted = not is_first
+    pass.is_standing = is_first
     is_first = false
   }
 
@@ -145,7 +149,7 @@ pub fn Ledger.resize(edit self, size: Int) {
     @busiest[blocks_in(size)..].fill(Count {})
     for edit pass in @passes {
       pass.blocks = min(pass.blocks, blocks_in(size))
-      pass.can_break_off = false
+      pass.has_seen_a_cut = true
     }
   }
 
@@ -159,7 +163,7 @@ pub fn Ledger.counted(self) -> Counts { greater(@ordinary, @busiest) }
 pub fn Ledger.shown(self) -> Counts {
   var counts = @counted()
   for pass in @passes {
-    if pass.period == @passes.last()?.period and not pass.is_counted {
+    if pass.period == @passes.last()?.period and pass.is_standing {
       add_reads(edit counts, 0, pass.first_blocks, pass.blocks, pass.weight)
     }
   }
