@@ -66,10 +66,11 @@ device that's slower than the slow one, panic, and so does a negative size, offs
 
 - A backup can't be told from a person who reads a whole file once a day. Both are treated alike, so
   that person's file is never promoted. Nor is one that's read whole twice in each period.
-- A backup changes nothing for a file that has at most one other pass in that period, such as an
-  artist's latest read of its header. Reads that broke off don't count toward that. With two or
-  more, the backup is one more pass, and can tip what they read onto the fast device.
-- A read that happens to carry on from a backup's last one counts as sequential.
+- A backup adds no heat to a file that has at most one other pass in that period, such as an
+  artist's latest read of its header. With two or more, the backup is one more pass, and can tip
+  what they read onto the fast device.
+- A read that doesn't carry on from its own handle's last one is compared with the file's last one.
+  That may be a backup's, which can then decide whether that one read counts as sequential.
 - A backup has to keep one handle for each file. If it reopens the file for each read, it isn't a
   pass, and its nights add up.
 - Blocks that are read from a file's start again and again take up to three more heat records than
@@ -85,19 +86,50 @@ files, which took 4 ms, or 12 ms with 300,000 files. So call it when idle, and n
 
 ## What's proved
 
+These hold for every call that returns. That no call panics isn't proved. Indexes and arithmetic
+that the compiler can't prove safe are checked at run time, as is that the blocks to be promoted lie
+inside their file and aren't on the fast device already.
+
+**Your bytes**
+- A read returns the file's latest bytes, wherever they are and even during a move. A write changes
+  just the bytes that it's given, and a file grows with zeros, so you never see another file's bytes
+  or ones that you cut off. Only `create`, `remove`, `resize` and `write` change any file, and each
+  changes only its own. That a name leads to the right file, through renames too, is tested.
+- A read is only refused if its file is gone, and a write or a resize also if there aren't enough
+  free blocks. A call that's refused changes nothing.
+- No block of either device has two owners, or is free while a file has it. That every block which
+  no file has is free again is tested.
+
+**Backups**
+- On any volume, a new handle that reads a file from its first byte, with each read starting where
+  the last ended, leaves migration's counts exactly as they were. That's so if the file remembers at
+  most one other pass in that period.
+- On a volume with one file and no other reads, backups that begin 12 hours or more apart never
+  copy a block, whatever the options, the sizes of the reads and the pauses (proved.stet). Backups
+  that overlap, reuse a handle or meet a resize are tested. So is that they leave an artist's moves
+  as they were, within the limits above, whether they come before, between or after the reads.
+- Times that are 12 hours or more apart are in different periods, and a pass's read is only counted
+  as far as the file remembers a pass of the same period reaching. With three passes or more, that
+  what's remembered is right is tested.
+- The counts of one jump and one read of each block never give a saving above the cost of a move.
+  That a pass which reopens the file for each read is counted so is tested.
+
+**Migration**
 - A move is approved exactly when its estimated saving exceeds the estimated loss plus the cost of
   moving. That the estimates are right, and that only approved moves happen, is tested.
 - The blocks charged to a day never exceed the allowance, which is renewed only at a day's end. That
   every block copied is charged is tested against the devices' own counts.
 - The heat records that are kept never exceed their limit. (A call that sorts or joins them briefly
   uses a few times as much memory.)
-- The counts of one pass, which are one jump and one read of each block, never give a saving above
-  the cost of a move. That a pass is counted so is tested.
-- Times that are 12 hours or more apart are in different periods, and a pass's read is only counted
-  as far as the file remembers a pass of the same period reaching. That what's remembered is right,
-  and so that nightly backups copy nothing and, within the limits above, leave an artist's moves as
-  they were, is tested.
 
-The rest is only tested: that reads return the latest bytes during moves (against a model, and with
-several tasks), decay, that only the busiest period counts, splitting and joining, and the order of
-promotion. Indexes and arithmetic that the compiler can't prove safe are checked at run time.
+## What's only tested
+
+- **Heat and estimates** are compared on drawn loads with counts that share no code with the
+  package (tests/ledger.tests). That covers decay, passes that stall or break off, and the busiest
+  period. Those loads stay under the limit on records, and a period of theirs only has three or more
+  passes if they're whole and alike. Where runs are split and joined is tested by examples.
+- **The order of promotion** is judged by the same counts. A call's moves go from the most saved per
+  block to the least, the cheapest clean blocks leave first, and no part is passed over that could
+  have paid for free and clean blocks.
+- **The whole volume** runs beside a list of bytes for each name, with open handles, renames and a
+  small limit on records, and also with several tasks.
