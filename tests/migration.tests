@@ -140,3 +140,16 @@ test "nothing moves if there's no fast device or no allowance" {
   work_on(edit volume, "forest", trees, 50)
   expect volume.migrate(1000).copied_blocks == 0 and promoted(volume, "forest").is_empty()
 }
+
+test "one idle block on the fast device doesn't keep out a streamed file that pays" {
+  var volume = studio(5001, 10_000)
+  work_on(edit volume, "forest", Span { start: 1000, end: 6000 }, 9)
+  work_on(edit volume, "forest", Span { start: 9000, end: 9001 }, 9)
+  expect volume.migrate(10_000).copied_blocks == 5001
+  volume.advance(200 * 24h)
+
+  // Three of these count. After 13 hours that's 2.49 reads of each block, and 2.2 would pay.
+  work_on(edit volume, "harbor", Span { start: 0, end: 10_000 }, 4)
+  volume.advance(13h)
+  expect volume.migrate(10_000).copied_blocks == 5001
+}
