@@ -23,6 +23,10 @@ type Step =
   | wait(Minutes)
   | migrate(Length)
 
+// An estimate is in whole microseconds, so it may be out by one. Two that are compared both may be.
+const rounding = 1.0
+const slack = 2.0 * rounding
+
 // Both are slower than the fast device, which takes 80 us to seek and 2 us for a block.
 table Disk        | seek: Duration | per_block: Duration {
   quick_transfers | 8ms            | 25us
@@ -200,11 +204,6 @@ fn Survey.clean_savings(self) -> List<F64> {
   clean.sorted_by(block => block.saving).map(block => block.saving)
 }
 
-// The package rounds to a thousandth of a random read, a whole sequential one and a microsecond.
-fn Disk.rounding(self) -> F64 {
-  F64((@seek + @per_block).micros()) / 2000.0 + F64(@per_block.micros()) / 2.0 + 1.0
-}
-
 fn Disk.move_cost(self, blocks: Int) -> Duration { @seek + 80us + (@per_block + 2us) * blocks }
 
 fn id_of(part: Part) -> FileId {
@@ -221,7 +220,6 @@ fn Trial.migrate(edit self, blocks: Size) {
 
   // Otherwise the move that's under way changes where blocks are before the next is chosen.
   is_survey_exact = not @volume.stats().is_moving
-  slack = 2.0 * @setup.disk.rounding()
   migration = @volume.migrate(blocks)
   var previous = F64.infinity()
   for move in migration.begun {
@@ -252,7 +250,6 @@ fn Trial.migrate(edit self, blocks: Size) {
 // if it took the free blocks and then the cheapest clean ones.
 fn Trial.could_promote(self, survey: Survey, floor: F64) -> Bool {
   disk = @setup.disk
-  slack = 2.0 * disk.rounding()
   used = survey.files.sum(blocks => blocks.count(block => block.place is not :slow))
   prices = List.filled(@setup.fast_blocks - used, 0.0)
     + survey.clean_savings().map(saving => saving + slack)
@@ -274,7 +271,7 @@ fn Trial.check_estimates(self, move: Move, survey: Survey) {
   disk = @setup.disk
   for part in [move.incoming] + move.outgoing {
     expected = survey.blocks(part).sum(block => block.saving)
-    expect (F64(part.saving.micros()) - expected).abs() <= disk.rounding()
+    expect (F64(part.saving.micros()) - expected).abs() <= rounding
   }
 
   expect move.incoming.cost == disk.move_cost(move.incoming.span.size())
