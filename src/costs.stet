@@ -7,8 +7,11 @@ import ./device { Timing }
 pub data Costs { fast: Timing, slow: Timing }
   where fast.seek <= slow.seek and fast.per_block <= slow.per_block
 
+// Counts are in millionths, since a piece may be a single block with a fraction of a read.
+pub const one_read = 1_000_000
+
 // The block reads of a whole run. They're expected to be repeated once, as its counts stand.
-pub data Reads { random_thousandths: Size, sequential: Size }
+pub data Reads { random: i128, sequential: i128 } where random >= 0 and sequential >= 0
 
 // The time that the reads would save on the fast device. The first sequential read of each block is
 // left out, since a backup or a scan says nothing about what will be read next.
@@ -16,13 +19,17 @@ pub fn Costs.saving(self, reads: Reads, blocks: Size) -> Duration {
   claim result >= 0s
 
   // One pass, which is one jump and a read of each block, never saves more than a move costs.
-  claim if reads.random_thousandths <= 1000 and reads.sequential <= blocks and blocks > 0 {
+  claim if reads.random <= one_read and reads.sequential <= blocks * one_read and blocks > 0 {
     result <= @move_cost(blocks)
   }
 
   per_sequential = @slow.per_block - @fast.per_block
   per_random = @slow.seek - @fast.seek + per_sequential
-  per_random * reads.random_thousandths / 1000 + per_sequential * max(reads.sequential - blocks, 0)
+  repeated = max(reads.sequential - i128(blocks) * one_read, 0)
+  saved = reads.random * per_random.micros() + repeated * per_sequential.micros()
+
+  // Like any Duration, it stops at the longest that there is.
+  Int(min((saved + one_read / 2) / one_read, Int.max_value())) * 1us
 }
 
 // The time that both devices spend on copying blocks from one to the other.

@@ -4,8 +4,8 @@ const costs = Costs {
 }
 
 test "a random read saves a seek, and a sequential one only counts after the first pass" {
-  expect costs.saving(Reads { random_thousandths: 2500, sequential: 100 }, 100) == 20_100us
-  expect costs.saving(Reads { random_thousandths: 0, sequential: 300 }, 100) == 8ms
+  expect costs.saving(Reads { random: 2_500_000, sequential: 100 * one_read }, 100) == 20_100us
+  expect costs.saving(Reads { random: 0, sequential: 300 * one_read }, 100) == 8ms
   expect costs.move_cost(100) == 16ms
 }
 

@@ -2,7 +2,7 @@
 // those that are cheapest to give up. It only proposes, and Move.approve decides.
 
 import ./blocks { Span }
-import ./costs { Costs, Move, Piece, Reads }
+import ./costs { Costs, Move, Piece, Reads, one_read }
 import ./runs { Run }
 
 // A run that's on the fast device, within one extent.
@@ -128,9 +128,13 @@ fn outgoing(costs: Costs, resident: Resident) -> Piece {
 fn saving(costs: Costs, run: Run) -> Duration {
   total = run.total()
   costs.saving(
-    Reads { random_thousandths: whole(total.random * 1000.0), sequential: whole(total.sequential) },
+    Reads { random: millionths(total.random), sequential: millionths(total.sequential) },
     run.span.size(),
   )
+}
+
+fn millionths(count: F64) -> i128 {
+  i128(whole(count.floor())) * one_read + whole((count - count.floor()) * F64(one_read))
 }
 
 fn whole(count: F64) -> Size {
