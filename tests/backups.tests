@@ -84,3 +84,12 @@ test "five reads of a file's first block promote it" {
   _ = migrate(edit volume)
   expect volume.promoted(file) == [Span { start: 0, end: 1 }]
 }
+
+test "a backup that never finishes, and starts again through the same handle, copies nothing" {
+  var volume = studio(), backup = add_file(edit volume, "scene", 1000)
+  for _ in 0..30 {
+    for at in 0..750 by 250 { _ = volume.read(edit backup, at * block, 250 * block) }
+    expect migrate(edit volume) == 0
+    volume.advance(24h)
+  }
+}
