@@ -34,10 +34,16 @@ fn pass_over(edit volume: Volume, name: Str, length: Length) {
 
 data Reader { file: Handle, offset: Size = 0 }
 
-// `begin` says whether to use the handle of a pass that has ended.
-type Step = begin(Length, Bool) | go_on(Few, Length) | finish(Few) | wait(Minutes) | resize(Length)
+// `begin` says whether to use the handle of the last pass that finished or gave up.
+type Step =
+  | begin(Length, Bool)
+  | go_on(Few, Length)
+  | finish(Few)
+  | give_up(Few)
+  | wait(Minutes)
+  | resize(Length)
 
-test "they copy nothing, even if they stall, overlap or reuse a handle" (
+test "they leave no heat, even if they stall, give up, overlap or reuse a handle" (
   setup: Setup,
   steps: List<Step>,
 ) {
@@ -66,6 +72,9 @@ test "they copy nothing, even if they stall, overlap or reuse a handle" (
         _ = volume.read(edit reader.file, reader.offset, 300)
         spare = copy reader.file
       }
+      :give_up(which) => if not readers.is_empty() {
+        spare = readers.remove(which % readers.size).file
+      }
       :wait(minutes) => {
         volume.advance(minutes * 1m)
         since_last_began += minutes * 1m
@@ -73,7 +82,7 @@ test "they copy nothing, even if they stall, overlap or reuse a handle" (
       :resize(size) => volume.resize(volume.open("scene"), size)
     }
 
-    expect volume.migrate(100).copied_blocks == 0
+    expect volume.migrate(100).copied_blocks == 0 and volume.stats().heat_records == 0
   }
 }
 
