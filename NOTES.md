@@ -34,6 +34,8 @@
   greater of the two counts.
 - A pass is complete once it has read as much as the file held when it began. What it reads after
   the end of the period that follows its own isn't counted.
+- A handle that goes back to the first byte 12 hours or more after its pass began starts a new pass,
+  and hasn't broken off the old one, however far that got.
 - A handle that breaks off a pass has those reads counted as ordinary ones. If the file has shrunk
   since it began, they're dropped instead. Otherwise, if a later pass over that file has already
   broken off, it stays a pass.

@@ -332,7 +332,10 @@ fn count_read(
   if handle.pass is some(pass)
       and handle.last_read is some(last)
       and not pass.includes(bytes, last, heat_map.now, block_size) {
-    if file.passes.break_off(pass, last) { heat_map.record_late(handle.file, pass.progress) }
+    if not pass.is_succeeded_by(bytes, heat_map.now) and file.passes.break_off(pass, last) {
+      heat_map.record_late(handle.file, pass.progress)
+    }
+
     handle.pass = none
   }
 

@@ -102,7 +102,7 @@ fn Trial.reopen(edit self, id: FileId, seat: Seat) {
 fn Trial.read(edit self, id: FileId, seat: Seat, offset: Size, size: Size) {
   edit scene = @scenes[id]
   _ = @volume.read(edit scene.handles[seat], offset, size)
-  scene.ledger.read(edit scene.readers[seat], offset, size, @now / 12h)
+  scene.ledger.read(edit scene.readers[seat], offset, size, @now)
 }
 
 // The ledger only follows a period with three passes if they're alike, so any other waits its turn.

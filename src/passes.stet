@@ -44,6 +44,12 @@ pub fn Pass.includes(
   bytes.continues(last, block_size) and (bytes.offset > 0 or now.period == @progress.began.period)
 }
 
+// Says whether a read starts the file afresh, as the next night's backup does. However far the pass
+// had got, it then hasn't broken off.
+pub fn Pass.is_succeeded_by(self, bytes: ByteRange, now: Time) -> Bool {
+  bytes.offset == 0 and now.since(@progress.began) >= periods.length
+}
+
 // What's to be counted after a pass's read: a pass that had been held back, and the read itself.
 pub data Counted { held_back: Progress? = none, visit: Visit? = none }
 

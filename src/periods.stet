@@ -1,7 +1,7 @@
 // The volume's time, in periods of 12 hours from when it was made. Passes over a file only add up
 // if they begin in the same period.
 
-const length = 12h
+pub const length = 12h
 
 pub data Time { period: Size = 0, into_period: Duration = 0s } where 0s <= into_period < length
 

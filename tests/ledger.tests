@@ -47,6 +47,7 @@ fn Bytes.follows(self, last: Bytes?) -> Bool {
 }
 
 data Pass {
+  began: Duration,
   period: Int,
   goal: Int,
   first_blocks: Int,
@@ -75,13 +76,15 @@ pub type Ledger {
 pub fn Ledger.new(size: Int) -> Ledger { Ledger { size } }
 
 // Counts a read. If it begins a period's third pass, call `count_period` once that's complete.
-pub fn Ledger.read(edit self, edit reader: Reader, offset: Int, size: Int, period: Int) {
+pub fn Ledger.read(edit self, edit reader: Reader, offset: Int, size: Int, now: Duration) {
+  period = now / 12h
   bytes = Bytes { start: offset, end: min(offset + size, @size) }
   if bytes.end <= bytes.start { return }
 
   if reader.pass is some(at)
       and (not bytes.follows(reader.last) or (offset == 0 and @passes[at].period != period)) {
-    if reader.offset() < @passes[at].goal { @break_off(at) }
+    is_next_night = offset == 0 and now >= @passes[at].began + 12h
+    if reader.offset() < @passes[at].goal and not is_next_night { @break_off(at) }
     reader.pass = none
   }
 
@@ -90,7 +93,7 @@ pub fn Ledger.read(edit self, edit reader: Reader, offset: Int, size: Int, perio
     if end > blocks_in(reader.offset()) { @passes[at].blocks = end }
   } else if offset == 0 {
     reader.pass = @passes.size
-    @passes.push(Pass { period, goal: @size, first_blocks: end, blocks: end })
+    @passes.push(Pass { began: now, period, goal: @size, first_blocks: end, blocks: end })
   } else if [reader.last, @last].first_where(last => bytes.follows(last)) is some(some(last)) {
     add_reads(edit @ordinary, blocks_in(last.end), 0, end, 1.0)
   } else {
