@@ -1,6 +1,6 @@
 // Files that grow in turns are scattered over the slow device, where each stretch takes a seek.
 
-import hotextents { Options, Volume }
+import hotextents { Options, Timing, Volume }
 
 fn work_on(edit volume: Volume, name: Str, start: Size, size: Size, times: Int) {
   for _ in 0..times {
@@ -29,4 +29,54 @@ test "a scattered run doesn't displace another if copying it takes longer than i
   // These would save a third of a second, and the 62 seeks to copy them take half a second.
   for i in 0..40 { _ = volume.read(edit forest, 100 + i * 7 % 40 * 25, 1) }
   expect volume.migrate(9000).copied_blocks == 0
+}
+
+fn busy_time(volume: Volume) -> Duration { volume.stats().fast.busy + volume.stats().slow.busy }
+
+type Name = forest | harbor
+type Offset = Int where 0 <= it <= 40
+type Length = Int where 1 <= it <= 12
+
+type Step =
+  | grow(Name, Length)
+  | cut(Name, Offset)
+  | work_on(Name, Offset, Length, Length)
+  | write(Name, Offset)
+  | migrate
+
+// The fast device takes no time to seek here, since a move's price only allows for one seek on it.
+test "the devices never spend more on moves than their price, however the files lie" (
+  fast_blocks: Length,
+  turns: List<(Name, Length)>,
+  steps: List<Step>,
+) {
+  var volume = Volume(Options {
+    fast_blocks,
+    slow_blocks: 1 << 20,
+    daily_blocks: 1 << 20,
+    block_size: 1,
+    fast_timing: Timing { seek: 0s, per_block: 2us },
+  })
+
+  for name in Name.all { _ = volume.create(name.name) }
+  for step in turns.map(((name, size)) => Step.grow(name, size)) + steps + [Step.migrate] {
+    match step {
+      :grow(name, size) => {
+        file = volume.open(name.name)
+        volume.resize(file, volume.size(file) + size)
+      }
+      :cut(name, size) => volume.resize(volume.open(name.name), size)
+      :work_on(name, start, size, times) => work_on(edit volume, name.name, start, size, times)
+      :write(name, offset) => volume.write(volume.open(name.name), offset, "x")
+      :migrate => {
+        before = busy_time(volume)
+        var price = 0s
+        for move in volume.migrate(1 << 20).begun {
+          for part in [move.incoming] + move.outgoing { price += part.cost }
+        }
+
+        expect busy_time(volume) - before <= price
+      }
+    }
+  }
 }
