@@ -45,6 +45,8 @@
   back, which counts toward the allowance. Unused allowance doesn't carry over.
 - A run that can't pay for the cheapest blocks to give up, because those have to be copied back,
   tries the cheapest clean ones instead. It doesn't search the other written ones for a better deal.
+- A move's price allows one seek on each device for each part. It leaves out seeks between the gaps
+  that it fills on the fast device, and those to carry on after other calls have come between.
 - A run that's larger than the room or the allowance is promoted from its front, as far as it fits.
 - A move is judged when it begins. It's dropped, and what's left is judged again, if the day ends,
   if one of its files shrinks or is removed, or if a clean part that it displaces has been written.

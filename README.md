@@ -59,6 +59,9 @@ device that's slower than the slow one, panic, and so does a negative size, offs
   chance are treated as one run. When the records reach their limit, the most alike are joined.
 - **Saving.** A run saves the time that its counted reads would have saved on the fast device,
   leaving out one sequential read of each block.
+- **Stretches.** Files that grow at the same time take turns on the slow device. Each stretch of a
+  run is then judged by itself. It costs a seek to copy, and saves one for each read that carries on
+  into it.
 - **Moving.** Runs are taken by saving per block. Each fills free blocks, and then displaces those
   that are cheapest to give up, if its saving exceeds theirs plus the time that the copying takes.
 

@@ -1,6 +1,6 @@
 // Puts drawn loads on a volume, and judges its heat and its moves by ledgers that are kept apart
-// from it. All that's taken from inside the volume is where its runs begin and end, and which
-// extents are dirty.
+// from it. All that's taken from inside the volume is where its runs and extents begin and end,
+// and which extents are dirty.
 
 import random
 import ./tests/ledger { Count, Ledger, Reader, block_size, max_blocks }
@@ -9,6 +9,7 @@ type FileId = Int where 0 <= it < 2
 type Seat = Int where 0 <= it < 3
 type Offset = Int where 0 <= it <= max_blocks * block_size
 type Length = Int where 1 <= it <= 40
+type Turn = Int where 1 <= it <= max_blocks
 type Few = Int where 1 <= it <= 9
 type Minutes = Int where 0 <= it <= 900
 
@@ -33,7 +34,14 @@ table Disk        | seek: Duration | per_block: Duration {
   slow_transfers  | 3ms            | 900us
 }
 
-data Setup { disk: Disk, fast_blocks: Length, daily_blocks: Offset, half_life_hours: Length }
+// At first the files grow in turns, by `turn` blocks each.
+data Setup {
+  disk: Disk,
+  fast_blocks: Length,
+  daily_blocks: Offset,
+  half_life_hours: Length,
+  turn: Turn,
+}
 
 type Scene {
   name: Text,
@@ -58,7 +66,6 @@ fn Trial.new(setup: Setup) -> Trial {
 
   scenes = ["forest", "harbor"].map(name => {
     file = volume.create(name)
-    volume.resize(file, max_blocks * block_size)
     Scene {
       name,
       ledger: Ledger(max_blocks * block_size),
@@ -66,6 +73,12 @@ fn Trial.new(setup: Setup) -> Trial {
       readers: List.filled(3, Reader()),
     }
   })
+
+  for start in 0..max_blocks by setup.turn {
+    for scene in scenes {
+      volume.resize(scene.handles[0], min(start + setup.turn, max_blocks) * block_size)
+    }
+  }
 
   Trial { setup, volume, scenes }
 }
@@ -157,8 +170,8 @@ fn expect_near(found: Count, expected: Count) {
 // `arrived` is for a block that the present call of `migrate` has promoted.
 type Place = slow | clean | dirty | arrived
 
-// The saving is in microseconds, and is an even share of the run's.
-data Block { run: Int? = none, saving: F64 = 0.0, place: Place = :slow }
+// The saving is in microseconds. It's an even share of the run's, and of the seeks to its stretch.
+data Block { run: Int? = none, stretch: Int = 0, saving: F64 = 0.0, place: Place = :slow }
 
 // Both files' blocks, and how many more may be copied today.
 data Survey { files: List<List<Block>>, allowance: Int }
@@ -171,14 +184,33 @@ fn Trial.survey(self) -> Survey {
   per_random = F64(@setup.disk.seek.micros() - 80) + per_sequential
   counts = @scenes.map(scene => scene.ledger.counted())
   var files = List.filled(2, List.filled(max_blocks, Block {}))
+  var averages = List.filled(2, List.filled(max_blocks, Count {}))
   for index, run in heat_map.runs() {
     reads = ledger.total(counts[run.file][run.span.start..run.span.end])
     size = F64(run.span.size())
     saving = reads.random * per_random + max(reads.sequential - size, 0.0) * per_sequential
     files[run.file][run.span.start..run.span.end].fill(Block { run: index, saving: saving / size })
+    averages[run.file][run.span.start..run.span.end].fill(Count {
+      random: reads.random / size,
+      sequential: reads.sequential / size,
+    })
   }
 
   for id in 0..2 {
+    for stretch, extent in @volume.files[id].layout.home.extents {
+      Span { start, end } = extent.span
+      for edit block in files[id][start..end] { block.stretch = stretch }
+      if start == 0 { continue }
+
+      // A read only carries on into this stretch if it has read the block before.
+      (before, first) = (averages[id][start - 1], averages[id][start])
+      seeks = max(min(first.sequential, before.random + before.sequential) - 1.0, 0.0)
+      size = files[id][start..end].count(block => block.run == files[id][start].run)
+      for edit block in files[id][start..start + size] {
+        block.saving += seeks * (per_random - per_sequential) / F64(size)
+      }
+    }
+
     for extent in @volume.files[id].layout.promoted.extents {
       for edit block in files[id][extent.span.start..extent.span.end] {
         block.place = if extent.is_dirty { :dirty } else { :clean }
@@ -254,7 +286,7 @@ fn Trial.could_promote(self, survey: Survey, floor: F64) -> Bool {
   prices = List.filled(@setup.fast_blocks - used, 0.0)
     + survey.clean_savings().map(saving => saving + slack)
   for blocks in survey.files {
-    for part in blocks.chunks_by(block => (block.run, block.place)) {
+    for part in blocks.chunks_by(block => (block.run, block.stretch, block.place)) {
       if part[0].place is not :slow or part[0].saving <= floor { continue }
 
       for size in 1..=min(part.size, min(prices.size, survey.allowance)) {

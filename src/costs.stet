@@ -32,7 +32,7 @@ pub fn Costs.saving(self, reads: Reads, blocks: Size) -> Duration {
   Int(min((saved + one_read / 2) / one_read, Int.max_value())) * 1us
 }
 
-// The time that both devices spend on copying blocks from one to the other.
+// The time that both devices spend on copying blocks that lie side by side from one to the other.
 pub fn Costs.move_cost(self, blocks: Size) -> Duration {
   @slow.seek + @fast.seek + @transfer_cost(blocks)
 }

@@ -112,6 +112,12 @@ pub fn ExtentMap.within(self, span: Span) -> List<Extent> {
   })
 }
 
+// Returns the whole of each extent that overlaps a span.
+pub fn ExtentMap.overlapping(self, span: Span) -> [Extent] {
+  (first, last) = @positions(span)
+  @extents[first..last]
+}
+
 // Returns the blocks of the file that are in the map, in as few spans as possible.
 pub fn ExtentMap.spans(self) -> List<Span> {
   claim every block: Int { covers(result, block) == @has(block) }

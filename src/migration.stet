@@ -8,7 +8,7 @@ import ./blocks { Span }
 import ./costs { Costs, Move, Piece }
 import ./files { Files, are_kept, are_sound, one_file_changed }
 import ./heat { HeatMap }
-import ./planner { Planner, Resident }
+import ./planner { Planner, Resident, could_pay }
 import ./runs { Run }
 import ./storage { Storage }
 
@@ -71,7 +71,7 @@ pub fn Migrator.run(
   if copied == budget { return Progress { copied, begun } }
 
   heat_map.settle()
-  current = heat_map.runs()
+  current = in_stretches(heat_map.runs(), files, @costs)
   var planner = Planner(@costs, candidates(current, files), residents(current, files))
   while copied < budget {
     invariant are_sound(files, storage) and are_kept(files, storage, old files, old storage)
@@ -162,6 +162,36 @@ fn demote(edit storage: Storage, edit files: Files, id: Int, span: Span) {
   proof one_file_changed(files, storage, old files, old storage, id)
 }
 
+// Cuts the runs wherever their blocks lie apart on the slow device, so that each stretch has to pay
+// for the seek to copy it. In return it saves the seek of each read that carries on into it, except
+// for the first, as ever.
+fn in_stretches(all: [Run], files: Files, costs: Costs) -> List<Run> {
+  claim if all.is_empty() { result.is_empty() }
+
+  var found = List<Run>()
+  for run in all {
+    // Stray reads leave faint runs over whole files, and no stretch of those could pay either.
+    if run.heat.sequential <= 1.0 and not could_pay(costs, run) {
+      found.push(run)
+      continue
+    }
+
+    for extent in files[run.file].layout.home.overlapping(run.span) {
+      span = run.span.overlap(extent.span) else panic("it was found by its overlap")
+      var arrivals = 0.0
+      if span.start == extent.span.start
+          and found.last() is some(before)
+          and (before.file, before.span.end) == (run.file, span.start) {
+        arrivals = min(run.heat.sequential, before.heat.random + before.heat.sequential)
+      }
+
+      found.push(Run { ..run, span }.with_jumps(max(arrivals - 1.0, 0.0)))
+    }
+  }
+
+  found
+}
+
 // Returns the parts of the runs that are on the slow device.
 fn candidates(all: [Run], files: Files) -> List<Run> {
   var found = List<Run>()
@@ -188,8 +218,10 @@ fn residents(all: [Run], files: Files) -> List<Resident> {
   var found = List<Resident>()
   for id, file in files {
     for extent in file.layout.promoted.extents {
-      for run in runs.covering(all, id, extent.span) {
-        found.push(Resident { run, is_dirty: extent.is_dirty })
+      for stretch in file.layout.home.within(extent.span) {
+        for run in runs.covering(all, id, stretch.span) {
+          found.push(Resident { run, is_dirty: extent.is_dirty })
+        }
       }
     }
   }

@@ -5,7 +5,7 @@ import ./blocks { Span }
 import ./costs { Costs, Move, Piece, Reads, one_read }
 import ./runs { Run }
 
-// A run that's on the fast device, within one extent.
+// A run that's on the fast device, within one extent of each device.
 pub data Resident { run: Run, is_dirty: Bool }
 
 // It's only good while the heat and the files stay as they were, apart from the moves it returns.
@@ -20,7 +20,12 @@ pub type Planner {
 
 pub spec fn Planner.is_done(self) -> Bool { @candidates.is_empty() }
 
-// `candidates` are runs on the slow device.
+// Says whether a run would pay for its move, if it lay in one piece and there were room for it.
+pub fn could_pay(costs: Costs, run: Run) -> Bool {
+  Move.approve(incoming(costs, run), []) is not none
+}
+
+// `candidates` are runs on the slow device. Each that could pay is within one extent.
 pub fn Planner.new(
   costs: Costs,
   take candidates: List<Run>,
@@ -28,9 +33,11 @@ pub fn Planner.new(
 ) -> Planner {
   claim if (old candidates).is_empty() { result.is_done() }
 
-  candidates.retain(run => Move.approve(incoming(costs, run), []) is not none)
+  candidates.retain(run => could_pay(costs, run))
   if candidates.is_empty() { residents.clear() }
 
+  // Equals are taken from the front, so that a file's stretches are joined up on the fast device.
+  candidates.reverse()
   candidates.sort_by(run => per_block(incoming(costs, run).saving, run.span))
   residents.sort_by(resident => -price_per_block(costs, resident))
   dirty = residents.filter(resident => resident.is_dirty)

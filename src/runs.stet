@@ -26,6 +26,12 @@ pub fn Run.total(self) -> Heat { @heat.times(F64(@span.size())) }
 
 pub fn Run.front(self, size: Size) -> Run { Run { ..self, span: Span.of_size(@span.start, size) } }
 
+// Counts this many of the run's sequential reads as random ones.
+pub fn Run.with_jumps(self, jumps: F64) -> Run {
+  share = jumps / F64(@span.size())
+  Run { ..self, heat: Heat { random: @heat.random + share, sequential: @heat.sequential - share } }
+}
+
 // Returns the part of the run that comes after a span, if there is one.
 pub fn Run.after(self, span: Span) -> Run? { Run { ..self, span: try @span.after(span) } }
 

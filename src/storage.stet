@@ -14,7 +14,7 @@ import ./space { FreeSpace }
 // Where one file's bytes are. The bytes of its last block that are past its end are always zeros.
 pub type Layout {
   pub readonly size: Size = 0,  // in bytes
-  home: ExtentMap = ExtentMap(),
+  pub readonly home: ExtentMap = ExtentMap(),
   pub readonly promoted: ExtentMap = ExtentMap(),
 }
 

@@ -1,6 +1,6 @@
 // Files that grow in turns are scattered over the slow device, where each stretch takes a seek.
 
-import hotextents { Options, Timing, Volume }
+import hotextents { Options, Span, Timing, Volume }
 
 fn work_on(edit volume: Volume, name: Str, start: Size, size: Size, times: Int) {
   for _ in 0..times {
@@ -32,6 +32,33 @@ test "a scattered run doesn't displace another if copying it takes longer than i
 }
 
 fn busy_time(volume: Volume) -> Duration { volume.stats().fast.busy + volume.stats().slow.busy }
+
+test "a scattered file that's streamed is promoted in one piece, and saves what was estimated" {
+  var volume = studio(2000)
+  for _ in 0..5 { stream(edit volume, "forest") }
+  moves = volume.migrate(9000).begun
+  expect volume.promoted(volume.open("forest")) == [Span { start: 0, end: 1600 }]
+
+  // The first pass is left out, and so is a sequential read of each block.
+  start = busy_time(volume)
+  for _ in 0..3 { stream(edit volume, "harbor") }
+  on_slow = busy_time(volume) - start
+  for _ in 0..3 { stream(edit volume, "forest") }
+  on_fast = busy_time(volume) - start - on_slow
+  estimate = moves.sum(move => move.incoming.saving.float_seconds())
+  expect (estimate / (on_slow - on_fast).float_seconds()).is_near(1.0, 0.01)
+}
+
+test "one pass doesn't promote a scattered file, though it seeks for every stretch" {
+  var volume = studio(2000)
+  for offset in 0..1600 by 16 { work_on(edit volume, "forest", offset, 16, 1) }
+  expect volume.stats().slow.seeks == 100 and volume.migrate(9000).copied_blocks == 0
+}
+
+fn stream(edit volume: Volume, name: Str) {
+  var file = volume.open(name)
+  for offset in 0..1600 by 16 { _ = volume.read(edit file, offset, 16) }
+}
 
 type Name = forest | harbor
 type Offset = Int where 0 <= it <= 40
