@@ -1,6 +1,7 @@
 // Times calls on a slow device whose files and free blocks lie in a million pieces.
 
 import hotextents { Options, Volume }
+import random
 
 const block_size = 4096
 const pieces = 1 << 20
@@ -22,5 +23,13 @@ fn main() {
   var volume = Volume(Options { fast_blocks: 0, slow_blocks: 1 << 30, daily_blocks: 0 })
   timed("grow two files in turns", () => grow_in_turns(edit volume, ["a", "b"], 16, pieces))
   timed("remove the first", () => volume.remove("a"))
-  timed("remove the second", () => volume.remove("b"))
+  timed("grow two that fit in no gap", () => grow_in_turns(edit volume, ["c", "d"], 17, pieces / 4))
+  timed("fill the gaps", () => grow_in_turns(edit volume, ["e"], 16, pieces))
+  timed("remove them all", () => for name in volume.names() { volume.remove(name) })
+
+  var names = List.filled_by(pieces, i => "{i}"), rng = random.new(1)
+  timed("make small files", () => for name in names { volume.resize(volume.create(name), 1) })
+  rng.shuffle(edit names)
+  timed("remove them in any order", () => for name in names { volume.remove(name) })
+  if volume.stats().free_slow_blocks != 1 << 30 { panic("blocks were lost") }
 }
