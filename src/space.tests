@@ -1,4 +1,4 @@
-test "a file grows in place, or else goes in the first gap that holds all of it" {
+test "a file grows in place, or else goes in the smallest gap that holds all of it" {
   var space = FreeSpace(20)
   _ = space.allocate(12)
   space.release(Span { start: 1, end: 3 })
@@ -34,5 +34,5 @@ test "no block is given out twice or lost" (steps: List<Step>) {
   }
 
   for span in held { space.release(span) }
-  expect space.gaps == [Span { start: 0, end: 24 }]
+  expect space.gaps.values() == [Span { start: 0, end: 24 }] and space.by_size.keys() == [(24, 0)]
 }
