@@ -1,4 +1,5 @@
-// Times calls on a slow device whose files and free blocks lie in a million pieces.
+// Times calls on a slow device whose files and free blocks lie in a million pieces, and on a volume
+// whose heat records are full.
 
 import hotextents { Options, Volume }
 import random
@@ -19,8 +20,24 @@ fn grow_in_turns(edit volume: Volume, names: [Str], blocks: Size, turns: Size) {
   }
 }
 
+fn empty_volume() -> Volume {
+  Volume(Options { fast_blocks: 0, slow_blocks: 1 << 30, daily_blocks: 0 })
+}
+
+fn time_heat() {
+  var volume = empty_volume(), files = List.filled_by(1 << 17, i => volume.create("{i}"))
+  for edit file in files {
+    volume.resize(file, 2)
+    _ = volume.read(edit file, 1, 1)
+  }
+
+  timed("show every file's heat", () => for file in files { _ = volume.heat(file) })
+}
+
 fn main() {
-  var volume = Volume(Options { fast_blocks: 0, slow_blocks: 1 << 30, daily_blocks: 0 })
+  time_heat()
+
+  var volume = empty_volume()
   timed("grow two files in turns", () => grow_in_turns(edit volume, ["a", "b"], 16, pieces))
   timed("remove the first", () => volume.remove("a"))
   timed("grow two that fit in no gap", () => grow_in_turns(edit volume, ["c", "d"], 17, pieces / 4))

@@ -1,5 +1,5 @@
 #!/bin/sh
-# This takes a few seconds, and many minutes if a call's time grows with the number of pieces.
+# This takes ten seconds or so, and minutes if a call's time grows with the rest of the volume.
 set -e
 stet build bench/scattered.stet -o tmp/scattered
-timeout 60 tmp/scattered
+timeout 90 tmp/scattered
