@@ -146,7 +146,7 @@ pub fn HeatMap.runs(self) -> List<Run> {
 
 // Returns one file's runs, as they would be if these passes had been counted too.
 pub fn HeatMap.runs_with(self, file: Int, passes: [Progress]) -> List<Run> {
-  records = @records().filter(record => tallies.file_of(record) == file)
+  records = @fold(of_file(@settled, file), of_file(@log, file))
   var all = tallies.combine(records)
   for pass in passes {
     all = runs.add(all, @decayed(file, pass).filter(is_remembered))
@@ -154,6 +154,10 @@ pub fn HeatMap.runs_with(self, file: Int, passes: [Progress]) -> List<Run> {
 
   joining.join_alike(edit all, @sequential_weight)
   all
+}
+
+fn of_file(records: [Run], file: Int) -> List<Run> {
+  records.filter(record => tallies.file_of(record) == file)
 }
 
 // Folds the log into the sorted records.
@@ -174,8 +178,11 @@ fn HeatMap.keep(edit self, take all: List<Run>) {
 
 fn HeatMap.current(self) -> List<Run> { tallies.combine(@records()) }
 
-fn HeatMap.records(self) -> List<Run> {
-  var all = runs.add(@settled, runs.sum(@log))
+fn HeatMap.records(self) -> List<Run> { @fold(@settled, @log) }
+
+// Returns a tidy list of records with their counts as they are now.
+fn HeatMap.fold(self, settled: [Run], log: [Run]) -> List<Run> {
+  var all = runs.add(settled, runs.sum(log))
   factor = 1.0 / @weight  // After an age the weight is infinite, and this is 0.
   for edit run in all { run.heat = run.heat.times(factor) }
   all.retain(is_remembered)
