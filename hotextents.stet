@@ -67,6 +67,19 @@ pub type Volume {
   claim are_sound(@files, @storage)
   claim every id, _ in @files { id < @next_id }
 
+  // The allowance's days are each 24 hours from when the volume was made.
+  claim @migrator.allowance.time_of_day.micros() == @heat_map.now.micros() % 86_400_000_000
+
+  // The limits stay as they were set, and only the end of a day takes a charge off the allowance.
+  claim every pub method {
+    @migrator.allowance.per_day == old @migrator.allowance.per_day
+      and @heat_map.max_records == old @heat_map.max_records
+      and (@day() > (old self).day() or @migrator.allowance.spent >= old @migrator.allowance.spent)
+  }
+
+  // Only `advance` moves the clock.
+  claim every pub method except [advance] { @micros() == (old self).micros() }
+
   // A call that's refused changes nothing.
   claim every pub method {
     if fails { identical(self, old self) }
@@ -102,6 +115,7 @@ pub fn Volume.advance(edit self, elapsed: Duration) {
   require elapsed >= 0s
 
   claim @micros() == (old self).micros() + elapsed.micros()
+  claim if @day() > (old self).day() { @stats().copied_today == 0 }
   claim if (old self).is_cold() { @is_cold() }
   claim identical(@files, old @files) and identical(@storage, old @storage)
 

@@ -68,8 +68,10 @@ spec fn has_room_after(file: File, handle: Handle, period: Int) -> Bool {
       or (handle.pass is some(pass) and pass.progress.began.period <= period))
 }
 
-// The time since the volume was made, in microseconds and in whole periods of 12 hours.
+// The time since the volume was made, in microseconds, in whole days and in periods of 12 hours.
 pub spec fn Volume.micros(self) -> Int { @heat_map.now.micros() }
+
+pub spec fn Volume.day(self) -> Int { @micros() / 86_400_000_000 }
 
 pub spec fn Volume.period(self) -> Int {
   claim result == @micros() / 43_200_000_000
