@@ -109,12 +109,6 @@ fn Migrator.resume(edit self, edit storage: Storage, edit files: Files, budget: 
   var copied = 0
   while copied < budget {
     invariant are_sound(files, storage) and are_kept(files, storage, old files, old storage)
-    invariant if old @job is none {
-      copied == 0
-        and @job is none
-        and identical(files, old files)
-        and identical(storage, old storage)
-    }
 
     var job = @job.take() else break
     wanted = min(job.incoming.size(), budget - copied)

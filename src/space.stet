@@ -119,7 +119,6 @@ fn FreeSpace.last_before(self, block: Int) -> Span? {
     if entry.key < block { result is some(gap) and entry.key <= gap.start }
   }
 
-  proof @gaps.is_ascending_when_valid()
   var before = @gaps.iter().less_than(block).descending()
   before.next()?.value
 }

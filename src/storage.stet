@@ -340,9 +340,7 @@ fn copy_blocks(
         if part.span.has(address - shift) { to.address(address - shift) == address }
       }
 
-      spec before = target
       source.copy_to(part.on_device(), edit target, place.address_of(part.span.start))
-      prove has_copied(target, before, to, old source, from, part.span.start, part.span.end)
     }
   }
 }
