@@ -74,8 +74,11 @@ device that's slower than the slow one, panic, and so does a negative size, offs
   what they read onto the fast device.
 - A read that doesn't carry on from its own handle's last one is compared with the file's last one.
   That may be a backup's, which can then decide whether that one read counts as sequential.
-- A backup has to keep one handle for each file. If it reopens the file for each read, it isn't a
-  pass, and its nights add up.
+- A backup has to read each file from its first byte through one handle. If it reopens the file for
+  each read, or reads ranges through several handles, its nights add up. So they do if it gives up
+  and starts again through the same handle within 12 hours.
+- Even a single pass can promote a file, if it reopens the file for each read while someone else is
+  reading it, since each of its reads then counts as a jump.
 - Blocks that are read from a file's start again and again take up to three more heat records than
   others. With many thousands of busy files that are read whole, raise `max_heat_records`.
 
@@ -85,7 +88,14 @@ bench/main.stet runs four weeks on 3 TiB of scenes, with 12.5 GiB busy in each. 
 the fast device serves 86% of the reads or more, where 90% is the best possible. On our machine a
 read of 4 KiB took about 0.4 µs with its counting, or 2 µs from a gibibyte of written data, which is
 mostly the wait for memory. A `migrate` that has no move under way looks at all the records and
-files, which took 4 ms, or 12 ms with 300,000 files. So call it when idle, and not after each read.
+files, which took 5 ms, or 12 ms with 300,000 files. It also looks at each stretch of the busy runs,
+which took up to 0.3 s for 262,000 of them. So call it when idle, and not after each read.
+
+bench/scattered.stet grows and removes files in a million pieces, at a few microseconds for each.
+Two other costs grow with size. Showing a file's heat looks at every record, which takes 20 to 50 µs
+at the default limit, and so does removing or shrinking a file that has been read. And a move takes
+longer the more pieces its file has on the fast device: promoting 65,000 stretches of one file, each
+by itself, took 1.4 s, and over 200,000 took 34 s.
 
 ## What's proved
 
@@ -106,24 +116,27 @@ inside their file and aren't on the fast device already.
 **Backups**
 - On any volume, a new handle that reads a file from its first byte, with each read starting where
   the last ended, leaves migration's counts exactly as they were. That's so if the file remembers at
-  most one other pass in that period.
+  most one other pass in that period. If a third pass comes later, this one may be counted then.
 - On a volume with one file and no other reads, backups that begin 12 hours or more apart never
   copy a block, whatever the options, the sizes of the reads and the pauses (proved.stet). Backups
-  that overlap, reuse a handle or meet a resize are tested. So is that they leave an artist's moves
-  as they were, within the limits above, whether they come before, between or after the reads.
+  that overlap, give up, reuse a handle or meet a resize are tested. So is that they leave an
+  artist's moves as they were, within the limits above, whether they come before, between or after
+  the reads.
 - Times that are 12 hours or more apart are in different periods, and a pass's read is only counted
   as far as the file remembers a pass of the same period reaching. With three passes or more, that
   what's remembered is right is tested.
 - The counts of one jump and one read of each block never give a saving above the cost of a move.
-  That a pass which reopens the file for each read is counted so is tested.
+  That a pass which reopens the file for each read is counted so, if it's the only reader, is
+  tested.
 
 **Migration**
 - A move is approved exactly when its estimated saving exceeds the estimated loss plus the cost of
   moving. That the estimates are right, and that only approved moves happen, is tested.
-- The blocks charged to a day never exceed the allowance, which is renewed only at a day's end. That
-  every block copied is charged is tested against the devices' own counts.
-- The heat records that are kept never exceed their limit. (A call that sorts or joins them briefly
-  uses a few times as much memory.)
+- The blocks charged to a day never exceed the allowance. No call changes the allowance, and only a
+  day's end renews it. That every block copied is charged is tested against the devices' own counts.
+- The heat records that are kept never exceed their limit, which no call changes. (A call that sorts
+  or joins them briefly uses a few times as much memory. Each file also has about 200 bytes for its
+  passes, which the limit leaves out.)
 
 ## What's only tested
 
@@ -131,6 +144,8 @@ inside their file and aren't on the fast device already.
   package (tests/ledger.tests). That covers decay, passes that stall or break off, and the busiest
   period. Those loads stay under the limit on records, and a period of theirs only has three or more
   passes if they're whole and alike. Where runs are split and joined is tested by examples.
+- **The price of a move** is compared with the time that the devices then spend, on drawn layouts of
+  scattered files, with a fast device that takes no time to seek (tests/scattered.tests).
 - **The order of promotion** is judged by the same counts. A call's moves go from the most saved per
   block to the least, the cheapest clean blocks leave first, and no part is passed over that could
   have paid for free and clean blocks.
