@@ -3,11 +3,25 @@
 ## Open questions about the spec
 - **Is a read of a file's start, by a handle that then does nothing, random?** It can't be told from
   a backup that has stalled, so we treat it as a pass. It takes three passes in one period to
-  promote a header that way. If the handle goes on to jump elsewhere, the read counts in full.
+  promote a header that way. If the handle goes on to jump elsewhere, it has broken off, as below.
 - **May a backup be the third of those passes?** Today it is. Its first read can't be told from a
   third read of the header, and a whole backup can't be told from a third person's whole read. So
   if two other passes over a file stand in its period, a backup can tip the blocks that they read
-  onto the fast device, and use the allowance for those. That's an exception to rule 4.
+  onto the fast device, and use the allowance for those. That's an exception to rule 4. Two reads of
+  a header and a backup promote the header, and three whole reads and a backup promote the whole
+  file. The alternative is for a backup to say what it is when it opens a file.
+- **Is it still a pass if it doesn't keep to one handle?** Today it isn't, so both rule 4 and the
+  spec's "a single sequential pass never promotes" have exceptions. On a file of 20,000 blocks:
+  - One pass that reopens the file for each read, while an artist reads it, promotes nearly all.
+  - With no other reader, such a backup promotes nearly all on its third night.
+  - One that reads four ranges through four handles promotes 15,000 on its third night. So does one
+    that stops there each night, and at once starts again through the same handle.
+
+  A file could remember how far it's been read from its start by any handle. That takes more state,
+  is still a guess, and doesn't help with ranges. Letting a backup say what it is would cover all.
+- **Should files that grow at the same time be kept in one piece?** Today they take turns on the
+  slow device, which makes them slower to stream and dearer to promote. The alternative is to hold
+  room back after each growing file.
 
 ## Rules that must always hold
 1. I read back the bytes that I last wrote, even while that part of the file is being moved.
@@ -16,7 +30,8 @@
    plus the cost of moving.
 4. Backing up a file every night never puts it on the fast device, and never uses my allowance.
    Passes that begin 12 hours or more apart never add up, even in a file that someone is working in.
-   An artist who reads at random through one handle gets the same moves, backup or no backup.
+   An artist who reads at random through one handle gets the same moves, backup or no backup. The
+   exceptions are under Limits in README.md.
 5. The parts that save the most time per block are promoted first.
 6. Heat records stay within their limit, however many files I have and however I read them.
 7. I never see another file's bytes, or ones that I cut off, and a refused call changes nothing.
@@ -44,7 +59,8 @@
 - A write to a promoted extent means that any part of it that's later displaced has to be copied
   back, which counts toward the allowance. Unused allowance doesn't carry over.
 - A run that can't pay for the cheapest blocks to give up, because those have to be copied back,
-  tries the cheapest clean ones instead. It doesn't search the other written ones for a better deal.
+  tries the cheapest clean ones instead. It doesn't search the other written ones for a better deal,
+  which can lose about one seek's time on a move.
 - A move's price allows one seek on each device for each part. It leaves out seeks between the gaps
   that it fills on the fast device, and those to carry on after other calls have come between.
 - A run that's larger than the room or the allowance is promoted from its front, as far as it fits.
