@@ -84,10 +84,10 @@ device that's slower than the slow one, panic, and so does a negative size, offs
 
 ## Speed
 
-bench/main.stet runs four weeks on 3 TiB of scenes, with 12.5 GiB busy in each. By a week's third day
-the fast device serves 86% of the reads or more, where 90% is the best possible. On our machine a
-read of 4 KiB took about 0.4 µs with its counting, or 2 µs from a gibibyte of written data, which is
-mostly the wait for memory. A `migrate` that has no move under way looks at all the records and
+bench/main.stet runs four weeks on 3 TiB of scenes, with 12.5 GiB busy in each. By a week's third
+day the fast device serves 86% of the reads or more, where 90% is the best possible. On our machine
+a read of 4 KiB took about 0.4 µs with its counting, or 2 µs from a gibibyte of written data, which
+is mostly the wait for memory. A `migrate` that has no move under way looks at all the records and
 files, which took 5 ms, or 12 ms with 300,000 files. It also looks at each stretch of the busy runs,
 which took up to 0.3 s for 262,000 of them. So call it when idle, and not after each read.
 
