@@ -149,6 +149,14 @@ pub fn Volume.open(self, name: Str) -> Handle fails Error {
   Handle { file: @ids.get(name) else fail :not_found }
 }
 
+// Opens a file for a backup.
+pub fn Volume.open_for_backup(self, name: Str) -> Handle fails Error {
+  claim succeeds == @ids.has(name)
+  claim if succeeds { result.file == @ids[name] }
+
+  @open(name)
+}
+
 pub fn Volume.remove(edit self, name: Str) fails Error {
   claim if succeeds {
     (old self).open(name) returns removed
