@@ -53,7 +53,12 @@ Error is Shown {
 // An open file. It follows the file through a rename, and finds nothing once the file is removed.
 // Use it only with the volume that it came from. It remembers its last read, so give each reader
 // its own.
-pub type Handle { file: Int, last_read: ByteRange? = none, pass: Pass? = none }
+pub type Handle {
+  file: Int,
+  is_counted: Bool = true,  // A backup's reads aren't.
+  last_read: ByteRange? = none,
+  pass: Pass? = none,
+}
 
 pub type Volume {
   storage: Storage,
@@ -129,6 +134,7 @@ pub fn Volume.create(edit self, name: Str) -> Handle fails Error {
   claim if succeeds {
     not (old self).has(result)
       and @has(result)
+      and result.is_new()
       and @length(result) == 0
       and @keeps_all_but(result, old self)
   }
@@ -152,9 +158,9 @@ pub fn Volume.open(self, name: Str) -> Handle fails Error {
 // Opens a file for a backup.
 pub fn Volume.open_for_backup(self, name: Str) -> Handle fails Error {
   claim succeeds == @ids.has(name)
-  claim if succeeds { result.file == @ids[name] }
+  claim if succeeds { result.is_for_backup() and result.file == @ids[name] }
 
-  @open(name)
+  Handle { ..@open(name), is_counted: false }
 }
 
 pub fn Volume.remove(edit self, name: Str) fails Error {
@@ -266,6 +272,8 @@ pub fn Volume.read(edit self, edit handle: Handle, offset: Size, size: Size) -> 
   }
 
   claim handle.is_for_the_file_of(old handle)
+  claim handle.is_for_backup() == (old handle).is_for_backup()
+  claim if handle.is_for_backup() { @differs_only_in_activity(old self) }
 
   // A lone pass leaves nothing for migration to act on.
   claim if (old self).is_lone_pass(old handle, offset) {
@@ -299,6 +307,8 @@ pub fn Volume.read_into(edit self, edit handle: Handle, offset: Size, edit out: 
   }
 
   claim handle.is_for_the_file_of(old handle)
+  claim handle.is_for_backup() == (old handle).is_for_backup()
+  claim if handle.is_for_backup() { @differs_only_in_activity(old self) }
 
   // A lone pass leaves nothing for migration to act on.
   claim if (old self).is_lone_pass(old handle, offset) {

@@ -4,7 +4,10 @@ part of hotextents
 
 pub spec fn Handle.is_for_the_file_of(self, other: Handle) -> Bool { @file == other.file }
 
-pub spec fn Handle.is_new(self) -> Bool { @last_read is none and @pass is none }
+pub spec fn Handle.is_for_backup(self) -> Bool { not @is_counted }
+
+// It's as `create` or `open` returned it.
+pub spec fn Handle.is_new(self) -> Bool { @is_counted and @last_read is none and @pass is none }
 
 pub spec fn Volume.has(self, handle: Handle) -> Bool { @files.has(handle.file) }
 
@@ -85,4 +88,10 @@ pub spec fn Volume.is_cold(self) -> Bool { @heat_map.is_empty() and not @migrato
 // Migration has just the same counts to go by, and the same move under way.
 pub spec fn Volume.has_same_heat(self, before: Volume) -> Bool {
   identical(@heat_map, before.heat_map) and identical(@migrator, before.migrator)
+}
+
+// All that has changed is the devices' counts of their work, and where their heads are.
+pub spec fn Volume.differs_only_in_activity(self, before: Volume) -> Bool {
+  identical(self, Volume { ..before, storage: @storage })
+    and @storage.holds_the_same_as(before.storage)
 }

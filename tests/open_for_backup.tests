@@ -1,6 +1,6 @@
 // A backup that says what it is gets the latest bytes, and leaves no trace but the devices' work.
 
-import hotextents { Handle, Options, Span, Volume }
+import hotextents { Handle, Options, Span, Stats, Volume }
 
 const block = 4096
 const mebibyte = 1 << 20
@@ -123,4 +123,134 @@ test "a backup has no say in whether the next read is sequential" {
   _ = volume.read(edit newcomer, next * block, block)
   heat = volume.heat(artist)
   expect (heat.sum(run => run.random), heat.sum(run => run.sequential)) == (random, sequential)
+}
+
+type Name = forest | harbor
+type Offset = Int where 0 <= it <= 48
+type Length = Int where 0 <= it <= 24
+type Few = Int where 1 <= it <= 9
+
+// Which handle a read goes through, and where it starts.
+type Way = same_handle | other_handle | new_handle | copy_of_other
+type Start = first_byte | after_own_last | after_files_last | at(Offset)
+
+data Read { name: Name, way: Way, start: Start, length: Length, times: Few }
+
+type Step =
+  | work(Read)
+  | back_up(Read)
+  | write(Name, Offset, u8)
+  | resize(Name, Offset)
+  | migrate(Few)
+  | wait(Few)
+
+// Someone's two handles on a file.
+data Reader { handle: Handle, other: Handle, offset: Size = 0 }
+
+fn Reader.new(handle: Handle) -> Reader { Reader { handle, other: handle } }
+
+// Gets the handle ready for a read, and returns its offset.
+fn Reader.prepare(edit self, read: Read, opened: Handle, files_last: Size) -> Size {
+  match read.way {
+    :same_handle => {}
+    :other_handle => swap(edit @handle, edit @other)
+    :new_handle => @handle = opened
+    :copy_of_other => @handle = @other
+  }
+
+  start = match read.start {
+    :first_byte => 0
+    :after_own_last => @offset
+    :after_files_last => files_last
+    :at(offset) => offset
+  }
+
+  @offset = start + read.length
+  start
+}
+
+data Scene { artist: Reader, backup: Reader, offset: Size = 0 }
+
+// Two volumes that get the same calls, except that only one gets the backup's reads.
+type Twins { quiet: Volume, backed_up: Volume, scenes: List<Scene> }
+
+fn Twins.new(max_heat_records: hotextents.RecordLimit) -> Twins {
+  var volume = Volume(Options {
+    fast_blocks: 6,
+    slow_blocks: 26,
+    daily_blocks: 16,
+    block_size: 4,
+    half_life: 6h,
+    max_heat_records,
+  })
+
+  for name in Name.all { volume.resize(volume.create(name.name), 48) }
+  scenes = Name.all.map(name => Scene {
+    artist: Reader(volume.open(name.name)),
+    backup: Reader(volume.open_for_backup(name.name)),
+  })
+
+  Twins { quiet: volume, backed_up: volume, scenes }
+}
+
+fn Twins.work(edit self, read: Read) {
+  edit scene = @scenes[Int(read.name)]
+  start = scene.artist.prepare(read, @quiet.open(read.name.name), scene.offset)
+  scene.offset = scene.artist.offset
+
+  var twin = copy scene.artist.handle
+  expected = @quiet.read(edit twin, start, read.length)
+  expect @backed_up.read(edit scene.artist.handle, start, read.length) == expected
+}
+
+// It gets the bytes that anyone would, and gives the devices the same work.
+fn Twins.back_up(edit self, read: Read) {
+  edit scene = @scenes[Int(read.name)]
+  start = scene.backup.prepare(read, @backed_up.open_for_backup(read.name.name), scene.offset)
+  scene.offset = scene.backup.offset
+
+  var spare = copy @backed_up, anyone = spare.open(read.name.name)
+  expected = spare.read(edit anyone, start, read.length)
+  expect @backed_up.read(edit scene.backup.handle, start, read.length) == expected
+  expect @backed_up.stats().fast == spare.stats().fast
+  expect @backed_up.stats().slow == spare.stats().slow
+}
+
+fn Twins.apply(edit self, step: Step) {
+  match step {
+    :work(read) => for _ in 0..read.times { @work(read) }
+    :back_up(read) => for _ in 0..read.times { @back_up(read) }
+    :write(name, offset, byte) => {
+      @quiet.write(@quiet.open(name.name), offset, [byte])
+      @backed_up.write(@scenes[Int(name)].backup.handle, offset, [byte])
+    }
+    :resize(name, size) => {
+      @quiet.resize(@quiet.open(name.name), size)
+      @backed_up.resize(@scenes[Int(name)].backup.handle, size)
+    }
+    :migrate(blocks) => expect @backed_up.migrate(blocks) == @quiet.migrate(blocks)
+    :wait(hours) => {
+      @quiet.advance(hours * 1h)
+      @backed_up.advance(hours * 1h)
+    }
+  }
+}
+
+fn Twins.check(self) {
+  stats = @backed_up.stats()
+  expect stats == Stats { ..@quiet.stats(), fast: stats.fast, slow: stats.slow }
+  for scene in @scenes {
+    expect @backed_up.heat(scene.backup.handle) == @quiet.heat(scene.artist.handle)
+    expect @backed_up.promoted(scene.backup.handle) == @quiet.promoted(scene.artist.handle)
+  }
+}
+
+test "the heat, the moves and the allowance are as they'd be without the backup's reads" (
+  steps: List<Step>,
+) {
+  var twins = Twins(each(2, 8, 1000))
+  for step in steps + [Step.migrate(9)] {
+    twins.apply(step)
+    twins.check()
+  }
 }
