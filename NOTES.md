@@ -29,9 +29,12 @@
 3. A run is only pushed off the fast device by one whose estimated saving is more than what's lost
    plus the cost of moving.
 4. Backing up a file every night never puts it on the fast device, and never uses my allowance.
-   Passes that begin 12 hours or more apart never add up, even in a file that someone is working in.
-   An artist who reads at random through one handle gets the same moves, backup or no backup. The
-   exceptions are under Limits in README.md.
+   - Through `open_for_backup`, there are no exceptions. However the backup reads, every file's
+     heat, every move and the allowance used are exactly what they'd be without its reads. It gets
+     the latest bytes, even during a move.
+   - Through `open`, the backup has to be a pass. Passes that begin 12 hours or more apart never add
+     up, even in a file that someone is working in. An artist who reads at random through one handle
+     gets the same moves, backup or no backup. The exceptions are under Limits in README.md.
 5. The parts that save the most time per block are promoted first.
 6. Heat records stay within their limit, however many files I have and however I read them.
 7. I never see another file's bytes, or ones that I cut off, and a refused call changes nothing.
@@ -42,9 +45,9 @@
 - A day is each 24 hours from when the volume was made, so two days' allowances can be spent close
   together, on either side of the boundary.
 - The caller sets the limit on heat records, which is for the whole volume.
-- A read is sequential if it moves forward from its handle's last read, or else the file's, without
-  skipping a whole block. Reading backward is random. So is a pass that reopens the file for each
-  read while someone else is reading that file.
+- A read is sequential if it moves forward from its handle's last read, or else the file's last
+  counted one, without skipping a whole block. Reading backward is random. So is reading in order
+  with a new `open` for each read, while someone else is reading that file.
 - A pass's first read is always a jump. Passes don't add to a block's other reads: the block has the
   greater of the two counts.
 - A pass is complete once it has read as much as the file held when it began. What it reads after

@@ -18,6 +18,9 @@ fn main() {
 
   for _ in 0..5 { _ = volume.read(edit scene, 40_960_000, 10) }
 
+  var backup = volume.open_for_backup("harbor.scene")
+  _ = volume.read(edit backup, 0, 1 << 20)  // This adds no heat.
+
   volume.advance(1h)  // Time only passes when you say so.
   _ = volume.migrate(1024)  // And blocks only move when you ask.
   for span in volume.promoted(scene) { Console.print("{span.start}..{span.end}") }  // 10000..10001
@@ -33,7 +36,8 @@ Offsets and sizes of files are in bytes. Spans, devices and the allowance are in
 | Call | What it does |
 |-|-|
 | `create(name)`, `open(name)` | Return a handle. It remembers its last read, so give each reader its own. |
-| `read(edit handle, offset, size)`, `read_into(edit handle, offset, edit buffer)` | Read, and count the read. |
+| `open_for_backup(name)` | Returns a handle whose reads aren't counted. It fails as `open` does. |
+| `read(edit handle, offset, size)`, `read_into(edit handle, offset, edit buffer)` | Read, and count the read unless it's a backup's. |
 | `write(handle, offset, bytes)`, `resize(handle, size)`, `size(handle)` | A file grows with zeros. |
 | `remove(name)`, `rename(name, new_name)`, `names()` | Names are flat, with no folders. |
 | `advance(elapsed)` | Lets counts decay, and renews the allowance each 24 hours. |
@@ -44,6 +48,16 @@ A call fails with `:not_found`, `:already_exists` or `:no_space`. Besides the th
 has `block_size` (4096), `half_life` (48 hours), `max_heat_records` (32,768, of 40 bytes each), and
 `fast_timing` and `slow_timing` (an SSD and a hard disk). Options that make no sense, such as a fast
 device that's slower than the slow one, panic, and so does a negative size, offset or time.
+
+## Backing up
+
+**Have your backups open files with `open_for_backup`.** Their reads then get the latest bytes from
+whichever device holds them, and show in the devices' activity, but leave no other trace. They add
+no heat, take no heat records, aren't a pass, and have no say in whether anyone else's read is
+sequential. So a backup can reopen a file, read ranges or retry as often as it likes.
+
+In all else the handle is an ordinary one: it writes, resizes and follows a rename. A copy of it is
+a backup's too.
 
 ## How it decides
 
@@ -67,18 +81,22 @@ device that's slower than the slow one, panic, and so does a negative size, offs
 
 ## Limits
 
-- A backup can't be told from a person who reads a whole file once a day. Both are treated alike, so
-  that person's file is never promoted. Nor is one that's read whole twice in each period.
-- A backup adds no heat to a file that has at most one other pass in that period, such as an
-  artist's latest read of its header. With two or more, the backup is one more pass, and can tip
-  what they read onto the fast device.
-- A read that doesn't carry on from its own handle's last one is compared with the file's last one.
-  That may be a backup's, which can then decide whether that one read counts as sequential.
-- A backup has to read each file from its first byte through one handle. If it reopens the file for
-  each read, or reads ranges through several handles, its nights add up. So they do if it gives up
-  and starts again through the same handle within 12 hours.
-- Even a single pass can promote a file, if it reopens the file for each read while someone else is
-  reading it, since each of its reads then counts as a jump.
+These are limits of readers that use `open` or `create`. None applies to `open_for_backup`.
+
+- A person who reads a whole file once a day can't be told from a backup that uses `open`. Both are
+  treated alike, so that person's file is never promoted. Nor is one that's read whole twice in each
+  period.
+- A backup that uses `open` adds no heat to a file that has at most one other pass in that period,
+  such as an artist's latest read of its header. With two or more, the backup is one more pass, and
+  can tip what they read onto the fast device.
+- A read that doesn't carry on from its own handle's last one is compared with the file's last
+  counted one. That may be such a backup's, which can then decide whether that one read counts as
+  sequential.
+- Such a backup has to read each file from its first byte through one handle. If it reopens the file
+  for each read, reads ranges through several handles or retries a read, its nights add up. So they
+  do if it gives up and starts again through the same handle within 12 hours.
+- Reading a file in order just once can promote it, if it's reopened for each read while someone
+  else is reading it, since each of those reads then counts as a jump.
 - Blocks that are read from a file's start again and again take up to three more heat records than
   others. With many thousands of busy files that are read whole, raise `max_heat_records`.
 
@@ -113,7 +131,13 @@ inside their file and aren't on the fast device already.
 - No block of either device has two owners, or is free while a file has it. That every block which
   no file has is free again is tested.
 
-**Backups**
+**Backups that use `open_for_backup`**
+- A read through such a handle changes nothing in the volume but the devices' activity and where
+  their heads are, and the handle stays a backup's. Like any read, it returns the latest bytes. That
+  the activity and the heads have no effect on later heat, moves or the allowance is tested, beside a
+  volume that gets no backup. So is that the read shows in the activity.
+
+**Backups that use `open`**
 - On any volume, a new handle that reads a file from its first byte, with each read starting where
   the last ended, leaves migration's counts exactly as they were. That's so if the file remembers at
   most one other pass in that period. If a third pass comes later, this one may be counted then.

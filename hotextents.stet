@@ -155,7 +155,8 @@ pub fn Volume.open(self, name: Str) -> Handle fails Error {
   Handle { file: @ids.get(name) else fail :not_found }
 }
 
-// Opens a file for a backup.
+// Opens a file for a backup. Reads through the handle, or a copy of it, show in the devices'
+// activity and leave no other trace. In all else it's an ordinary handle.
 pub fn Volume.open_for_backup(self, name: Str) -> Handle fails Error {
   claim succeeds == @ids.has(name)
   claim if succeeds { result.is_for_backup() and result.file == @ids[name] }
@@ -214,7 +215,7 @@ pub fn Volume.resize(edit self, handle: Handle, size: Size) fails Error {
   edit file = @files.get(handle.file) else fail :not_found
   if not @storage.has_room(file.layout, size) { fail :no_space }
 
-  // A file that was never read has no heat, and is in no move.
+  // A file with no counted read has no heat, and is in no move.
   if size < file.layout.size and file.last_read is not none {
     blocks_left = size.ceil_div(@storage.block_size)
     @heat_map.forget(handle.file, blocks_left)
@@ -328,14 +329,11 @@ pub fn Volume.read_into(edit self, edit handle: Handle, offset: Size, edit out: 
   if size <= 0 { return 0 }
 
   @storage.read(file.layout, offset, edit out[..size])
+  if handle.is_counted {
+    bytes = ByteRange { offset, size }
+    count_read(edit @heat_map, edit file, edit handle, bytes, @storage.block_size)
+  }
 
-  count_read(
-    edit @heat_map,
-    edit file,
-    edit handle,
-    ByteRange { offset, size },
-    @storage.block_size,
-  )
   proof one_file_changed(@files, @storage, old @files, old @storage, handle.file)
   size
 }

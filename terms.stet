@@ -39,9 +39,11 @@ pub spec fn Volume.fits(self, handle: Handle, size: Int) -> Bool {
 }
 
 // A read at this offset is a new handle's first in a pass, or the next in that pass, and the file
-// remembers at most one other pass in that period.
+// remembers at most one other pass in that period. Reads through `open_for_backup` are never a
+// pass.
 pub spec fn Volume.is_lone_pass(self, handle: Handle, offset: Int) -> Bool {
-  @files.get(handle.file) is some(file)
+  handle.is_counted
+    and @files.get(handle.file) is some(file)
     and is_lone_pass(file, handle, offset, @heat_map.now.period, @storage.block_size)
 }
 

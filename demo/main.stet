@@ -20,7 +20,7 @@ fn work_on(edit volume: Volume, name: Str, start: Size, edit rng: random.Rng) {
 fn busy_time(volume: Volume) -> Duration { volume.stats().fast.busy + volume.stats().slow.busy }
 
 fn back_up(edit volume: Volume, name: Str) {
-  var file = volume.open(name), buffer = List.filled(256 * block, u8(0)), offset = 0
+  var file = volume.open_for_backup(name), buffer = List.filled(256 * block, u8(0)), offset = 0
   while offset < volume.size(file) { offset += volume.read_into(edit file, offset, edit buffer) }
   Console.print("  a backup read all of {name}")
 }
