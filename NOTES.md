@@ -1,27 +1,7 @@
 # Notes
 
 ## Open questions about the spec
-- **Is a read of a file's start, by a handle that then does nothing, random?** It can't be told from
-  a backup that has stalled, so we treat it as a pass. It takes three passes in one period to
-  promote a header that way. If the handle goes on to jump elsewhere, it has broken off, as below.
-- **May a backup be the third of those passes?** Today it is. Its first read can't be told from a
-  third read of the header, and a whole backup can't be told from a third person's whole read. So
-  if two other passes over a file stand in its period, a backup can tip the blocks that they read
-  onto the fast device, and use the allowance for those. That's an exception to rule 4. Two reads of
-  a header and a backup promote the header, and three whole reads and a backup promote the whole
-  file. The alternative is for a backup to say what it is when it opens a file.
-- **Is it still a pass if it doesn't keep to one handle?** Today it isn't, so both rule 4 and the
-  spec's "a single sequential pass never promotes" have exceptions. On a file of 20,000 blocks:
-  - One pass that reopens the file for each read, while an artist reads it, promotes nearly all.
-  - With no other reader, such a backup promotes nearly all on its third night.
-  - One that reads four ranges through four handles promotes 15,000 on its third night. So does one
-    that stops there each night, and at once starts again through the same handle.
-
-  A file could remember how far it's been read from its start by any handle. That takes more state,
-  is still a guess, and doesn't help with ranges. Letting a backup say what it is would cover all.
-- **Should files that grow at the same time be kept in one piece?** Today they take turns on the
-  slow device, which makes them slower to stream and dearer to promote. The alternative is to hold
-  room back after each growing file.
+None.
 
 ## Rules that must always hold
 1. I read back the bytes that I last wrote, even while that part of the file is being moved.
@@ -48,6 +28,8 @@
 - A read is sequential if it moves forward from its handle's last read, or else the file's last
   counted one, without skipping a whole block. Reading backward is random. So is reading in order
   with a new `open` for each read, while someone else is reading that file.
+- A read of a file's start, by a handle that then does nothing, is a pass. It takes three passes in
+  one period to promote a header that way.
 - A pass's first read is always a jump. Passes don't add to a block's other reads: the block has the
   greater of the two counts.
 - A pass is complete once it has read as much as the file held when it began. What it reads after

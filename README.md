@@ -73,15 +73,18 @@ a backup's too.
   chance are treated as one run. When the records reach their limit, the most alike are joined.
 - **Saving.** A run saves the time that its counted reads would have saved on the fast device,
   leaving out one sequential read of each block.
-- **Stretches.** Files that grow at the same time take turns on the slow device. Each stretch of a
-  run is then judged by itself. It costs a seek to copy, and saves one for each read that carries on
-  into it.
+- **Stretches.** Where a run's blocks lie apart on the slow device, each stretch is judged by itself.
+  It costs a seek to copy, and saves one for each read that carries on into it.
 - **Moving.** Runs are taken by saving per block. Each fills free blocks, and then displaces those
   that are cheapest to give up, if its saving exceeds theirs plus the time that the copying takes.
 
 ## Limits
 
-These are limits of readers that use `open` or `create`. None applies to `open_for_backup`.
+Files that grow at the same time take turns on the slow device, with no room held back for either.
+That makes them slower to stream and dearer to promote. To avoid it, `resize` a file to its full
+size before you write it.
+
+The rest are limits of readers that use `open` or `create`. None applies to `open_for_backup`.
 
 - A person who reads a whole file once a day can't be told from a backup that uses `open`. Both are
   treated alike, so that person's file is never promoted. Nor is one that's read whole twice in each
