@@ -1,0 +1,71 @@
+// Times the moves of files that lie in many stretches, and fails if a time grows much faster than
+// their number.
+
+import hotextents { BlockSize, Options, Volume }
+
+const full_size = 480_000
+
+// How long each kind of work took.
+type Times = Map<Text, Duration>
+
+// Files a and b take turns to grow by 1 block, then by 2, then by 3, and round again.
+fn grow_in_turns(edit volume: Volume, blocks: Size, block_size: BlockSize) {
+  files = [volume.create("a"), volume.create("b")]
+  for start in 0..blocks by 6 {
+    for size in [start + 1, start + 3, start + 6] {
+      for file in files { volume.resize(file, size * block_size) }
+    }
+  }
+}
+
+fn stream(edit volume: Volume, name: Str) {
+  var buffer = List.filled(1 << 20, u8(0))
+  for _ in 0..6 {
+    var file = volume.open(name)
+    for offset in 0..volume.size(file) by 1 << 20 {
+      _ = volume.read_into(edit file, offset, edit buffer)
+    }
+  }
+}
+
+fn time_a_move_for_each_stretch(blocks: Size) -> Times {
+  var times = Times()
+  var volume =
+    Volume(Options { fast_blocks: blocks, slow_blocks: 2 * blocks, daily_blocks: blocks })
+  grow_in_turns(edit volume, blocks, 4096)
+  for (name, work) in [("a", "promote stretches"), ("b", "displace them with others")] {
+    stream(edit volume, name)
+    start = Clock.monotonic()
+    migration = volume.migrate(blocks)
+    times[work] = Clock.monotonic() - start
+    if migration.copied_blocks != blocks - 3 or migration.begun.size != blocks / 2 - 1 {
+      panic("the moves have changed")
+    }
+
+    volume.advance(14 * 24h)
+  }
+
+  times
+}
+
+// Says whether each time at the full size is at most `max_growth` times that at a smaller size.
+// Other work on the machine only ever adds time, so it takes the best of several tries.
+fn scales(time: fn(Size) -> Times fails hotextents.Error, small_size: Size, max_growth: Int) -> Bool
+    fails hotextents.Error {
+  tries = List.filled_by(5, _ => (time(small_size), time(full_size)))
+  var is_within = true
+  for work, _ in tries[0].0 {
+    small = tries.map(pair => pair.0[work]).sorted()[0]
+    full = tries.map(pair => pair.1[work]).sorted()[0]
+    Console.print("{full} to {work}, and {small} for 1/{full_size / small_size} as many")
+    if full > small * max_growth { is_within = false }
+  }
+
+  is_within
+}
+
+// A time that went by the square of the stretches would grow 16 times from a quarter of them. The
+// limit allows for large sizes not fitting in the processor's cache.
+fn main() -> u8 {
+  if scales(time_a_move_for_each_stretch, full_size / 4, max_growth: 10) { 0 } else { 1 }
+}
