@@ -1,7 +1,10 @@
 // Times the moves of files that lie in many stretches, and fails if a time grows much faster than
 // their number.
 
-import hotextents { BlockSize, Options, Volume }
+import hotextents { BlockSize, Options, Span, Timing, Volume }
+import random
+import /src/device { Device }
+import /src/storage { Layout, Storage }
 
 const full_size = 480_000
 
@@ -48,6 +51,65 @@ fn time_a_move_for_each_stretch(blocks: Size) -> Times {
   times
 }
 
+// Blocks are single bytes, so that writing to all of them takes little memory.
+fn time_one_large_move(blocks: Size) -> Times {
+  var times = Times()
+  var volume = Volume(Options {
+    fast_blocks: blocks,
+    slow_blocks: 3 * blocks,
+    daily_blocks: 2 * blocks,
+    block_size: 1,
+  })
+
+  grow_in_turns(edit volume, blocks, 1)
+  volume.resize(volume.create("whole"), blocks)
+  for (name, work) in [
+    ("a", "promote stretches of small blocks"),
+    ("whole", "displace stretches with one run"),
+    ("b", "displace one written run with stretches"),
+  ] {
+    stream(edit volume, name)
+    start = Clock.monotonic()
+    _ = volume.migrate(2 * blocks)
+    times[work] = Clock.monotonic() - start
+
+    // A first stretch of one block stays behind, since no read carries on into it.
+    file = volume.open(name)
+    expected = Span { start: if name == "whole" { 0 } else { 1 }, end: blocks }
+    if volume.promoted(file) != [expected] { panic("the moves have changed") }
+    if name == "whole" { volume.write(file, 0, List.filled(blocks, u8(7))) }
+    volume.advance(14 * 24h)
+  }
+
+  times
+}
+
+type Order = forward | backward | shuffled
+
+// Heat can't tell this many stretches apart, so this asks the storage for each move in turn.
+fn time_moves_in_any_order(blocks: Size) -> Times {
+  device = Device(blocks, 1, Timing { seek: 1ms, per_block: 1us })
+  var storage = Storage(device, device), file = Layout(), rng = random.new(1), times = Times()
+  storage.resize(edit file, blocks)
+  for order in Order.all {
+    var spans = List.filled_by(blocks / 2, i => Span.of_size(2 * i, 1))
+    match order {
+      :forward => {}
+      :backward => spans.reverse()
+      :shuffled => rng.shuffle(edit spans)
+    }
+
+    start = Clock.monotonic()
+    for span in spans { storage.promote(edit file, span) }
+    middle = Clock.monotonic()
+    for span in spans { storage.demote(edit file, span) }
+    times["promote in {order} order"] = middle - start
+    times["demote in {order} order"] = Clock.monotonic() - middle
+  }
+
+  times
+}
+
 // Says whether each time at the full size is at most `max_growth` times that at a smaller size.
 // Other work on the machine only ever adds time, so it takes the best of several tries.
 fn scales(time: fn(Size) -> Times fails hotextents.Error, small_size: Size, max_growth: Int) -> Bool
@@ -64,8 +126,15 @@ fn scales(time: fn(Size) -> Times fails hotextents.Error, small_size: Size, max_
   is_within
 }
 
-// A time that went by the square of the stretches would grow 16 times from a quarter of them. The
-// limit allows for large sizes not fitting in the processor's cache.
+// A time that went by the square of the stretches would grow 16 times from a quarter of them, and
+// 256 times from a sixteenth. The limits allow for large sizes not fitting in the processor's
+// cache.
 fn main() -> u8 {
-  if scales(time_a_move_for_each_stretch, full_size / 4, max_growth: 10) { 0 } else { 1 }
+  verdicts = [
+    scales(time_a_move_for_each_stretch, full_size / 4, max_growth: 10),
+    scales(time_one_large_move, full_size / 16, max_growth: 80),
+    scales(time_moves_in_any_order, full_size / 16, max_growth: 80),
+  ]
+
+  if verdicts.has(false) { 1 } else { 0 }
 }
