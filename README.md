@@ -113,10 +113,12 @@ files, which took 5 ms, or 12 ms with 300,000 files. It also looks at each stret
 which took up to 0.3 s for 262,000 of them. So call it when idle, and not after each read.
 
 bench/scattered.stet grows and removes files in a million pieces, at a few microseconds for each.
-Two other costs grow with size. Showing a file's heat looks at every record, which takes 20 to 50 µs
-at the default limit, and so does removing or shrinking a file that has been read. And a move takes
-longer the more pieces its file has on the fast device: promoting 65,000 stretches of one file, each
-by itself, took 1.4 s, and over 200,000 took 34 s.
+Showing a file's heat looks at every record, which takes 20 to 50 µs at the default limit, and so
+does removing or shrinking a file that has had a counted read.
+
+bench/stretches.stet checks that a migration's time grows in step with the stretches that it moves,
+in whatever order. Promoting 240,000 stretches of one file, each by itself, took 0.15 s, and
+displacing them with as many others took 0.35 s. A random read of such a file took about 1.2 µs.
 
 ## What's proved
 

@@ -197,7 +197,7 @@ fn Trial.survey(self) -> Survey {
   }
 
   for id in 0..2 {
-    for stretch, extent in @volume.files[id].layout.home.extents {
+    for stretch, extent in @volume.files[id].layout.home.extents() {
       Span { start, end } = extent.span
       for edit block in files[id][start..end] { block.stretch = stretch }
       if start == 0 { continue }
@@ -211,7 +211,7 @@ fn Trial.survey(self) -> Survey {
       }
     }
 
-    for extent in @volume.files[id].layout.promoted.extents {
+    for extent in @volume.files[id].layout.promoted.extents() {
       for edit block in files[id][extent.span.start..extent.span.end] {
         block.place = if extent.is_dirty { :dirty } else { :clean }
       }

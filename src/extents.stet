@@ -1,5 +1,7 @@
-// Says where on a device a file's blocks are.
+// Says where on a device a file's blocks are. A change takes about as long wherever it's made, and
+// however many extents the file has.
 
+import sorted { SortedMap }
 import ./blocks { Span, are_apart, covers }
 
 // Blocks of a file that lie side by side on a device, from the block `address` on. An extent is
@@ -39,28 +41,43 @@ pub spec fn is_in_order(extents: [Extent]) -> Bool {
   }
 }
 
-pub type ExtentMap { pub readonly extents: List<Extent> }
-  claim is_in_order(@extents)
+pub type ExtentMap { by_end: SortedMap<Int, Extent> }
+  claim @by_end.is_valid()
+  claim every entry in @by_end.entries() { entry.key == entry.value.span.end }
 
-pub spec fn ExtentMap.slot(self, block: Int) -> Slot { slot_in(@extents, block) }
+  // The extents never overlap.
+  claim every a in @by_end.entries() {
+    every b in @by_end.entries() { a.key >= b.key or a.key <= b.value.span.start }
+  }
+
+pub spec fn ExtentMap.slot(self, block: Int) -> Slot { slot_in(@by_end.entries(), block) }
 
 pub spec fn ExtentMap.address(self, block: Int) -> Int { @slot(block).address }
 
 pub spec fn ExtentMap.has(self, block: Int) -> Bool { @slot(block).address >= 0 }
 
-pub spec fn slot_in(extents: [Extent], block: Int) -> Slot {
+spec fn slot_in(entries: [sorted.Entry<Int, Extent>], block: Int) -> Slot {
   opaque
 
   claim result.address >= -1
-  claim (result.address >= 0) == any extent in extents { extent.span.has(block) }
+  claim (result.address >= 0) == any entry in entries { entry.value.span.has(block) }
   claim if result.address < 0 { not result.is_dirty }
   claim if result.address >= 0 {
-    any extent in extents { extent.span.has(block) and result == extent.slot(block) }
+    any entry in entries {
+      entry.value.span.has(block) and result == entry.value.slot(block)
+    }
   }
 
-  match extents.first_where(extent => extent.span.has(block)) {
-    some(extent) => extent.slot(block)
+  match entries.first_where(entry => entry.value.span.has(block)) {
+    some(entry) => entry.value.slot(block)
     none => Slot { address: -1, is_dirty: false }
+  }
+}
+
+// It's the whole of one of the map's extents, and so says where its blocks are.
+pub spec fn ExtentMap.holds(self, extent: Extent) -> Bool {
+  @by_end.get(extent.span.end) == extent and every block: Int {
+    if extent.span.has(block) { @slot(block) == extent.slot(block) }
   }
 }
 
@@ -83,49 +100,78 @@ pub spec fn ExtentMap.is_cut_into(self, parts: [Extent], span: Span) -> Bool {
 pub fn ExtentMap.new() -> ExtentMap {
   claim every block: Int { not result.has(block) }
 
-  ExtentMap { extents: [] }
+  ExtentMap { by_end: SortedMap() }
 }
+
+// Returns all the extents, in order.
+pub fn ExtentMap.extents(self) -> List<Extent> {
+  claim every block: Int {
+    @has(block) == any extent in result { extent.span.has(block) }
+  }
+
+  @by_end.values()
+}
+
+pub fn ExtentMap.last(self) -> Extent? { @by_end.last()?.value }
 
 // Returns the extent that holds a block, or else the first one after it.
 pub fn ExtentMap.at_or_after(self, block: Size) -> Extent? {
-  claim if result is some(extent) { block < extent.span.end }
-  claim if result is some(extent) {
-    every other: Int {
-      if extent.span.has(other) { @slot(other) == extent.slot(other) }
-    }
-  }
-
+  claim if result is some(extent) { block < extent.span.end and @holds(extent) }
   claim every other: Int {
     if other >= block and @has(other) { result is some(extent) and extent.span.start <= other }
   }
 
-  try @extents.get(@position(block))
+  var after = @by_end.iter().greater_than(block)
+  after.next()?.value
 }
 
 // Returns the parts of the extents that lie in a span.
 pub fn ExtentMap.within(self, span: Span) -> List<Extent> {
   claim @is_cut_into(result, span)
 
-  (first, last) = @positions(span)
-  @extents[first..last].map(extent => {
+  @overlapping(span).map(extent => {
     extent.part(max(extent.span.start, span.start), min(extent.span.end, span.end))
   })
 }
 
 // Returns the whole of each extent that overlaps a span.
-pub fn ExtentMap.overlapping(self, span: Span) -> [Extent] {
-  (first, last) = @positions(span)
-  @extents[first..last]
+pub fn ExtentMap.overlapping(self, span: Span) -> List<Extent> {
+  claim is_in_order(result)
+  claim every extent in result {
+    @holds(extent) and span.start < extent.span.end and extent.span.start < span.end
+  }
+
+  claim every block: Int {
+    if span.has(block) and @has(block) {
+      any extent in result { extent.span.has(block) }
+    }
+  }
+
+  var found = List<Extent>()
+  after = @by_end.iter().greater_than(span.start)
+  for entry in after {
+    invariant found.size + _rest.entries().size == after.entries().size
+    invariant _rest.entries() == after.entries()[found.size..]
+    invariant every i, extent in found {
+      extent == after.entries()[i].value and extent.span.start < span.end
+    }
+
+    if entry.value.span.start >= span.end { break }
+    found.push(entry.value)
+  }
+
+  found
 }
 
 // Returns the blocks of the file that are in the map, in as few spans as possible.
 pub fn ExtentMap.spans(self) -> List<Span> {
   claim every block: Int { covers(result, block) == @has(block) }
 
+  extents = @extents()
   var spans = List<Span>()
-  for at, extent in @extents {
+  for at, extent in extents {
     invariant every block: Int {
-      covers(spans, block) == any done in @extents[..at] { done.span.has(block) }
+      covers(spans, block) == any done in extents[..at] { done.span.has(block) }
     }
 
     if edit spans.last() is some(last) and last.end == extent.span.start {
@@ -148,13 +194,15 @@ fn ExtentMap.insert(edit self, extent: Extent) {
     @slot(block) == if extent.span.has(block) { extent.slot(block) } else { (old self).slot(block) }
   }
 
-  (at, last) = @positions(extent.span)
-  if at != last { panic("a block was given two places on one device") }
+  if @at_or_after(extent.span.start) is some(next) and next.span.start < extent.span.end {
+    panic("a block was given two places on one device")
+  }
 
-  if at > 0 and @extents[at - 1].is_continued_by(extent) {
-    @extents[at - 1].span.end = extent.span.end
+  if @by_end.get(extent.span.start) is some(before) and before.is_continued_by(extent) {
+    @take_out(before)
+    @add(Extent { ..before, span: Span { start: before.span.start, end: extent.span.end } })
   } else {
-    @extents.insert(at, extent)
+    @add(extent)
   }
 }
 
@@ -204,36 +252,23 @@ pub fn ExtentMap.remove(edit self, span: Span) -> List<Extent> {
     if span.has(block) { not @has(block) } else { @slot(block) == (old self).slot(block) }
   }
 
-  (first, last) = @positions(span)
   removed = @within(span)
-  var kept = List<Extent>()
-  for at, extent in @extents[first..last] {
-    invariant is_in_order(kept)
-    invariant every part in kept { part.span.end <= span.start or span.end <= part.span.start }
-    invariant every part in kept {
-      @extents[first].span.start <= part.span.start
-        and at > 0
-        and part.span.end <= @extents[first + at - 1].span.end
-    }
-
-    invariant every part in kept {
-      every block: Int {
-        if part.span.has(block) { @slot(block) == part.slot(block) }
-      }
-    }
-
+  touched = @overlapping(span)
+  for at, extent in reverse touched {
+    invariant every waiting in touched[..at] { @holds(waiting) }
     invariant every block: Int {
-      if not span.has(block)
-          and (any done in @extents[first..first + at] { done.span.has(block) }) {
-        any part in kept { part.span.has(block) }
+      if span.has(block) and at < touched.size and block >= touched[at].span.start {
+        not @has(block)
+      } else {
+        @slot(block) == (old self).slot(block)
       }
     }
 
-    if extent.span.start < span.start { kept.push(extent.part(extent.span.start, span.start)) }
-    if extent.span.end > span.end { kept.push(extent.part(span.end, extent.span.end)) }
+    @take_out(extent)
+    if extent.span.start < span.start { @add(extent.part(extent.span.start, span.start)) }
+    if extent.span.end > span.end { @add(extent.part(span.end, extent.span.end)) }
   }
 
-  @extents.replace_range(first, last, kept)
   removed
 }
 
@@ -246,22 +281,57 @@ pub fn ExtentMap.mark_dirty(edit self, span: Span) {
     }
   }
 
-  (first, last) = @positions(span)
-  for edit extent in @extents[first..last] { extent.is_dirty = true }
+  var next = span.start
+  while next < span.end and @at_or_after(next) is some(extent) and extent.span.start < span.end {
+    invariant every block: Int { @address(block) == (old self).address(block) }
+    invariant every block: Int {
+      if (old self).slot(block).is_dirty or (span.start <= block < next and @has(block)) {
+        @slot(block).is_dirty
+      }
+    }
+
+    if not extent.is_dirty {
+      @take_out(extent)
+      @add(Extent { ..extent, is_dirty: true })
+    }
+
+    next = extent.span.end
+  }
 }
 
-fn ExtentMap.position(self, block: Size) -> Int {
-  claim 0 <= result <= @extents.size
-  claim every i, extent in @extents { (i < result) == (extent.span.end <= block) }
+fn ExtentMap.add(edit self, extent: Extent) {
+  proved require every block: Int {
+    if extent.span.has(block) { not @has(block) }
+  }
 
-  @extents.partition_point(extent => extent.span.end <= block)
+  claim every end: Int {
+    end == extent.span.end or @by_end.get(end) == (old @by_end).get(end)
+  }
+
+  claim every block: Int {
+    @slot(block) == if extent.span.has(block) { extent.slot(block) } else { (old self).slot(block) }
+  }
+
+  prove every entry in @by_end.entries() {
+    entry.key <= extent.span.start or extent.span.end <= entry.value.span.start
+  } by {
+    spec block = max(entry.value.span.start, extent.span.start)
+    prove not extent.span.has(block) or not @has(block)
+  }
+
+  _ = @by_end.put(extent.span.end, extent)
 }
 
-// Returns the range of positions of the extents that overlap a span.
-fn ExtentMap.positions(self, span: Span) -> (Int, Int) {
-  claim 0 <= result.0 <= result.1 <= @extents.size
-  claim every i, extent in @extents { (i < result.0) == (extent.span.end <= span.start) }
-  claim every i, extent in @extents { (i < result.1) == (extent.span.start < span.end) }
+fn ExtentMap.take_out(edit self, extent: Extent) {
+  proved require @holds(extent)
 
-  (@position(span.start), @extents.partition_point(extent => extent.span.start < span.end))
+  claim every end: Int {
+    end == extent.span.end or @by_end.get(end) == (old @by_end).get(end)
+  }
+
+  claim every block: Int {
+    if extent.span.has(block) { not @has(block) } else { @slot(block) == (old self).slot(block) }
+  }
+
+  _ = @by_end.remove(extent.span.end)
 }

@@ -211,7 +211,7 @@ fn candidates(all: [Run], files: Files) -> List<Run> {
 fn residents(all: [Run], files: Files) -> List<Resident> {
   var found = List<Resident>()
   for id, file in files {
-    for extent in file.layout.promoted.extents {
+    for extent in file.layout.promoted.extents() {
       for stretch in file.layout.home.within(extent.span) {
         for run in runs.covering(all, id, stretch.span) {
           found.push(Resident { run, is_dirty: extent.is_dirty })

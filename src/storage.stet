@@ -169,7 +169,7 @@ fn Storage.grow(edit self, edit file: Layout, span: Span) {
   claim @keeps(file) and @spares_others(file, old self, old file)
   claim file.has_blocks(span.end) and @has_same_bytes(file, old self, old file)
 
-  after_last = file.home.extents.last().map(extent => extent.on_device().end)
+  after_last = file.home.last().map(extent => extent.on_device().end)
   file.home.insert_all(span.start, @slow_space.allocate(span.size(), after_last))
 }
 
