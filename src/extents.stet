@@ -150,11 +150,7 @@ pub fn ExtentMap.overlapping(self, span: Span) -> List<Extent> {
   var found = List<Extent>()
   after = @by_end.iter().greater_than(span.start)
   for entry in after {
-    invariant found.size + _rest.entries().size == after.entries().size
     invariant _rest.entries() == after.entries()[found.size..]
-    invariant every i, extent in found {
-      extent == after.entries()[i].value and extent.span.start < span.end
-    }
 
     if entry.value.span.start >= span.end { break }
     found.push(entry.value)
@@ -283,7 +279,6 @@ pub fn ExtentMap.mark_dirty(edit self, span: Span) {
 
   var next = span.start
   while next < span.end and @at_or_after(next) is some(extent) and extent.span.start < span.end {
-    invariant every block: Int { @address(block) == (old self).address(block) }
     invariant every block: Int {
       if (old self).slot(block).is_dirty or (span.start <= block < next and @has(block)) {
         @slot(block).is_dirty

@@ -92,6 +92,8 @@ pub fn Storage.write(edit self, edit file: Layout, offset: Size, bytes: [u8]) {
   var done = 0
   while done < bytes.size {
     invariant @keeps(file) and @spares_others(file, old self, old file)
+
+    // The bytes so far are in the file, and nothing else in it has changed.
     invariant @has_written(file, old self, old file, offset, bytes[..done])
 
     done += @write_front(file, offset + done, bytes[done..])
