@@ -139,8 +139,8 @@ inside their file and aren't on the fast device already.
 **Backups that use `open_for_backup`**
 - A read through such a handle changes nothing in the volume but the devices' activity and where
   their heads are, and the handle stays a backup's. Like any read, it returns the latest bytes. That
-  the activity and the heads have no effect on later heat, moves or the allowance is tested, beside a
-  volume that gets no backup. So is that the read shows in the activity.
+  the activity and the heads have no effect on later heat, moves or the allowance is tested, beside
+  a volume that gets no backup. So is that the read shows in the activity.
 
 **Backups that use `open`**
 - On any volume, a new handle that reads a file from its first byte, with each read starting where
@@ -178,5 +178,5 @@ inside their file and aren't on the fast device already.
 - **The order of promotion** is judged by the same counts. A call's moves go from the most saved per
   block to the least, the cheapest clean blocks leave first, and no part is passed over that could
   have paid for free and clean blocks.
-- **The whole volume** runs beside a list of bytes for each name, with open handles, renames and a
-  small limit on records, and also with several tasks.
+- **The whole volume** runs beside a list of bytes for each name, with open handles, backups,
+  renames and a small limit on records, and also with several tasks.

@@ -25,6 +25,7 @@ type Step =
   | rename(Name, Name)
   | work_on(Name, Offset, Length)
   | begin_pass(Seat, Name, Length)
+  | begin_backup(Seat, Name, Offset, Length)
   | go_on(Seat, Length)
   | jump(Seat, Offset, Length)
   | write_through(Seat, Offset, Length)
@@ -33,13 +34,20 @@ type Step =
   | wait(Few)
 
 // A handle that's kept open. It has its file's present name, or none once that file is removed.
-data Reader { file: Handle, name: Name?, offset: Size = 0, is_in_pass: Bool = true }
+data Reader {
+  file: Handle,
+  name: Name?,
+  offset: Size = 0,
+  is_in_pass: Bool = true,
+  is_backup: Bool = false,
+}
 
 // How often a run has met the cases that are hard to reach.
 data Seen {
   displacements: Int = 0,
   writes_during_moves: Int = 0,
   renames_during_moves: Int = 0,
+  backups_during_moves: Int = 0,
   passes_carried_on: Int = 0,
   passes_broken_off: Int = 0,
   stale_handles: Int = 0,
@@ -115,6 +123,12 @@ fn Trial.apply(edit self, step: Step) {
       @readers[seat] = Reader { file: @open(name), name }
       @read_as(seat, 0, size)
     }
+    :begin_backup(seat, name, offset, size) => if @model.has(name.name) {
+      @readers[seat] = Reader { file: @volume.open_for_backup(name.name), name, is_backup: true }
+      @read_as(seat, offset, size)
+    } else {
+      expect @volume.open_for_backup(name.name) fails :not_found
+    }
     :go_on(seat, size) => if @readers[seat] is some(reader) { @read_as(seat, reader.offset, size) }
     :jump(seat, offset, size) => @read_as(seat, offset, size)
     :write_through(seat, offset, size) => if @readers[seat] is some(reader) {
@@ -170,7 +184,9 @@ fn Trial.read_as(edit self, seat: Seat, offset: Size, size: Size) {
   expect buffer == expected + List.filled(size - expected.size, u8(0xee))
   if expected.is_empty() { return }
 
-  if reader.is_in_pass and 0 < reader.offset < @model[name.name].size {
+  if reader.is_backup {
+    @seen.backups_during_moves += Int(@volume.stats().is_moving)
+  } else if reader.is_in_pass and 0 < reader.offset < @model[name.name].size {
     if offset == reader.offset { @seen.passes_carried_on += 1 }
     if offset >= reader.offset + 2 * block_size { @seen.passes_broken_off += 1 }
   }
@@ -292,7 +308,7 @@ test "a volume agrees with the model" (steps: List<Step>) {
 fn any_step(edit rng: random.Rng) -> Step {
   name = Name.all[rng.below(3)]
   (offset, size, seat) = (rng.below(65), rng.below(25), rng.below(4))
-  match rng.below(64) {
+  match rng.below(66) {
     0 => :remove(name)
     1..=2 => :resize(name, offset)
     3..=12 => :write(name, offset, size)
@@ -306,6 +322,7 @@ fn any_step(edit rng: random.Rng) -> Step {
     51..=57 => :go_on(seat, size)
     58..=60 => :jump(seat, offset, size)
     61..=62 => :write_through(seat, offset, size)
+    63..=64 => :begin_backup(seat, name, offset, size)
     else => :copy_handle(seat, rng.below(4))
   }
 }
@@ -326,4 +343,5 @@ test "it agrees through a long and busy run" {
   expect seen.displacements >= 20 and seen.writes_during_moves >= 20
   expect seen.renames_during_moves >= 10 and seen.stale_handles >= 20
   expect seen.passes_carried_on >= 100 and seen.passes_broken_off >= 10
+  expect seen.backups_during_moves >= 10
 }

@@ -3,7 +3,7 @@
 import hotextents { Options, Volume }
 import tasks
 
-shared port Scene = Studio { write, read, migrate, leave, is_empty }
+shared port Scene = Studio { write, read, back_up, migrate, leave, is_empty }
 
 type Studio { volume: Volume, artists: Int = 3 }
 
@@ -29,6 +29,11 @@ fn Studio.read(edit self, offset: Size) -> List<u8> fails hotextents.Error {
   @volume.read(edit file, offset, 8)
 }
 
+fn Studio.back_up(edit self, offset: Size) -> List<u8> fails hotextents.Error {
+  var file = @volume.open_for_backup("scene")
+  @volume.read(edit file, offset, 8)
+}
+
 fn Studio.migrate(edit self) -> Size {
   @volume.advance(1h)
   @volume.migrate(1).copied_blocks
@@ -44,6 +49,7 @@ fn work(artist: Int) {
     Scene.write(artist * 32, bytes)
     _ = Timer.sleep(1ms)
     for _ in 0..3 { expect Scene.read(artist * 32) == bytes }
+    expect Scene.back_up(artist * 32) == bytes
   }
 
   Scene.leave()
