@@ -19,6 +19,8 @@ None.
 6. Heat records stay within their limit, however many files I have and however I read them.
 7. I never see another file's bytes, or ones that I cut off, and a refused call changes nothing.
 8. What artists read at random is promoted, backup or no backup, also at the start of a file.
+9. After a save I read exactly the draft's bytes, and no handle ever reads from both versions.
+10. A save never takes an unchanged block off the fast device, and itself uses none of my allowance.
 
 ## Other rules that a user would notice
 - The fast device adds no capacity. A promoted block keeps its place on the slow device.
@@ -50,6 +52,18 @@ None.
   that it fills on the fast device, and those to carry on after other calls have come between.
 - A run that's larger than the room or the allowance is promoted from its front, as far as it fits.
 - A move is judged when it begins. It's dropped, and what's left is judged again, if the day ends,
-  if one of its files shrinks or is removed, or if a clean part that it displaces has been written.
+  if one of its files shrinks, is removed, replaces another or is replaced, or if a clean part that
+  it displaces has been written.
 - With more files being read than there are records, the least read files' counts are forgotten.
 - Files have no holes: zeros take up blocks. A rename never replaces a file.
+- After a save, the file's last counted read is the old file's. A pass that began in the draft has
+  no say in whether anyone else's read is sequential. Once its handle goes elsewhere, or back to the
+  first byte, that handle's reads count again.
+- A save doesn't compare a block that both files had promoted. It keeps the draft's, written or not.
+- The reads that reach a gap are those that jump into it and those that carry on into it, but no
+  more than its whole run has had: the run's jumps, or the reads of one block if those are more.
+  Seeks that its saving has already, for jumps or as part of a stretch, are among them.
+- A gap that's larger than the free blocks or the allowance is filled from its front, for an even
+  share of its seeks. But if it can pay to displace blocks without those seeks, it waits its turn as
+  any other part does, and takes the free blocks in that move.
+- A gap that a call of `migrate` makes with the moves that it begins is found by the next call.
