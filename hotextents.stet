@@ -91,7 +91,7 @@ pub type Volume {
   }
 
   // Only these calls change which files there are, or their bytes. So `migrate` never does.
-  claim every pub method except [create, remove, resize, write] {
+  claim every pub method except [create, remove, replace, resize, write] {
     every handle: Handle { @keeps(handle, old self) }
   }
 
@@ -185,6 +185,41 @@ pub fn Volume.rename(edit self, name: Str, new_name: Str) fails Error {
   @ids.swap_remove(name)
   @ids[new_name] = handle.file
   @files[handle.file].name = new_name
+}
+
+// Saves a draft over the file that has a name, which is removed. If there's none, it's a rename.
+pub fn Volume.replace(edit self, draft: Str, name: Str) fails Error {
+  claim if not (old @ids).has(draft) {
+    fails :not_found
+  } else if draft == name {
+    fails :already_exists
+  } else {
+    succeeds
+  }
+
+  // The name leads to exactly the draft's bytes.
+  claim if succeeds {
+    (old self).open(draft) returns saved
+      and @open(name) returns opened
+      and opened.is_for_the_file_of(saved)
+      and @keeps(saved, old self)
+      and not @ids.has(draft)
+  }
+
+  // The old file's handles find nothing, and every other finds just what it did before.
+  claim every handle: Handle {
+    if succeeds and (old @ids).get(name) == handle.file {
+      not @has(handle)
+    } else {
+      @keeps(handle, old self)
+    }
+  }
+
+  _ = @open(draft)
+  if draft == name { fail :already_exists }
+
+  if @ids.has(name) { @remove(name) }
+  @rename(draft, name)
 }
 
 // Returns the names of all the files, sorted.

@@ -23,6 +23,7 @@ type Step =
   | resize(Name, Offset)
   | remove(Name)
   | rename(Name, Name)
+  | replace(Name, Name)
   | work_on(Name, Offset, Length)
   | begin_pass(Seat, Name, Length)
   | begin_backup(Seat, Name, Offset, Length)
@@ -119,6 +120,7 @@ fn Trial.apply(edit self, step: Step) {
       @follow(name, none)
     }
     :rename(name, new_name) => @rename(name, new_name)
+    :replace(draft, name) => @replace(draft, name)
     :begin_pass(seat, name, size) => {
       @readers[seat] = Reader { file: @open(name), name }
       @read_as(seat, 0, size)
@@ -206,6 +208,19 @@ fn Trial.rename(edit self, name: Name, new_name: Name) {
     @model[new_name.name] = @model.swap_remove(name.name) else panic("it was just seen")
     @follow(name, new_name)
     @seen.renames_during_moves += Int(@volume.stats().is_moving)
+  }
+}
+
+fn Trial.replace(edit self, draft: Name, name: Name) {
+  if not @model.has(draft.name) {
+    expect @volume.replace(draft.name, name.name) fails :not_found
+  } else if draft == name {
+    expect @volume.replace(draft.name, name.name) fails :already_exists
+  } else {
+    @volume.replace(draft.name, name.name)
+    @model[name.name] = @model.swap_remove(draft.name) else panic("it was just seen")
+    @follow(name, none)
+    @follow(draft, name)
   }
 }
 
@@ -308,7 +323,7 @@ test "a volume agrees with the model" (steps: List<Step>) {
 fn any_step(edit rng: random.Rng) -> Step {
   name = Name.all[rng.below(3)]
   (offset, size, seat) = (rng.below(65), rng.below(25), rng.below(4))
-  match rng.below(66) {
+  match rng.below(67) {
     0 => :remove(name)
     1..=2 => :resize(name, offset)
     3..=12 => :write(name, offset, size)
@@ -323,6 +338,7 @@ fn any_step(edit rng: random.Rng) -> Step {
     58..=60 => :jump(seat, offset, size)
     61..=62 => :write_through(seat, offset, size)
     63..=64 => :begin_backup(seat, name, offset, size)
+    65 => :replace(Name.all[rng.below(4)], name)
     else => :copy_handle(seat, rng.below(4))
   }
 }
