@@ -215,11 +215,33 @@ pub fn Volume.replace(edit self, draft: Str, name: Str) fails Error {
     }
   }
 
-  _ = @open(draft)
+  id = @open(draft).file
   if draft == name { fail :already_exists }
 
-  if @ids.has(name) { @remove(name) }
+  if @ids.get(name) is some(old_id) {
+    block_count = @files[id].layout.size.ceil_div(@storage.block_size)
+    hand_over_heat(edit @heat_map, edit @files, old_id, id, block_count)
+    @migrator.leave_alone(id)
+    @remove(name)
+  }
+
   @rename(draft, name)
+}
+
+// Gives a file what another remembers of its reads, in place of its own.
+fn hand_over_heat(
+  edit heat_map: HeatMap,
+  edit files: Files,
+  from: Int,
+  to: Int,
+  block_count: Size,
+) {
+  (last_read, passes) = (files[from].last_read, files[from].passes)
+  edit file = files[to]
+  if file.last_read is not none { heat_map.forget(to, 0) }
+  if last_read is not none { heat_map.hand_over(from, to, block_count) }
+  file.last_read = last_read
+  file.passes.take_over(passes, block_count)
 }
 
 // Returns the names of all the files, sorted.
@@ -250,8 +272,7 @@ pub fn Volume.resize(edit self, handle: Handle, size: Size) fails Error {
   edit file = @files.get(handle.file) else fail :not_found
   if not @storage.has_room(file.layout, size) { fail :no_space }
 
-  // A file with no counted read has no heat, and is in no move.
-  if size < file.layout.size and file.last_read is not none {
+  if size < file.layout.size and not file.is_idle() {
     blocks_left = size.ceil_div(@storage.block_size)
     @heat_map.forget(handle.file, blocks_left)
     file.passes.forget(blocks_left)
@@ -402,6 +423,11 @@ fn count_read(
     }
 
     handle.pass = none
+  }
+
+  if handle.pass is some(pass) and file.passes.has_dropped(pass) {
+    handle.last_read = bytes
+    return
   }
 
   // A pass begins with a jump, whatever was read before it.

@@ -21,6 +21,7 @@ type Step =
   | stream(FileId, Few)
   | write(FileId, Offset)
   | resize(FileId, Offset)
+  | save(FileId)
   | wait(Minutes)
   | migrate(Length)
 
@@ -52,6 +53,15 @@ type Scene {
   is_written: [Bool; max_blocks] = [false; max_blocks],  // Since the block was promoted.
 }
 
+fn Scene.new(name: Str, file: Handle) -> Scene {
+  Scene {
+    name,
+    ledger: Ledger(max_blocks * block_size),
+    handles: List.filled(3, file),
+    readers: List.filled(3, Reader()),
+  }
+}
+
 type Trial { setup: Setup, volume: Volume, scenes: List<Scene>, now: Duration = 0s }
 
 fn Trial.new(setup: Setup) -> Trial {
@@ -64,16 +74,7 @@ fn Trial.new(setup: Setup) -> Trial {
     slow_timing: Timing { seek: setup.disk.seek, per_block: setup.disk.per_block },
   })
 
-  scenes = ["forest", "harbor"].map(name => {
-    file = volume.create(name)
-    Scene {
-      name,
-      ledger: Ledger(max_blocks * block_size),
-      handles: List.filled(3, file),
-      readers: List.filled(3, Reader()),
-    }
-  })
-
+  scenes = ["forest", "harbor"].map(name => Scene(name, volume.create(name)))
   for start in 0..max_blocks by setup.turn {
     for scene in scenes {
       volume.resize(scene.handles[0], min(start + setup.turn, max_blocks) * block_size)
@@ -98,6 +99,7 @@ fn Trial.apply(edit self, step: Step) {
       @volume.resize(@scenes[id].handles[0], size)
       @scenes[id].ledger.resize(size)
     }
+    :save(id) => @save(id)
     :wait(minutes) => @wait(minutes * 1m)
     :migrate(blocks) => @migrate(blocks)
   }
@@ -105,6 +107,18 @@ fn Trial.apply(edit self, step: Step) {
   for scene in @scenes {
     expect_counts(@volume.heat(scene.handles[0]), scene.ledger.shown())
   }
+}
+
+// Saves a scene over the other. It then takes its own name back, and the other starts afresh.
+fn Trial.save(edit self, id: FileId) {
+  (draft, name) = (copy @scenes[id].name, copy @scenes[1 - id].name)
+  @volume.replace(draft, name)
+  @scenes[id].ledger.replace(@scenes[1 - id].ledger)
+  @scenes[id].streamed_in = @scenes[1 - id].streamed_in
+
+  @volume.rename(name, draft)
+  @scenes[1 - id] = Scene(name, @volume.create(name))
+  @volume.resize(@volume.open(name), max_blocks * block_size)
 }
 
 fn Trial.reopen(edit self, id: FileId, seat: Seat) {
@@ -186,18 +200,20 @@ fn Trial.survey(self) -> Survey {
   var files = List.filled(2, List.filled(max_blocks, Block {}))
   var averages = List.filled(2, List.filled(max_blocks, Count {}))
   for index, run in heat_map.runs() {
-    reads = ledger.total(counts[run.file][run.span.start..run.span.end])
+    id = id_of(@volume.files[run.file].name)
+    reads = ledger.total(counts[id][run.span.start..run.span.end])
     size = F64(run.span.size())
     saving = reads.random * per_random + max(reads.sequential - size, 0.0) * per_sequential
-    files[run.file][run.span.start..run.span.end].fill(Block { run: index, saving: saving / size })
-    averages[run.file][run.span.start..run.span.end].fill(Count {
+    files[id][run.span.start..run.span.end].fill(Block { run: index, saving: saving / size })
+    averages[id][run.span.start..run.span.end].fill(Count {
       random: reads.random / size,
       sequential: reads.sequential / size,
     })
   }
 
   for id in 0..2 {
-    for stretch, extent in @volume.files[id].layout.home.extents() {
+    layout = @volume.files[@scenes[id].handles[0].file].layout
+    for stretch, extent in layout.home.extents() {
       Span { start, end } = extent.span
       for edit block in files[id][start..end] { block.stretch = stretch }
       if start == 0 { continue }
@@ -211,7 +227,7 @@ fn Trial.survey(self) -> Survey {
       }
     }
 
-    for extent in @volume.files[id].layout.promoted.extents() {
+    for extent in layout.promoted.extents() {
       for edit block in files[id][extent.span.start..extent.span.end] {
         block.place = if extent.is_dirty { :dirty } else { :clean }
       }
@@ -222,11 +238,11 @@ fn Trial.survey(self) -> Survey {
 }
 
 fn Survey.blocks(self, part: Part) -> [Block] {
-  @files[id_of(part)][part.span.start..part.span.end]
+  @files[id_of(part.name)][part.span.start..part.span.end]
 }
 
 fn Survey.put(edit self, part: Part, place: Place) {
-  for edit block in @files[id_of(part)][part.span.start..part.span.end] { block.place = place }
+  for edit block in @files[id_of(part.name)][part.span.start..part.span.end] { block.place = place }
   if place is :arrived or part.cost > 0s { @allowance -= part.span.size() }
 }
 
@@ -238,8 +254,8 @@ fn Survey.clean_savings(self) -> List<F64> {
 
 fn Disk.move_cost(self, blocks: Int) -> Duration { @seek + 80us + (@per_block + 2us) * blocks }
 
-fn id_of(part: Part) -> FileId {
-  if part.name == "forest" { 0 } else { 1 }
+fn id_of(name: Str) -> FileId {
+  if name == "forest" { 0 } else { 1 }
 }
 
 fn Trial.migrate(edit self, blocks: Size) {
@@ -272,7 +288,7 @@ fn Trial.migrate(edit self, blocks: Size) {
 
     // It may have been copied home earlier in this call, by the move that was under way.
     span = move.incoming.span
-    @scenes[id_of(move.incoming)].is_written[span.start..span.end].fill(false)
+    @scenes[id_of(move.incoming.name)].is_written[span.start..span.end].fill(false)
   }
 
   if is_survey_exact and migration.copied_blocks < blocks { expect not @could_promote(survey, 0.0) }
@@ -309,7 +325,7 @@ fn Trial.check_estimates(self, move: Move, survey: Survey) {
   expect move.incoming.cost == disk.move_cost(move.incoming.span.size())
   for part in move.outgoing {
     // A part that wasn't written may still share an extent with one that was.
-    is_written = @scenes[id_of(part)].is_written[part.span.start..part.span.end].has(true)
+    is_written = @scenes[id_of(part.name)].is_written[part.span.start..part.span.end].has(true)
     is_dirty = survey.blocks(part).any(block => block.place is :dirty)
     expect is_dirty or not is_written
     expect part.cost == if is_dirty { disk.move_cost(part.span.size()) } else { 0s }
@@ -326,7 +342,7 @@ fn any_step(edit rng: random.Rng) -> Step {
   (id, seat) = (rng.below(2), rng.below(3))
   offset = rng.below(max_blocks * block_size)
   (size, few) = (rng.below(40) + 1, rng.below(9) + 1)
-  match rng.below(40) {
+  match rng.below(41) {
     0..=13 => :read(id, seat, offset, size, few)
     14..=16 => :read_start(id, seat, size)
     17..=21 => :go_on(id, seat, size)
@@ -335,6 +351,7 @@ fn any_step(edit rng: random.Rng) -> Step {
     24..=27 => :write(id, offset)
     28 => :resize(id, max(offset, rng.below(max_blocks * block_size)))
     29..=31 => :wait(rng.below(900))
+    32 => :save(id)
     else => :migrate(size)
   }
 }

@@ -11,6 +11,10 @@ pub data File {
   passes: Passes = Passes(),
 }
 
+// An idle file has no heat, and is in no move. A saved draft can have promoted blocks without a
+// counted read.
+pub fn File.is_idle(self) -> Bool { @last_read is none and @layout.promoted.last() is none }
+
 // The files by their ids.
 pub type Files = Map<Int, File>
 

@@ -134,6 +134,14 @@ fn cut_off(edit records: List<Run>, file: Int, start: Size) {
   }
 }
 
+// Gives a file's counts to one that has none, and forgets those from the block `end` on.
+pub fn HeatMap.hand_over(edit self, from: Int, to: Int, end: Size) {
+  @forget(from, end)
+  tallies.hand_over(edit @settled, from, to)
+  tallies.hand_over(edit @log, from, to)
+  @settled.sort_by_int(record => record.file)  // It's stable, so the blocks stay in order.
+}
+
 // Returns a tidy list of runs with their counts as they are now, split only where their use
 // differs.
 pub fn HeatMap.runs(self) -> List<Run> {

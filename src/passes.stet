@@ -118,6 +118,7 @@ pub type Passes {
   // copy of its handle, or for blocks that have been cut off.
   oldest_open: Int = 0,
   begun_before_cut: Int = 0,  // How many had begun when the file last shrank.
+  begun_as_draft: Int = 0,    // And when it last replaced another.
 }
 
 // A pass that begins in this period won't be counted, since it's at most the second.
@@ -224,6 +225,26 @@ pub fn Passes.forget(edit self, start: Size) {
 fn cut_off(edit known: Pass?, start: Size) {
   if edit known is some(pass) { pass.progress.blocks = min(pass.progress.blocks, start) }
 }
+
+// Drops the file's own passes, and remembers another file's as far as the block `end`.
+pub fn Passes.take_over(edit self, other: Passes, end: Size) {
+  @begun_as_draft = @begun
+  @recent = other.recent
+  for edit uncounted in @recent {
+    detach(edit uncounted.first)
+    detach(edit uncounted.second)
+  }
+
+  @forget(end)
+}
+
+// Each file numbers its passes from 1, so no handle can carry this one on or break it off.
+fn detach(edit known: Pass?) {
+  if edit known is some(pass) { pass.number = 0 }
+}
+
+// Says whether a pass began before its file replaced another, and so is never to be counted.
+pub fn Passes.has_dropped(self, pass: Pass) -> Bool { pass.number <= @begun_as_draft }
 
 // Returns the latest period's passes that weren't counted.
 pub fn Passes.uncounted(self) -> List<Progress> {

@@ -15,6 +15,13 @@ pub fn Tally.key(self, file: Int) -> Int { file * 4 + Int(self) }
 
 pub fn file_of(record: Run) -> Int { record.file / 4 }
 
+// Gives one file's records to another. Each stays in the same tally.
+pub fn hand_over(edit records: [Run], from: Int, to: Int) {
+  for edit record in records {
+    if file_of(record) == from { record.file = to * 4 + record.file % 4 }
+  }
+}
+
 fn Tally.has(self, record: Run) -> Bool { record.file % 4 == Int(self) }
 
 fn Tally.runs(self, records: [Run]) -> List<Run> {

@@ -56,6 +56,7 @@ data Pass {
   can_break_off: Bool = true,
   has_seen_a_cut: Bool = false,
   is_standing: Bool = true,
+  began_in_draft: Bool = false,
 }
 
 // What's known of a handle. Its pass is a position in the ledger's list.
@@ -101,7 +102,7 @@ pub fn Ledger.read(edit self, edit reader: Reader, offset: Int, size: Int, now: 
   }
 
   reader.last = bytes
-  @last = bytes
+  if not (reader.pass is some(at) and @passes[at].began_in_draft) { @last = bytes }
 }
 
 fn Ledger.break_off(edit self, at: Int) {
@@ -157,6 +158,16 @@ pub fn Ledger.resize(edit self, size: Int) {
   }
 
   @size = size
+}
+
+// This file is saved over another.
+pub fn Ledger.replace(edit self, take other: Ledger) {
+  other.resize(@size)
+  own = @passes.map(pass => {
+    Pass { ..pass, began_in_draft: true, is_standing: false, can_break_off: false }
+  })
+
+  self = Ledger { ..other, passes: own + other.passes }
 }
 
 // The counts that migration should act on.

@@ -1,7 +1,9 @@
 // A draft is saved over a scene.
 
-import hotextents { Options }
-import ./scenes { block, first_byte, mark, roomy, save, studio, warm }
+import hotextents { Handle, Options, Span, Volume }
+import ./scenes { add_file, block, mark, migrate, promoted, roomy, save, scene_size, studio, warm }
+
+const mebibyte = 1 << 20
 
 test "on a full volume, the draft's handles follow it and the old scene's find nothing" {
   var volume = studio(Options { ..roomy, slow_blocks: 40_000 })
@@ -32,4 +34,115 @@ test "a draft that replaces nothing keeps its heat and its move" {
   (heat, stats) = (volume.heat(draft), volume.stats())
   volume.replace("draft", "other")
   expect volume.heat(draft) == heat and volume.stats() == stats and stats.is_moving
+}
+
+fn expect_heat(volume: Volume, span: Span, random: F64, sequential: F64) {
+  [run] = volume.heat(volume.open("scene")) else panic("expected one run")
+  expect run.span == span
+  expect run.random.is_near(random, 1e-9) and run.sequential.is_near(sequential, 1e-9)
+}
+
+test "a shorter draft takes over what lies inside it, which goes when it's removed" {
+  var volume = studio()
+  warm(edit volume, "scene", 100, 200)
+  _ = migrate(edit volume)
+  volume.resize(volume.open("draft"), 614_401)
+  save(edit volume)
+  expect_heat(volume, Span { start: 100, end: 151 }, 5.1, 504.9)
+
+  volume.remove("scene")
+  stats = volume.stats()
+  expect (stats.heat_records, stats.free_fast_blocks, stats.free_slow_blocks)
+    == (0, 40_000, 1 << 20)
+  expect migrate(edit volume).copied_blocks == 0
+}
+
+fn stream(edit volume: Volume, edit file: Handle, start: Size, end: Size) {
+  for offset in start..end by mebibyte { _ = volume.read(edit file, offset, mebibyte) }
+}
+
+fn read_whole(edit volume: Volume) {
+  var file = volume.open("scene")
+  stream(edit volume, edit file, 0, scene_size)
+}
+
+test "passes before a save add up with those after it" {
+  var volume = studio()
+  passes_before = each(1..=3)
+  for pass in 1..=3 {
+    read_whole(edit volume)
+    if pass == passes_before { save(edit volume) }
+  }
+
+  expect migrate(edit volume).copied_blocks == 0
+
+  read_whole(edit volume)
+  expect migrate(edit volume).copied_blocks == 20_000
+}
+
+test "the draft's own heat is dropped, and so is its pass that's under way" {
+  var volume = studio(), reader = volume.open("draft")
+  warm(edit volume, "draft", 500, 501)
+  stream(edit volume, edit reader, 0, 40 * mebibyte)
+  save(edit volume)
+  stream(edit volume, edit reader, 40 * mebibyte, scene_size)
+  expect volume.heat(reader).is_empty() and migrate(edit volume).copied_blocks == 0
+}
+
+test "a draft's pass that breaks off isn't counted, and the old scene's unfinished one stays" {
+  var volume = studio(), artist = volume.open("scene"), reader = volume.open("draft")
+  _ = volume.read(edit artist, 0, block)
+  stream(edit volume, edit reader, 0, 2 * mebibyte)
+  save(edit volume)
+  _ = volume.read(edit reader, 1, 1)
+  expect_heat(volume, Span { start: 0, end: 1 }, 2.0, 0.0)
+  expect volume.stats().heat_records == 1
+}
+
+test "nightly backups through open don't add up across saves" {
+  var volume = studio()
+  for _ in 0..7 {
+    read_whole(edit volume)
+    save(edit volume)
+    add_file(edit volume, "draft")
+    expect volume.stats().heat_records == 0 and migrate(edit volume).copied_blocks == 0
+    volume.advance(12h)
+  }
+}
+
+// The harbor is halfway through displacing the forest.
+fn studio_in_a_move() -> Volume {
+  var volume = studio(Options { ..roomy, fast_blocks: 100 })
+  for (name, times, max_blocks) in [("forest", 10, 100), ("harbor", 50, 50)] {
+    add_file(edit volume, name)
+    warm(edit volume, name, 100, 200, times)
+    expect volume.migrate(max_blocks).copied_blocks == max_blocks
+  }
+
+  volume
+}
+
+test "a save drops a move that involves either file, with no refund" {
+  var volume = studio_in_a_move()
+  moving = each("forest", "harbor")
+  (draft, name) = each((moving, "scene"), ("draft", moving))
+  volume.replace(draft, name)
+  expect not volume.stats().is_moving and volume.stats().copied_today == 150
+}
+
+test "any other move carries on" {
+  var volume = studio_in_a_move()
+  warm(edit volume, "scene", 100, 101, times: 1)
+  save(edit volume)
+  migration = migrate(edit volume)
+  expect migration.copied_blocks == 50 and migration.begun.is_empty()
+}
+
+test "a saved draft with no heat can be removed while its own blocks are being displaced" {
+  var volume = studio_in_a_move()
+  volume.replace("forest", "scene")
+  expect volume.migrate(10).begun.size == 1
+  volume.remove("scene")
+  expect not volume.stats().is_moving
+  expect migrate(edit volume).copied_blocks == 40 and promoted(volume, "harbor") == [(100, 200)]
 }
