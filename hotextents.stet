@@ -187,7 +187,8 @@ pub fn Volume.rename(edit self, name: Str, new_name: Str) fails Error {
   @files[handle.file].name = new_name
 }
 
-// Saves a draft over the file that has a name, which is removed. If there's none, it's a rename.
+// Gives a draft the name of another file, and removes that file. The draft takes over its heat, and
+// its promoted blocks that are unchanged. If no file has the name, it's a plain rename.
 pub fn Volume.replace(edit self, draft: Str, name: Str) fails Error {
   claim if not (old @ids).has(draft) {
     fails :not_found
@@ -222,7 +223,10 @@ pub fn Volume.replace(edit self, draft: Str, name: Str) fails Error {
     block_count = @files[id].layout.size.ceil_div(@storage.block_size)
     hand_over_heat(edit @heat_map, edit @files, old_id, id, block_count)
     @migrator.leave_alone(id)
+
+    unchanged = @storage.unchanged(@files[old_id].layout, @files[id].layout)
     @remove(name)
+    @storage.inherit(edit @files[id].layout, unchanged)
   }
 
   @rename(draft, name)

@@ -151,6 +151,30 @@ pub fn Device.copy_to(edit self, span: Span, edit target: Device, to: Size) {
   }
 }
 
+pub spec fn Device.has_same_block(self, block: Int, other: Device, other_block: Int) -> Bool {
+  every at: Int { @byte(block, at) == other.byte(other_block, at) }
+}
+
+// Says for each block whether another device has the same bytes, in its blocks from `start` on.
+// Both devices spend the time to read them.
+pub fn Device.compare(edit self, span: Span, edit other: Device, start: Size) -> List<Bool> {
+  require other.block_size == @block_size
+  require span.end <= @capacity, start + span.size() <= other.capacity
+
+  size = span.size() * @block_size
+  @activity.blocks_read += @access(span.start * @block_size, size)
+  other.activity.blocks_read += other.access(start * @block_size, size)
+  List.filled_by(span.size(), i => @matches(span.start + i, other, start + i))
+}
+
+fn Device.matches(self, block: Int, other: Device, other_block: Int) -> Bool {
+  match (@written.get(block), other.written.get(other_block)) {
+    (some(ours), some(theirs)) => ours == theirs
+    (some(bytes), none) | (none, some(bytes)) => bytes.all(byte => byte == 0)
+    (none, none) => true
+  }
+}
+
 // Makes blocks read as zeros again. Like a drive's TRIM, it takes no time.
 pub fn Device.discard(edit self, span: Span) {
   claim every block: Int, at: Int {

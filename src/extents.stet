@@ -181,7 +181,7 @@ pub fn ExtentMap.spans(self) -> List<Span> {
 }
 
 // Adds an extent for blocks that don't have one.
-fn ExtentMap.insert(edit self, extent: Extent) {
+pub fn ExtentMap.insert(edit self, extent: Extent) {
   claim every block: Int {
     if extent.span.has(block) { not (old self).has(block) }
   }
@@ -199,6 +199,19 @@ fn ExtentMap.insert(edit self, extent: Extent) {
     @add(Extent { ..before, span: Span { start: before.span.start, end: extent.span.end } })
   } else {
     @add(extent)
+  }
+}
+
+// Adds the blocks of an extent that are wanted.
+pub fn ExtentMap.insert_where(edit self, extent: Extent, is_wanted: [Bool]) {
+  require is_wanted.size == extent.span.size()
+
+  var done = 0
+  while done < is_wanted.size {
+    size = is_wanted[done..].find(not is_wanted[done]) else (is_wanted.size - done)
+    start = extent.span.start + done
+    if is_wanted[done] { @insert(extent.part(start, start + size)) }
+    done += size
   }
 }
 

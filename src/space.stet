@@ -95,6 +95,16 @@ fn FreeSpace.take_from(edit self, start: Int, at_most: Size) -> Span {
   span
 }
 
+// Takes just these blocks, which have to be free.
+pub fn FreeSpace.reserve(edit self, span: Span) {
+  gap = @last_before(span.end) else panic("the blocks are free")
+  if span.start < gap.start or gap.end < span.end { panic("a block was taken twice") }
+
+  _ = @remove(gap.start)
+  if gap.start < span.start { @add(Span { start: gap.start, end: span.start }) }
+  if gap.after(span) is some(rest) { @add(rest) }
+}
+
 pub fn FreeSpace.release(edit self, span: Span) {
   claim @available == old @available + span.size()
   claim every block: Int {

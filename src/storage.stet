@@ -4,7 +4,7 @@
 // its reads and writes go there. A block's copy and its change of place happen in one call, so
 // there's never a moment when a write could go to a place that's about to be abandoned.
 
-part ownership, contents
+part ownership, contents, inheritance
 
 import ./blocks { BlockSize, Span, touched }
 import ./device { Device }

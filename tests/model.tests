@@ -24,6 +24,7 @@ type Step =
   | remove(Name)
   | rename(Name, Name)
   | replace(Name, Name)
+  | save(Name, Offset?, Offset)
   | work_on(Name, Offset, Length)
   | begin_pass(Seat, Name, Length)
   | begin_backup(Seat, Name, Offset, Length)
@@ -52,6 +53,8 @@ data Seen {
   passes_carried_on: Int = 0,
   passes_broken_off: Int = 0,
   stale_handles: Int = 0,
+  blocks_inherited: Int = 0,
+  saves_during_moves: Int = 0,
 }
 
 type Trial {
@@ -121,6 +124,7 @@ fn Trial.apply(edit self, step: Step) {
     }
     :rename(name, new_name) => @rename(name, new_name)
     :replace(draft, name) => @replace(draft, name)
+    :save(name, size, changed) => @save(name, size, changed)
     :begin_pass(seat, name, size) => {
       @readers[seat] = Reader { file: @open(name), name }
       @read_as(seat, 0, size)
@@ -217,11 +221,50 @@ fn Trial.replace(edit self, draft: Name, name: Name) {
   } else if draft == name {
     expect @volume.replace(draft.name, name.name) fails :already_exists
   } else {
+    (before, was_fast, written) = (@volume.stats(), @fast_set(), @blocks_written())
+    offered = was_fast.keys().filter(((owner, _)) => owner == name.name)
+    inherited = offered.filter(((_, block)) => @block(draft, block) == @block(name, block))
+    var expected = Set.of(inherited)
+    for (owner, block) in was_fast.difference(Set.of(offered)) {
+      expected.add((if owner == draft.name { name.name } else { owner }, block))
+    }
+
     @volume.replace(draft.name, name.name)
     @model[name.name] = @model.swap_remove(draft.name) else panic("it was just seen")
     @follow(name, none)
     @follow(draft, name)
+
+    stats = @volume.stats()
+    expect @fast_set() == expected
+    expect @blocks_written() == written and stats.copied_today == before.copied_today
+    expect stats.fast.blocks_read <= before.fast.blocks_read + offered.size
+    expect stats.slow.blocks_read <= before.slow.blocks_read + offered.size
+    @seen.blocks_inherited += inherited.size
+    @seen.saves_during_moves += Int(before.is_moving)
   }
+}
+
+// Returns one of a file's blocks, filled up with zeros.
+fn Trial.block(self, name: Name, block: Size) -> List<u8>? {
+  var bytes = @expected(name, block * block_size, block_size)
+  if bytes.is_empty() { return none }
+
+  bytes.grow_to(block_size, 0)
+  bytes
+}
+
+// Saves as an art tool does, through a copy that has one byte changed and perhaps a new size.
+fn Trial.save(edit self, name: Name, size: Offset?, changed: Offset) {
+  bytes = copy @model.get(name.name) else return
+  @apply(:remove(:spare))
+  draft = @open(:spare)
+  if not @fits(:spare, bytes.size) { return }
+
+  @volume.write(draft, 0, bytes)
+  @model["spare"] = bytes
+  @write(draft, :spare, changed, 1)
+  if size is some(new_size) { @apply(:resize(:spare, new_size)) }
+  @replace(:spare, name)
 }
 
 // Open handles and the move that's under way stay with a file, and not with its name.
@@ -323,7 +366,7 @@ test "a volume agrees with the model" (steps: List<Step>) {
 fn any_step(edit rng: random.Rng) -> Step {
   name = Name.all[rng.below(3)]
   (offset, size, seat) = (rng.below(65), rng.below(25), rng.below(4))
-  match rng.below(67) {
+  match rng.below(69) {
     0 => :remove(name)
     1..=2 => :resize(name, offset)
     3..=12 => :write(name, offset, size)
@@ -339,6 +382,8 @@ fn any_step(edit rng: random.Rng) -> Step {
     61..=62 => :write_through(seat, offset, size)
     63..=64 => :begin_backup(seat, name, offset, size)
     65 => :replace(Name.all[rng.below(4)], name)
+    66 => :save(name, none, offset)
+    67 => :save(name, rng.below(65), offset)
     else => :copy_handle(seat, rng.below(4))
   }
 }
@@ -360,4 +405,5 @@ test "it agrees through a long and busy run" {
   expect seen.renames_during_moves >= 10 and seen.stale_handles >= 20
   expect seen.passes_carried_on >= 100 and seen.passes_broken_off >= 10
   expect seen.backups_during_moves >= 10
+  expect seen.blocks_inherited >= 50 and seen.saves_during_moves >= 10
 }

@@ -1,7 +1,9 @@
 // A draft is saved over a scene.
 
 import hotextents { Handle, Options, Span, Volume }
-import ./scenes { add_file, block, mark, migrate, promoted, roomy, save, scene_size, studio, warm }
+import ./scenes {
+  add_file, block, first_byte, mark, migrate, promoted, roomy, save, scene_size, studio, warm,
+}
 
 const mebibyte = 1 << 20
 
@@ -48,6 +50,7 @@ test "a shorter draft takes over what lies inside it, which goes when it's remov
   _ = migrate(edit volume)
   volume.resize(volume.open("draft"), 614_401)
   save(edit volume)
+  expect promoted(volume) == [(100, 151)]
   expect_heat(volume, Span { start: 100, end: 151 }, 5.1, 504.9)
 
   volume.remove("scene")
@@ -145,4 +148,68 @@ test "a saved draft with no heat can be removed while its own blocks are being d
   volume.remove("scene")
   expect not volume.stats().is_moving
   expect migrate(edit volume).copied_blocks == 40 and promoted(volume, "harbor") == [(100, 200)]
+}
+
+test "unchanged blocks stay promoted, and take none of the allowance" {
+  var volume = studio()
+  warm(edit volume, "scene", 100, 200)
+  _ = migrate(edit volume)
+  mark(edit volume, "draft", [100, 150, 199])
+
+  before = volume.stats()
+  save(edit volume)
+  expect volume.names() == ["scene"] and promoted(volume) == [(101, 150), (151, 199)]
+  expect_heat(volume, Span { start: 100, end: 200 }, 10.0, 990.0)
+
+  stats = volume.stats()
+  expect stats.free_fast_blocks == 39_903 and stats.free_slow_blocks == 1_028_576
+  expect stats.copied_today == 100
+  expect stats.fast.blocks_read == before.fast.blocks_read + 100
+  expect stats.slow.blocks_read == before.slow.blocks_read + 100
+  expect stats.fast.busy == before.fast.busy + 280us
+  expect stats.slow.busy == before.slow.busy + 10_500us
+}
+
+test "the latest bytes are compared, and the blocks that stay are clean" {
+  var volume = studio(Options { ..roomy, fast_blocks: 100 })
+  warm(edit volume, "scene", 100, 200)
+  _ = migrate(edit volume)
+  mark(edit volume, "scene", [110, 120])
+  mark(edit volume, "draft", [110])
+  save(edit volume)
+  expect promoted(volume) == [(100, 120), (121, 200)]
+
+  volume.advance(14 * 24h)
+  warm(edit volume, "scene", 5000, 5100)
+  written = volume.stats().slow.blocks_written
+  expect migrate(edit volume).copied_blocks == 100
+  expect volume.stats().slow.blocks_written == written and promoted(volume) == [(5000, 5100)]
+  expect first_byte(edit volume, 110) == 7 and first_byte(edit volume, 120) == 0
+}
+
+test "what a move has copied so far stays promoted" {
+  var volume = studio()
+  warm(edit volume, "scene", 100, 200)
+  expect volume.migrate(50).copied_blocks == 50 and volume.stats().is_moving
+  mark(edit volume, "draft", [190])
+  save(edit volume)
+  expect not volume.stats().is_moving and volume.stats().copied_today == 50
+  expect promoted(volume) == [(100, 150)]
+  expect migrate(edit volume).copied_blocks == 50 and first_byte(edit volume, 190) == 7
+}
+
+test "the draft's own promoted blocks stay as they are, written or not, and none is held twice" {
+  var volume = studio(Options { ..roomy, fast_blocks: 200 })
+  warm(edit volume, "scene", 100, 200)
+  warm(edit volume, "draft", 150, 250)
+  _ = migrate(edit volume)
+  mark(edit volume, "scene", [160])
+  mark(edit volume, "draft", [160, 170])
+  save(edit volume)
+  expect promoted(volume) == [(100, 250)] and volume.stats().free_fast_blocks == 50
+
+  volume.advance(14 * 24h)
+  warm(edit volume, "scene", 5000, 5200)
+  expect migrate(edit volume).copied_blocks == 300
+  expect first_byte(edit volume, 160) == 7 and first_byte(edit volume, 170) == 7
 }
