@@ -490,7 +490,8 @@ pub data Migration { copied_blocks: Size, begun: List<Move> }
 
 // Moves the parts that save most to the fast device, and copies at most `max_blocks` blocks to do
 // so. A move that needs more carries on in the next call, and you can read and write in between.
-// If it copies fewer, it found nothing more that's worth moving within today's allowance.
+// If it copies fewer, it found nothing more that's worth moving within today's allowance, though
+// a gap that its new moves leave is only found by the next call.
 pub fn Volume.migrate(edit self, max_blocks: Size) -> Migration {
   claim result.copied_blocks <= max_blocks
   claim @stats().copied_today == (old self).stats().copied_today + result.copied_blocks

@@ -112,6 +112,7 @@ fn Trial.apply(edit self, step: Step) {
 // Saves a scene over the other. It then takes its own name back, and the other starts afresh.
 fn Trial.save(edit self, id: FileId) {
   (draft, name) = (copy @scenes[id].name, copy @scenes[1 - id].name)
+  @forget_slow_writes()
   @volume.replace(draft, name)
   @scenes[id].ledger.replace(@scenes[1 - id].ledger)
   @scenes[id].streamed_in = @scenes[1 - id].streamed_in
@@ -185,12 +186,32 @@ fn expect_near(found: Count, expected: Count) {
 type Place = slow | clean | dirty | arrived
 
 // The saving is in microseconds. It's an even share of the run's, and of the seeks to its stretch.
-data Block { run: Int? = none, stretch: Int = 0, saving: F64 = 0.0, place: Place = :slow }
+// `seeks` is how many seeks that includes, and `extra` is what it saves further as part of a gap.
+data Block {
+  run: Int? = none,
+  stretch: Int = 0,
+  saving: F64 = 0.0,
+  seeks: F64 = 0.0,
+  extra: F64 = 0.0,
+  place: Place = :slow,
+}
+
+// The blocks of a part are next to each other, and have this in common.
+fn Block.part(self) -> (Int?, Int, Place) { (@run, @stretch, @place) }
+
+fn Block.saving_in(self, move: Move) -> F64 {
+  if move.outgoing.is_empty() { @saving + @extra } else { @saving }
+}
 
 // Both files' blocks, and how many more may be copied today.
 data Survey { files: List<List<Block>>, allowance: Int }
 
-fn Trial.survey(self) -> Survey {
+// Surveys the volume as `migrate(budget)` will find it, after the move that's under way.
+fn Trial.survey(self, budget: Size) -> Survey {
+  var resumed = copy @volume
+  for scene in @scenes { resumed.heat_map.forget(scene.handles[0].file, 0) }
+  _ = resumed.migrate(budget)
+
   var heat_map = copy @volume.heat_map
   heat_map.settle()
 
@@ -204,7 +225,12 @@ fn Trial.survey(self) -> Survey {
     reads = ledger.total(counts[id][run.span.start..run.span.end])
     size = F64(run.span.size())
     saving = reads.random * per_random + max(reads.sequential - size, 0.0) * per_sequential
-    files[id][run.span.start..run.span.end].fill(Block { run: index, saving: saving / size })
+    files[id][run.span.start..run.span.end].fill(Block {
+      run: index,
+      saving: saving / size,
+      seeks: reads.random / size,
+    })
+
     averages[id][run.span.start..run.span.end].fill(Count {
       random: reads.random / size,
       sequential: reads.sequential / size,
@@ -212,7 +238,7 @@ fn Trial.survey(self) -> Survey {
   }
 
   for id in 0..2 {
-    layout = @volume.files[@scenes[id].handles[0].file].layout
+    layout = resumed.files[@scenes[id].handles[0].file].layout
     for stretch, extent in layout.home.extents() {
       Span { start, end } = extent.span
       for edit block in files[id][start..end] { block.stretch = stretch }
@@ -224,6 +250,7 @@ fn Trial.survey(self) -> Survey {
       size = files[id][start..end].count(block => block.run == files[id][start].run)
       for edit block in files[id][start..start + size] {
         block.saving += seeks * (per_random - per_sequential) / F64(size)
+        block.seeks += seeks / F64(size)
       }
     }
 
@@ -232,9 +259,30 @@ fn Trial.survey(self) -> Survey {
         block.place = if extent.is_dirty { :dirty } else { :clean }
       }
     }
+
+    for at in 0..max_blocks {
+      files[id][at].extra =
+        further_seeks(files[id], at, averages[id][at]) * (per_random - per_sequential)
+    }
   }
 
-  Survey { files, allowance: @setup.daily_blocks - @volume.stats().copied_today }
+  Survey { files, allowance: @setup.daily_blocks - resumed.stats().copied_today }
+}
+
+// A block's share of the seeks that its gap saves, less those that it has already.
+fn further_seeks(blocks: [Block], at: Int, average: Count) -> F64 {
+  block = blocks[at]
+  run = blocks.filter(other => other.run == block.run)
+  if block.place is not :slow or run.all(other => other.place is :slow) { return 0.0 }
+
+  var start = at, end = at
+  while start > 0 and blocks[start - 1].part() == block.part() { start -= 1 }
+  while end < blocks.size and blocks[end].part() == block.part() { end += 1 }
+
+  size = F64(end - start)
+  in_all = max(average.random * F64(run.size), average.random + average.sequential)
+  reaching = min(average.random * size + average.sequential, in_all)
+  max((reaching - 1.0) / size - block.seeks, 0.0)
 }
 
 fn Survey.blocks(self, part: Part) -> [Block] {
@@ -258,29 +306,32 @@ fn id_of(name: Str) -> FileId {
   if name == "forest" { 0 } else { 1 }
 }
 
-fn Trial.migrate(edit self, blocks: Size) {
-  var survey = @survey()
-  for id in 0..2 {
-    for at, block in survey.files[id] {
-      if block.place is :slow { @scenes[id].is_written[at] = false }
+// A block that's promoted from now on is clean, whatever was written to it before.
+fn Trial.forget_slow_writes(edit self) {
+  for edit scene in @scenes {
+    promoted = @volume.promoted(scene.handles[0])
+    for at in 0..max_blocks {
+      if not promoted.any(span => span.start <= at < span.end) { scene.is_written[at] = false }
     }
   }
+}
 
-  // Otherwise the move that's under way changes where blocks are before the next is chosen.
-  is_survey_exact = not @volume.stats().is_moving
+fn Trial.migrate(edit self, blocks: Size) {
+  @forget_slow_writes()
+  var survey = @survey(blocks)
   migration = @volume.migrate(blocks)
   var previous = F64.infinity()
   for move in migration.begun {
     @check_estimates(move, survey)
 
-    saving = survey.blocks(move.incoming)[0].saving
+    saving = survey.blocks(move.incoming)[0].saving_in(move)
     expect saving <= previous + slack
     previous = saving
-    if is_survey_exact { expect not @could_promote(survey, saving + slack) }
+    expect not @could_promote(survey, saving + slack)
 
     survey.put(move.incoming, :arrived)
     for part in move.outgoing { survey.put(part, :slow) }
-    if is_survey_exact and survey.clean_savings().first() is some(least) {
+    if survey.clean_savings().first() is some(least) {
       for part in move.outgoing {
         expect part.cost > 0s or survey.blocks(part)[0].saving <= least + slack
       }
@@ -291,19 +342,29 @@ fn Trial.migrate(edit self, blocks: Size) {
     @scenes[id_of(move.incoming.name)].is_written[span.start..span.end].fill(false)
   }
 
-  if is_survey_exact and migration.copied_blocks < blocks { expect not @could_promote(survey, 0.0) }
+  if migration.copied_blocks < blocks { expect not @could_promote(survey, 0.0) }
 }
 
 // Says whether any part that saves more than `floor` for each block would clearly pay for its move,
-// if it took the free blocks and then the cheapest clean ones.
+// if it took the free blocks and then the cheapest clean ones, or is a gap that fits in the free
+// ones.
 fn Trial.could_promote(self, survey: Survey, floor: F64) -> Bool {
   disk = @setup.disk
   used = survey.files.sum(blocks => blocks.count(block => block.place is not :slow))
   prices = List.filled(@setup.fast_blocks - used, 0.0)
     + survey.clean_savings().map(saving => saving + slack)
   for blocks in survey.files {
-    for part in blocks.chunks_by(block => (block.run, block.stretch, block.place)) {
-      if part[0].place is not :slow or part[0].saving <= floor { continue }
+    for part in blocks.chunks_by(block => block.part()) {
+      if part[0].place is not :slow { continue }
+
+      as_gap = part[0].saving + part[0].extra
+      if as_gap > floor
+          and part.size <= min(@setup.fast_blocks - used, survey.allowance)
+          and as_gap * F64(part.size) > F64(disk.move_cost(part.size).micros()) + slack {
+        return true
+      }
+
+      if part[0].saving <= floor { continue }
 
       for size in 1..=min(part.size, min(prices.size, survey.allowance)) {
         price = prices[..size].sum() + F64(disk.move_cost(size).micros())
@@ -318,7 +379,7 @@ fn Trial.could_promote(self, survey: Survey, floor: F64) -> Bool {
 fn Trial.check_estimates(self, move: Move, survey: Survey) {
   disk = @setup.disk
   for part in [move.incoming] + move.outgoing {
-    expected = survey.blocks(part).sum(block => block.saving)
+    expected = survey.blocks(part).sum(block => block.saving_in(move))
     expect (F64(part.saving.micros()) - expected).abs() <= rounding
   }
 

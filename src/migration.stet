@@ -8,7 +8,7 @@ import ./blocks { Span }
 import ./costs { Costs, Move, Piece }
 import ./files { Files, are_kept, are_sound, one_file_changed }
 import ./heat { HeatMap }
-import ./planner { Planner, Resident, could_pay }
+import ./planner { Planner, Resident, Turn, could_pay }
 import ./runs { Run }
 import ./storage { Storage }
 
@@ -71,8 +71,7 @@ pub fn Migrator.run(
   if copied == budget { return Progress { copied, begun } }
 
   heat_map.settle()
-  current = in_stretches(heat_map.runs(), files, @costs)
-  var planner = Planner(@costs, candidates(current, files), residents(current, files))
+  var planner = plan(heat_map.runs(), files, @costs)
   while copied < budget {
     invariant are_sound(files, storage) and are_kept(files, storage, old files, old storage)
     invariant if is_cold {
@@ -156,6 +155,15 @@ fn demote(edit storage: Storage, edit files: Files, id: Int, span: Span) {
   proof one_file_changed(files, storage, old files, old storage, id)
 }
 
+fn plan(all: [Run], files: Files, costs: Costs) -> Planner {
+  claim if all.is_empty() { result.is_done() }
+
+  stretches = in_stretches(all, files, costs)
+  waiting = candidates(stretches, files)
+  with_seeks = gaps(all, waiting, files)
+  Planner(costs, waiting, residents(stretches, files), with_seeks)
+}
+
 // Cuts the runs wherever their blocks lie apart on the slow device, so that each stretch has to pay
 // for the seek to copy it. In return it saves the seek of each read that carries on into it, except
 // for the first, as ever.
@@ -201,6 +209,23 @@ fn candidates(all: [Run], files: Files) -> List<Run> {
 
     if start < run.span.end {
       found.push(Run { ..run, span: Span { start, end: run.span.end } })
+    }
+  }
+
+  found
+}
+
+// Returns the candidates whose runs are partly promoted. Each saves a seek for every read that
+// reaches it but the first, and may already count some of those as jumps.
+fn gaps(all: [Run], waiting: [Run], files: Files) -> List<Turn> {
+  var found = List<Turn>()
+  for run in all {
+    promoted = files[run.file].layout.promoted.at_or_after(run.span.start) else continue
+    if promoted.span.start >= run.span.end { continue }
+
+    for part in runs.overlapping(waiting, run.file, run.span) {
+      seeks = run.reads_reaching(part.span) - 1.0 - part.total().random
+      if seeks > 0.0 { found.push(Turn { run: part, seeks }) }
     }
   }
 

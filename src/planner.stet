@@ -8,41 +8,56 @@ import ./runs { Run }
 // A run that's on the fast device, within one extent of each device.
 pub data Resident { run: Run, is_dirty: Bool }
 
+// A candidate's chance to move. A gap has two: one with the extra seeks that it saves, in which it
+// can only fill free blocks, and a later one without them.
+pub data Turn { run: Run, seeks: F64 = 0.0 }
+
+fn Turn.with_seeks(self) -> Run {
+  if @seeks > 0.0 { @run.with_jumps(@seeks) } else { @run }
+}
+
 // It's only good while the heat and the files stay as they were, apart from the moves it returns.
 pub type Planner {
   costs: Costs,
-  candidates: List<Run>,  // The best is last.
+  turns: List<Turn>,  // The best is last.
+
+  // What each gap's first turn moved, by its file and start.
+  filled: Map<(Int, Int), Span> = Map(),
 
   // In each, the cheapest to give up is last.
   clean: List<Resident>,
   dirty: List<Resident>,
 }
 
-pub spec fn Planner.is_done(self) -> Bool { @candidates.is_empty() }
+pub spec fn Planner.is_done(self) -> Bool { @turns.is_empty() }
 
 // Says whether a run would pay for its move, if it lay in one piece and there were room for it.
 pub fn could_pay(costs: Costs, run: Run) -> Bool {
   Move.approve(incoming(costs, run), []) is not none
 }
 
-// `candidates` are runs on the slow device. Each that could pay is within one extent.
+// `candidates` are runs on the slow device. Each that could pay is within one extent. `gaps` are
+// the first turns of those that have two.
 pub fn Planner.new(
   costs: Costs,
-  take candidates: List<Run>,
+  candidates: [Run],
   take residents: List<Resident>,
+  gaps: [Turn] = [],
 ) -> Planner {
-  claim if (old candidates).is_empty() { result.is_done() }
+  claim if candidates.is_empty() and gaps.is_empty() { result.is_done() }
 
-  candidates.retain(run => could_pay(costs, run))
-  if candidates.is_empty() { residents.clear() }
+  var turns = candidates.map(run => Turn { run })
+  turns.extend(gaps.filter(gap => saving(costs, gap.with_seeks()) > saving(costs, gap.run)))
+  turns.retain(turn => could_pay(costs, turn.with_seeks()))
+  if turns.is_empty() { residents.clear() }
 
   // Equals are taken from the front, so that a file's stretches are joined up on the fast device.
-  candidates.reverse()
-  candidates.sort_by(run => per_block(incoming(costs, run).saving, run.span))
+  turns.reverse()
+  turns.sort_by(turn => per_block(saving(costs, turn.with_seeks()), turn.run.span))
   residents.sort_by(resident => -price_per_block(costs, resident))
   dirty = residents.filter(resident => resident.is_dirty)
   residents.retain(resident => not resident.is_dirty)
-  Planner { costs, candidates, clean: residents, dirty }
+  Planner { costs, turns, clean: residents, dirty }
 }
 
 // Returns the best move that fits in `free` blocks plus those that it displaces, and that copies no
@@ -50,13 +65,19 @@ pub fn Planner.new(
 pub fn Planner.next(edit self, free: Size, allowance: Size) -> Move? {
   claim if (old self).is_done() { result is none }
 
-  while @candidates.pop() is some(candidate) {
-    // Copying a dirty resident home takes a seek, however little of it goes. A small run may not
-    // pay for that, and mustn't then lose the clean blocks to one that saves less.
-    move = @propose(candidate, free, allowance, @dirty)
-      else @propose(candidate, free, allowance, [])
-      else continue
-    if candidate.after(move.incoming.span) is some(rest) { @candidates.push(rest) }
+  while @turns.pop() is some(turn) {
+    place = (turn.run.file, Int(turn.run.span.start))
+    if turn.seeks > 0.0 {
+      move = @fill(turn, free, allowance) else continue
+      @filled[place] = move.incoming.span
+      return move
+    }
+
+    var candidate = turn.run
+    if @filled.get(place) is some(span) { candidate = candidate.after(span) else continue }
+
+    move = @best_move(candidate, free, allowance) else continue
+    if candidate.after(move.incoming.span) is some(rest) { @turns.push(Turn { run: rest }) }
     for piece in move.outgoing {
       edit residents = if piece.cost > 0s { @dirty } else { @clean }
       resident = residents.pop() else panic("each outgoing piece came from a resident")
@@ -69,6 +90,24 @@ pub fn Planner.next(edit self, free: Size, allowance: Size) -> Move? {
   }
 
   none
+}
+
+fn Planner.fill(self, gap: Turn, free: Size, allowance: Size) -> Move? {
+  size = min(gap.run.span.size(), min(free, allowance))
+  if size == 0 { return none }
+
+  // If it can displace blocks too, it does both in one move, as the rest might not pay by itself.
+  if @best_move(gap.run, free, allowance) is some(move) and not move.outgoing.is_empty() {
+    return none
+  }
+
+  Move.approve(incoming(@costs, gap.with_seeks().front(size)), [])
+}
+
+// Copying a dirty resident home takes a seek, however little of it goes. A small run may not pay
+// for that, and mustn't then lose the clean blocks to one that saves less.
+fn Planner.best_move(self, candidate: Run, free: Size, allowance: Size) -> Move? {
+  @propose(candidate, free, allowance, @dirty) else @propose(candidate, free, allowance, [])
 }
 
 fn Planner.propose(self, candidate: Run, free: Size, allowance: Size, dirty: [Resident]) -> Move? {

@@ -32,15 +32,28 @@ pub fn Run.with_jumps(self, jumps: F64) -> Run {
   Run { ..self, heat: Heat { random: @heat.random + share, sequential: @heat.sequential - share } }
 }
 
+// Estimates how many of the run's reads reach a part of it: those that jump into the part, and
+// those that carry on into it. A long read's jump is spread over its blocks, so it would count as
+// both, if not for the limit of the reads that the whole run has had.
+pub fn Run.reads_reaching(self, part: Span) -> F64 {
+  reads = max(@total().random, @heat.random + @heat.sequential)
+  min(@heat.random * F64(part.size()) + @heat.sequential, reads)
+}
+
 // Returns the part of the run that comes after a span, if there is one.
 pub fn Run.after(self, span: Span) -> Run? { Run { ..self, span: try @span.after(span) } }
 
-// Returns runs that cover exactly a span of a file, with their heat from a tidy list.
-pub fn covering(runs: [Run], file: Int, span: Span) -> List<Run> {
+// Returns the runs of a tidy list that overlap a span of a file.
+pub fn overlapping(runs: [Run], file: Int, span: Span) -> [Run] {
   first = runs.partition_point(run => (run.file, run.span.end) <= (file, span.start))
   last = runs.partition_point(run => (run.file, run.span.start) < (file, span.end))
-  inside =
-    runs[first..last].filter_map(run => some(Run { ..run, span: try run.span.overlap(span) }))
+  runs[first..last]
+}
+
+// Returns runs that cover exactly a span of a file, with their heat from a tidy list.
+pub fn covering(runs: [Run], file: Int, span: Span) -> List<Run> {
+  inside = overlapping(runs, file, span)
+    .filter_map(run => some(Run { ..run, span: try run.span.overlap(span) }))
   add(inside, [Run { file, span, heat: Heat { random: 0.0, sequential: 0.0 } }])
 }
 
