@@ -168,11 +168,14 @@ pub fn Device.compare(edit self, span: Span, edit other: Device, start: Size) ->
 }
 
 fn Device.matches(self, block: Int, other: Device, other_block: Int) -> Bool {
-  match (@written.get(block), other.written.get(other_block)) {
-    (some(ours), some(theirs)) => ours == theirs
-    (some(bytes), none) | (none, some(bytes)) => bytes.all(byte => byte == 0)
-    (none, none) => true
-  }
+  ours = @written.get(block) else return other.is_zeros(other_block)
+  theirs = other.written.get(other_block) else return @is_zeros(block)
+  ours == theirs
+}
+
+fn Device.is_zeros(self, block: Int) -> Bool {
+  bytes = @written.get(block) else return true
+  bytes.all(byte => byte == 0)
 }
 
 // Makes blocks read as zeros again. Like a drive's TRIM, it takes no time.
