@@ -8,7 +8,7 @@ part terms
 import ./src/blocks
 import ./src/costs { Costs, Piece }
 import ./src/device { Device }
-import ./src/files { File, Files, are_sound, one_file_changed }
+import ./src/files { File, Files, are_sound, is_kept, one_file_changed }
 import ./src/heat { HeatMap }
 import ./src/migration { Migrator }
 import ./src/passes { Pass }
@@ -179,6 +179,10 @@ pub fn Volume.remove(edit self, name: Str) fails Error {
 
 // Gives a file a name that no file has.
 pub fn Volume.rename(edit self, name: Str, new_name: Str) fails Error {
+  claim every handle: Handle, block: Int {
+    @is_promoted(handle, block) == (old self).is_promoted(handle, block)
+  }
+
   handle = @open(name)
   if @ids.has(new_name) { fail :already_exists }
 
@@ -216,17 +220,35 @@ pub fn Volume.replace(edit self, draft: Str, name: Str) fails Error {
     }
   }
 
+  // Every unchanged block stays on the fast device, as do the draft's own, and no others.
+  claim if succeeds and (old self).open(draft) returns saved {
+    every block: Int {
+      @is_promoted(saved, block)
+        == ((old self).is_promoted(saved, block)
+          or ((old self).open(name) returns replaced
+            and (old self).is_promoted(replaced, block)
+            and (old self).is_unchanged(replaced, saved, block)))
+    }
+  }
+
+  // No file that's still there has lost a promoted block, and none of the allowance is used.
+  claim every handle: Handle, block: Int {
+    if @has(handle) and (old self).is_promoted(handle, block) { @is_promoted(handle, block) }
+  }
+
+  claim @stats().copied_today == (old self).stats().copied_today
+
   id = @open(draft).file
   if draft == name { fail :already_exists }
 
   if @ids.get(name) is some(old_id) {
     block_count = @files[id].layout.size.ceil_div(@storage.block_size)
     hand_over_heat(edit @heat_map, edit @files, old_id, id, block_count)
+    hand_over_blocks(edit @storage, edit @files, old_id, id)
+    @migrator.leave_alone(old_id)
     @migrator.leave_alone(id)
-
-    unchanged = @storage.unchanged(@files[old_id].layout, @files[id].layout)
-    @remove(name)
-    @storage.inherit(edit @files[id].layout, unchanged)
+    @files.swap_remove(old_id)
+    @ids.swap_remove(name)
   }
 
   @rename(draft, name)
@@ -240,12 +262,50 @@ fn hand_over_heat(
   to: Int,
   block_count: Size,
 ) {
+  claim every id: Int {
+    files.has(id) == (old files).has(id)
+      and (not files.has(id) or identical(files[id].layout, (old files)[id].layout))
+  }
+
+  claim heat_map.now == old heat_map.now and heat_map.max_records == old heat_map.max_records
+
   (last_read, passes) = (files[from].last_read, files[from].passes)
   edit file = files[to]
   if file.last_read is not none { heat_map.forget(to, 0) }
   if last_read is not none { heat_map.hand_over(from, to, block_count) }
   file.last_read = last_read
   file.passes.take_over(passes, block_count)
+}
+
+// Empties a file, and gives another its promoted blocks that are the same in both.
+fn hand_over_blocks(edit storage: Storage, edit files: Files, from: Int, to: Int) {
+  require from != to, files.has(from), files.has(to)
+  proved require are_sound(files, storage)
+
+  claim are_sound(files, storage) and storage.block_size == old storage.block_size
+  claim every id: Int {
+    id == from or is_kept(id, files, storage, old files, old storage)
+  }
+
+  spec replaced = (old files)[from].layout
+  spec draft = (old files)[to].layout
+  claim every block: Int {
+    files[to].layout.promoted.has(block)
+      == (draft.promoted.has(block)
+        or (replaced.promoted.has(block) and (old storage).is_unchanged(replaced, draft, block)))
+  }
+
+  claim every id: Int {
+    id == from or id == to or identical(files.get(id), (old files).get(id))
+  }
+
+  unchanged = storage.unchanged(files[from].layout, files[to].layout)
+  storage.resize(edit files[from].layout, 0)
+  proof one_file_changed(files, storage, old files, old storage, from)
+
+  spec emptied = (files, storage)
+  storage.inherit(edit files[to].layout, unchanged)
+  proof one_file_changed(files, storage, emptied.0, emptied.1, to)
 }
 
 // Returns the names of all the files, sorted.

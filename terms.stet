@@ -32,6 +32,17 @@ pub spec fn Volume.keeps_all_but(self, handle: Handle, before: Volume) -> Bool {
   every other: Handle { other.is_for_the_file_of(handle) or @keeps(other, before) }
 }
 
+pub spec fn Volume.is_promoted(self, handle: Handle, block: Int) -> Bool {
+  @has(handle) and @files[handle.file].layout.promoted.has(block)
+}
+
+// The draft has the block, with the same bytes as the other file.
+pub spec fn Volume.is_unchanged(self, handle: Handle, draft: Handle, block: Int) -> Bool {
+  @has(handle)
+    and @has(draft)
+    and @storage.is_unchanged(@files[handle.file].layout, @files[draft.file].layout, block)
+}
+
 // There are enough free blocks for the file to have this many bytes.
 pub spec fn Volume.fits(self, handle: Handle, size: Int) -> Bool {
   size.ceil_div(@storage.block_size) - @length(handle).ceil_div(@storage.block_size)

@@ -161,6 +161,10 @@ pub fn Device.compare(edit self, span: Span, edit other: Device, start: Size) ->
   require other.block_size == @block_size
   require span.end <= @capacity, start + span.size() <= other.capacity
 
+  claim @holds_the_same_as(old self) and other.holds_the_same_as(old other)
+  claim result.size == span.size()
+  claim every i, is_same in result { is_same == @has_same_block(span.start + i, other, start + i) }
+
   size = span.size() * @block_size
   @activity.blocks_read += @access(span.start * @block_size, size)
   other.activity.blocks_read += other.access(start * @block_size, size)
@@ -168,12 +172,16 @@ pub fn Device.compare(edit self, span: Span, edit other: Device, start: Size) ->
 }
 
 fn Device.matches(self, block: Int, other: Device, other_block: Int) -> Bool {
+  claim if other.block_size == @block_size { result == @has_same_block(block, other, other_block) }
+
   ours = @written.get(block) else return other.is_zeros(other_block)
   theirs = other.written.get(other_block) else return @is_zeros(block)
   ours == theirs
 }
 
 fn Device.is_zeros(self, block: Int) -> Bool {
+  claim result == every at: Int { @byte(block, at) == 0 }
+
   bytes = @written.get(block) else return true
   bytes.all(byte => byte == 0)
 }

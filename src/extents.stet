@@ -105,6 +105,7 @@ pub fn ExtentMap.new() -> ExtentMap {
 
 // Returns all the extents, in order.
 pub fn ExtentMap.extents(self) -> List<Extent> {
+  claim every extent in result { @holds(extent) }
   claim every block: Int {
     @has(block) == any extent in result { extent.span.has(block) }
   }
@@ -202,12 +203,34 @@ pub fn ExtentMap.insert(edit self, extent: Extent) {
   }
 }
 
+pub spec fn ExtentMap.has_inserted(
+  self,
+  before: ExtentMap,
+  extent: Extent,
+  is_wanted: [Bool],
+) -> Bool {
+  every block: Int {
+    i = block - extent.span.start
+    @slot(block)
+      == if 0 <= i < is_wanted.size and is_wanted[i] {
+        extent.slot(block)
+      } else {
+        before.slot(block)
+      }
+  }
+}
+
 // Adds the blocks of an extent that are wanted.
 pub fn ExtentMap.insert_where(edit self, extent: Extent, is_wanted: [Bool]) {
   require is_wanted.size == extent.span.size()
 
+  claim @has_inserted(old self, extent, is_wanted)
+
   var done = 0
   while done < is_wanted.size {
+    invariant 0 <= done <= is_wanted.size
+    invariant @has_inserted(old self, extent, is_wanted[..done])
+
     size = is_wanted[done..].find(not is_wanted[done]) else (is_wanted.size - done)
     start = extent.span.start + done
     if is_wanted[done] { @insert(extent.part(start, start + size)) }

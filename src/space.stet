@@ -97,6 +97,14 @@ fn FreeSpace.take_from(edit self, start: Int, at_most: Size) -> Span {
 
 // Takes just these blocks, which have to be free.
 pub fn FreeSpace.reserve(edit self, span: Span) {
+  claim every block: Int {
+    if span.has(block) { (old self).is_free(block) }
+  }
+
+  claim every block: Int {
+    @is_free(block) == ((old self).is_free(block) and not span.has(block))
+  }
+
   gap = @last_before(span.end) else panic("the blocks are free")
   if span.start < gap.start or gap.end < span.end { panic("a block was taken twice") }
 

@@ -6,7 +6,7 @@
 
 part ownership, contents, inheritance
 
-import ./blocks { BlockSize, Span, touched }
+import ./blocks { BlockSize, Span, covers, touched }
 import ./device { Device }
 import ./extents { Extent, ExtentMap, lie_on }
 import ./space { FreeSpace }
@@ -145,6 +145,7 @@ pub fn Storage.resize(edit self, edit file: Layout, size: Size) {
 
   claim @holds(file) and @spares_others(file, old self, old file)
   claim file.size == size
+  claim if size == 0 { identical(@fast, old @fast) }
   claim every block: Int, at: Int {
     @block_byte(file, block, at)
       == if block * @block_size + at < size {
