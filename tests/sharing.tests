@@ -3,14 +3,14 @@
 import hotextents { Options, Volume }
 import tasks
 
-shared port Scene = Studio { write, read, back_up, migrate, leave, is_empty }
+shared port Scene = Studio { write, read, back_up, save, migrate, leave, is_empty }
 
 type Studio { volume: Volume, artists: Int = 3 }
 
 fn Studio.new() -> Studio {
   var volume = Volume(Options {
     fast_blocks: 4,
-    slow_blocks: 64,
+    slow_blocks: 128,
     daily_blocks: 99,
     block_size: 2,
     half_life: 2h,
@@ -34,6 +34,15 @@ fn Studio.back_up(edit self, offset: Size) -> List<u8> fails hotextents.Error {
   @volume.read(edit file, offset, 8)
 }
 
+fn Studio.save(edit self, offset: Size, bytes: [u8]) fails hotextents.Error {
+  var scene = @volume.open_for_backup("scene")
+  contents = @volume.read(edit scene, 0, @volume.size(scene))
+  draft = @volume.create("draft")
+  @volume.write(draft, 0, contents)
+  @volume.write(draft, offset, bytes)
+  @volume.replace("draft", "scene")
+}
+
 fn Studio.migrate(edit self) -> Size {
   @volume.advance(1h)
   @volume.migrate(1).copied_blocks
@@ -50,6 +59,10 @@ fn work(artist: Int) {
     _ = Timer.sleep(1ms)
     for _ in 0..3 { expect Scene.read(artist * 32) == bytes }
     expect Scene.back_up(artist * 32) == bytes
+    if round % 4 == 3 {
+      Scene.save(artist * 32, [255])
+      expect Scene.read(artist * 32) == concat([[255], bytes[1..]])
+    }
   }
 
   Scene.leave()
@@ -66,7 +79,7 @@ fn keep_migrating() {
   expect copied > 0
 }
 
-test "artists read their own writes while another task migrates" with Scene = Studio() {
+test "artists read their own writes and saves while another task migrates" with Scene = Studio() {
   simulate(only: [], () => {
     _ = tasks.map_index(4, task => if task == 0 { keep_migrating() } else { work(task) })
   })
