@@ -40,6 +40,7 @@ Offsets and sizes of files are in bytes. Spans, devices and the allowance are in
 | `read(edit handle, offset, size)`, `read_into(edit handle, offset, edit buffer)` | Read, and count the read unless it's a backup's. |
 | `write(handle, offset, bytes)`, `resize(handle, size)`, `size(handle)` | A file grows with zeros. |
 | `remove(name)`, `rename(name, new_name)`, `names()` | Names are flat, with no folders. |
+| `replace(draft, name)` | Gives the draft that name, and removes the old file, in one step. |
 | `advance(elapsed)` | Lets counts decay, and renews the allowance each 24 hours. |
 | `migrate(max_blocks)` | Copies at most that many blocks, and returns the moves that it began, with their estimates. A longer move carries on in the next call. |
 | `heat(handle)`, `promoted(handle)`, `stats()` | Show a file's runs, its blocks on the fast device, and the devices' work. |
@@ -48,6 +49,30 @@ A call fails with `:not_found`, `:already_exists` or `:no_space`. Besides the th
 has `block_size` (4096), `half_life` (48 hours), `max_heat_records` (32,768, of 40 bytes each), and
 `fast_timing` and `slow_timing` (an SSD and a hard disk). Options that make no sense, such as a fast
 device that's slower than the slow one, panic, and so does a negative size, offset or time.
+
+## Saving
+
+Write the new version as a draft, and `replace` the scene with it.
+
+```stet
+fn save(edit volume: Volume, contents: [u8]) {
+  draft = volume.create("harbor.draft")
+  volume.write(draft, 0, contents)
+  volume.replace("harbor.draft", "harbor.scene")
+}
+```
+
+- **Names.** It fails with `:not_found` if there's no such draft, or else with `:already_exists` if
+  the names are the same. It needs no free blocks. If no file has the name, it's a plain rename.
+  The draft's handles follow it, and the old file's fail with `:not_found`, a backup's too.
+- **Heat.** The new file takes over the old one's heat and remembered passes, as far as its own end.
+  An unfinished pass over the old file stays a pass. The draft's own heat is dropped, and a pass
+  that's under way in it is never counted.
+- **Promoted blocks** stay promoted, and are clean, where the draft has the same bytes. The others
+  are freed, and come back through `migrate`. The draft's own stay as they are.
+- **Its cost.** It reads each of the old file's promoted blocks at most once from each file, to
+  compare them. It writes no block, and uses none of the allowance. A move that's under way is
+  dropped if it involves either file.
 
 ## Backing up
 
@@ -75,6 +100,9 @@ a backup's too.
   leaving out one sequential read of each block.
 - **Stretches.** Where a run's blocks lie apart on the slow device, each stretch is judged by itself.
   It costs a seek to copy, and saves one for each read that carries on into it.
+- **Gaps.** A part of a run that's on the slow device, beside promoted blocks of the same run, saves
+  a seek for each read that reaches it, except the first. No seek counts twice. That extra saving
+  only counts toward filling free blocks, and never toward displacing any.
 - **Moving.** Runs are taken by saving per block. Each fills free blocks, and then displaces those
   that are cheapest to give up, if its saving exceeds theirs plus the time that the copying takes.
 
@@ -83,6 +111,9 @@ a backup's too.
 Files that grow at the same time take turns on the slow device, with no room held back for either.
 That makes them slower to stream and dearer to promote. To avoid it, `resize` a file to its full
 size before you write it.
+
+A save compares block for block, so parts that shift within the file aren't followed. After bytes
+are inserted or deleted, what follows them counts as changed, and its heat stays where it was.
 
 The rest are limits of readers that use `open` or `create`. None applies to `open_for_backup`.
 
@@ -120,6 +151,10 @@ bench/stretches.stet checks that a migration's time grows in step with the stret
 in whatever order. Promoting 240,000 stretches of one file, each by itself, took 0.15 s, and
 displacing them with as many others took 0.35 s. A random read of such a file took about 1.2 µs.
 
+bench/saves.stet times `replace`. It took 10 ms with 128 MiB promoted, and 0.2 s with a million
+one-byte blocks of which every third had changed. Filling those 350,000 gaps took 0.5 s. If either
+file has had a counted read, a save also looks at every heat record, which takes about 50 µs.
+
 ## What's proved
 
 These hold for every call that returns. That no call panics isn't proved. Indexes and arithmetic
@@ -129,12 +164,22 @@ inside their file and aren't on the fast device already.
 **Your bytes**
 - A read returns the file's latest bytes, wherever they are and even during a move. A write changes
   just the bytes that it's given, and a file grows with zeros, so you never see another file's bytes
-  or ones that you cut off. Only `create`, `remove`, `resize` and `write` change any file, and each
-  changes only its own. That a name leads to the right file, through renames too, is tested.
+  or ones that you cut off. Only `create`, `remove`, `replace`, `resize` and `write` change any
+  file, and each changes only its own. That a name leads to the right file, through renames too, is
+  tested.
 - A read is only refused if its file is gone, and a write or a resize also if there aren't enough
   free blocks. A call that's refused changes nothing.
 - No block of either device has two owners, or is free while a file has it. That every block which
   no file has is free again is tested.
+
+**Saves**
+- After a save, the name leads to exactly the draft's bytes. The old file's handles find nothing,
+  and every other handle finds just the bytes that it did before. A save is only refused if there's
+  no such draft or the names are the same.
+- The new file's promoted blocks are exactly the draft's own, and those of the old file that the
+  draft has with the same bytes. No other file loses a promoted block, and none of the allowance is
+  used. What a save reads and writes, that the blocks are clean, and what becomes of heat, passes
+  and a move that's under way are tested.
 
 **Backups that use `open_for_backup`**
 - A read through such a handle changes nothing in the volume but the devices' activity and where
@@ -170,13 +215,14 @@ inside their file and aren't on the fast device already.
 ## What's only tested
 
 - **Heat and estimates** are compared on drawn loads with counts that share no code with the
-  package (tests/ledger.tests). That covers decay, passes that stall or break off, and the busiest
-  period. Those loads stay under the limit on records, and a period of theirs only has three or more
-  passes if they're whole and alike. Where runs are split and joined is tested by examples.
+  package (tests/ledger.tests). That covers decay, passes that stall or break off, the busiest
+  period, saves and gaps. Those loads stay under the limit on records, and a period of theirs only
+  has three or more passes if they're whole and alike. Where runs are split and joined is tested by
+  examples.
 - **The price of a move** is compared with the time that the devices then spend, on drawn layouts of
   scattered files, with a fast device that takes no time to seek (tests/scattered.tests).
 - **The order of promotion** is judged by the same counts. A call's moves go from the most saved per
   block to the least, the cheapest clean blocks leave first, and no part is passed over that could
-  have paid for free and clean blocks.
+  have paid for free and clean blocks. Nor is a gap that pays, and fits in the free ones.
 - **The whole volume** runs beside a list of bytes for each name, with open handles, backups,
-  renames and a small limit on records, and also with several tasks.
+  renames, saves and a small limit on records, and also with several tasks.
