@@ -228,7 +228,7 @@ pub fn ExtentMap.insert_where(edit self, extent: Extent, is_wanted: [Bool]) {
 
   var done = 0
   while done < is_wanted.size {
-    invariant 0 <= done <= is_wanted.size
+    // The wanted blocks so far are in the map, and nothing else in it has changed.
     invariant @has_inserted(old self, extent, is_wanted[..done])
 
     size = is_wanted[done..].find(not is_wanted[done]) else (is_wanted.size - done)

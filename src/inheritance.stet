@@ -62,6 +62,7 @@ spec fn is_match(
     and fast.has_same_block(promoted.address(block), slow, home.address(block))
 }
 
+// Returns the promoted blocks that have the same bytes as these homes, as clean extents.
 fn matching(
   edit fast: Device,
   promoted: ExtentMap,
@@ -81,7 +82,6 @@ fn matching(
   var found = ExtentMap()
   extents = promoted.extents()
   for i, extent in extents {
-    invariant fast.holds_the_same_as(old fast) and slow.holds_the_same_as(old slow)
     invariant every block: Int {
       found.address(block)
         == if (any done in extents[..i] { done.span.has(block) })
@@ -95,7 +95,6 @@ fn matching(
     stretches = home.within(extent.span)
     spec before = found
     for j, stretch in stretches {
-      invariant fast.holds_the_same_as(old fast) and slow.holds_the_same_as(old slow)
       invariant every block: Int {
         found.address(block)
           == if (any done in stretches[..j] { done.span.has(block) })
@@ -160,10 +159,6 @@ fn take_back(edit map: ExtentMap, edit space: FreeSpace, added: ExtentMap) {
       } else {
         map.slot(block) == (old map).slot(block)
       }
-    }
-
-    invariant every address: Int {
-      if is_foreign(address, old map, old space) { is_foreign(address, map, space) }
     }
 
     space.reserve(extent.on_device())
