@@ -1,7 +1,10 @@
 # Notes
 
 ## Open questions about the spec
-None.
+- Should the blocks that `replace_keeping` copies back count toward the allowance? What was written
+  to the old file's promoted blocks is only on the fast device, so the previous version would lose
+  it otherwise. For now they don't count, since a save uses no allowance and has to work when it's
+  spent. So saves and migration together can copy more in a day than the allowance.
 
 ## Rules that must always hold
 1. I read back the bytes that I last wrote, even while that part of the file is being moved.
@@ -21,6 +24,9 @@ None.
 8. What artists read at random is promoted, backup or no backup, also at the start of a file.
 9. After a save I read exactly the draft's bytes, and no handle ever reads from both versions.
 10. A save never takes an unchanged block off the fast device, and itself uses none of my allowance.
+11. Keeping the previous version never costs the saved scene a promoted block: it gets just those
+    that `replace` would give it.
+12. A previous version that nobody reads takes no room on the fast device.
 
 ## Other rules that a user would notice
 - The fast device adds no capacity. A promoted block keeps its place on the slow device.
@@ -56,9 +62,12 @@ None.
   it displaces has been written.
 - With more files being read than there are records, the least read files' counts are forgotten.
 - Files have no holes: zeros take up blocks. A rename never replaces a file.
-- After a save, the file's last counted read is the old file's. A pass that began in the draft has
-  no say in whether anyone else's read is sequential. Once its handle goes elsewhere, or back to the
-  first byte, that handle's reads count again.
+- After a save, the file's last counted read is the old file's, and a previous version has none. A
+  pass that was under way in the draft or the previous version has no say in whether anyone else's
+  read is sequential. Once its handle goes elsewhere, or back to the first byte, that handle's reads
+  count again. Every handle still remembers its own last read.
+- A previous version that people do read competes for the fast device like any other file, so
+  migration may later displace part of the scene for it.
 - A save doesn't compare a block that both files had promoted. It keeps the draft's, written or not.
 - The reads that reach a gap are those that jump into it and those that carry on into it, but no
   more than its whole run has had: the run's jumps, or the reads of one block if those are more.
