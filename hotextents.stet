@@ -91,7 +91,7 @@ pub type Volume {
   }
 
   // Only these calls change which files there are, or their bytes. So `migrate` never does.
-  claim every pub method except [create, remove, replace, resize, write] {
+  claim every pub method except [create, remove, replace, replace_keeping, resize, write] {
     every handle: Handle { @keeps(handle, old self) }
   }
 
@@ -242,11 +242,7 @@ pub fn Volume.replace(edit self, draft: Str, name: Str) fails Error {
   if draft == name { fail :already_exists }
 
   if @ids.get(name) is some(old_id) {
-    block_count = @files[id].layout.size.ceil_div(@storage.block_size)
-    hand_over_heat(edit @heat_map, edit @files, old_id, id, block_count)
-    hand_over_blocks(edit @storage, edit @files, old_id, id)
-    @migrator.leave_alone(old_id)
-    @migrator.leave_alone(id)
+    @hand_over(old_id, id, :emptied)
     @files.swap_remove(old_id)
     @ids.swap_remove(name)
   }
@@ -254,7 +250,35 @@ pub fn Volume.replace(edit self, draft: Str, name: Str) fails Error {
   @rename(draft, name)
 }
 
-// Gives a file what another remembers of its reads, in place of its own.
+// Saves as `replace` does, but the old file and its handles take the name `previous`, and any file
+// that had it is removed. The old file keeps its bytes, and has no heat or promoted blocks. If no
+// file is called `name`, it's a plain rename.
+pub fn Volume.replace_keeping(edit self, draft: Str, name: Str, previous: Str) fails Error {
+  id = @open(draft).file
+  if draft == name or draft == previous or name == previous { fail :already_exists }
+
+  if @ids.get(name) is some(old_id) {
+    if @ids.has(previous) { @remove(previous) }
+    @hand_over(old_id, id, :kept)
+    @rename(name, previous)
+  }
+
+  @rename(draft, name)
+}
+
+// What a save does with the old file's bytes.
+type OldFile = emptied | kept
+
+// Gives a draft the old file's heat and unchanged promoted blocks, and drops any move of either.
+fn Volume.hand_over(edit self, from: Int, to: Int, old_file: OldFile) {
+  block_count = @files[to].layout.size.ceil_div(@storage.block_size)
+  hand_over_heat(edit @heat_map, edit @files, from, to, block_count)
+  hand_over_blocks(edit @storage, edit @files, from, to, old_file)
+  @migrator.leave_alone(from)
+  @migrator.leave_alone(to)
+}
+
+// Takes what a file remembers of its reads, and gives it to another in place of its own.
 fn hand_over_heat(
   edit heat_map: HeatMap,
   edit files: Files,
@@ -270,6 +294,9 @@ fn hand_over_heat(
   claim heat_map.now == old heat_map.now and heat_map.max_records == old heat_map.max_records
 
   (last_read, passes) = (files[from].last_read, files[from].passes)
+  files[from].last_read = none
+  files[from].passes.drop_all()
+
   edit file = files[to]
   if file.last_read is not none { heat_map.forget(to, 0) }
   if last_read is not none { heat_map.hand_over(from, to, block_count) }
@@ -277,8 +304,14 @@ fn hand_over_heat(
   file.passes.take_over(passes, block_count)
 }
 
-// Empties a file, and gives another its promoted blocks that are the same in both.
-fn hand_over_blocks(edit storage: Storage, edit files: Files, from: Int, to: Int) {
+// Takes all of a file's promoted blocks, and gives another those that are the same in both.
+fn hand_over_blocks(
+  edit storage: Storage,
+  edit files: Files,
+  from: Int,
+  to: Int,
+  old_file: OldFile,
+) {
   require from != to, files.has(from), files.has(to)
   proved require are_sound(files, storage)
 
@@ -300,12 +333,16 @@ fn hand_over_blocks(edit storage: Storage, edit files: Files, from: Int, to: Int
   }
 
   unchanged = storage.unchanged(files[from].layout, files[to].layout)
-  storage.resize(edit files[from].layout, 0)
+  match old_file {
+    :emptied => storage.resize(edit files[from].layout, 0)
+    :kept => storage.demote_all(edit files[from].layout)
+  }
+
   proof one_file_changed(files, storage, old files, old storage, from)
 
-  spec emptied = (files, storage)
+  spec freed = (files, storage)
   storage.inherit(edit files[to].layout, unchanged)
-  proof one_file_changed(files, storage, emptied.0, emptied.1, to)
+  proof one_file_changed(files, storage, freed.0, freed.1, to)
 }
 
 // Returns the names of all the files, sorted.

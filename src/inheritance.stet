@@ -1,5 +1,5 @@
 // Lets a draft inherit the fast device's blocks from the file that it replaces. They're compared
-// before that file is removed, and taken afterward, since a fast block keeps its bytes when it's
+// before that file gives them up, and taken afterward, since a fast block keeps its bytes when it's
 // freed.
 
 part of storage

@@ -117,8 +117,8 @@ pub type Passes {
   // Passes with lower numbers can't become ordinary reads. So one isn't counted twice through a
   // copy of its handle, or for blocks that have been cut off.
   oldest_open: Int = 0,
-  begun_before_cut: Int = 0,  // How many had begun when the file last shrank.
-  begun_as_draft: Int = 0,    // And when it last replaced another.
+  begun_before_cut: Int = 0,   // How many had begun when the file last shrank.
+  begun_before_save: Int = 0,  // And when it last replaced another, or was replaced.
 }
 
 // A pass that begins in this period won't be counted, since it's at most the second.
@@ -226,9 +226,12 @@ fn cut_off(edit known: Pass?, start: Size) {
   if edit known is some(pass) { pass.progress.blocks = min(pass.progress.blocks, start) }
 }
 
+// Forgets every pass. Those that are under way will never be counted.
+pub fn Passes.drop_all(edit self) { @take_over(Passes(), 0) }
+
 // Drops the file's own passes, and remembers another file's as far as the block `end`.
 pub fn Passes.take_over(edit self, other: Passes, end: Size) {
-  @begun_as_draft = @begun
+  @begun_before_save = @begun
   @recent = other.recent
   for edit uncounted in @recent {
     detach(edit uncounted.first)
@@ -243,8 +246,8 @@ fn detach(edit known: Pass?) {
   if edit known is some(pass) { pass.number = 0 }
 }
 
-// Says whether a pass began before its file replaced another, and so is never to be counted.
-pub fn Passes.has_dropped(self, pass: Pass) -> Bool { pass.number <= @begun_as_draft }
+// Says whether a pass began before its file's last save, and so is never to be counted.
+pub fn Passes.has_dropped(self, pass: Pass) -> Bool { pass.number <= @begun_before_save }
 
 // Returns the latest period's passes that weren't counted.
 pub fn Passes.uncounted(self) -> List<Progress> {

@@ -291,6 +291,13 @@ pub fn Storage.demote(edit self, edit file: Layout, span: Span) {
   _ = give_up(edit file.promoted, edit @fast_space, span)
 }
 
+pub fn Storage.demote_all(edit self, edit file: Layout) {
+  proved require @holds(file)
+
+  last = file.promoted.last() else return
+  @demote(edit file, Span { start: 0, end: last.span.end })
+}
+
 // Copies a span of a file from where one map has it to where another does.
 fn copy_blocks(
   edit source: Device,

@@ -1,11 +1,10 @@
 // A draft is saved over a scene.
 
-import hotextents { Handle, Options, Span, Volume }
+import hotextents { Options, Span }
 import ./scenes {
-  add_file, block, first_byte, mark, migrate, promoted, roomy, save, scene_size, studio, warm,
+  add_file, block, expect_heat, first_byte, mark, mebibyte, migrate, promoted, read_whole, roomy,
+  save, scene_size, stream, studio, studio_in_a_move, warm,
 }
-
-const mebibyte = 1 << 20
 
 test "on a full volume, the draft's handles follow it and the old scene's find nothing" {
   var volume = studio(Options { ..roomy, slow_blocks: 40_000 })
@@ -38,12 +37,6 @@ test "a draft that replaces nothing keeps its heat and its move" {
   expect volume.heat(draft) == heat and volume.stats() == stats and stats.is_moving
 }
 
-fn expect_heat(volume: Volume, span: Span, random: F64, sequential: F64) {
-  [run] = volume.heat(volume.open("scene")) else panic("expected one run")
-  expect run.span == span
-  expect run.random.is_near(random, 1e-9) and run.sequential.is_near(sequential, 1e-9)
-}
-
 test "a shorter draft takes over what lies inside it, which goes when it's removed" {
   var volume = studio()
   warm(edit volume, "scene", 100, 200)
@@ -58,15 +51,6 @@ test "a shorter draft takes over what lies inside it, which goes when it's remov
   expect (stats.heat_records, stats.free_fast_blocks, stats.free_slow_blocks)
     == (0, 40_000, 1 << 20)
   expect migrate(edit volume).copied_blocks == 0
-}
-
-fn stream(edit volume: Volume, edit file: Handle, start: Size, end: Size) {
-  for offset in start..end by mebibyte { _ = volume.read(edit file, offset, mebibyte) }
-}
-
-fn read_whole(edit volume: Volume) {
-  var file = volume.open("scene")
-  stream(edit volume, edit file, 0, scene_size)
 }
 
 test "passes before a save add up with those after it" {
@@ -111,18 +95,6 @@ test "nightly backups through open don't add up across saves" {
     expect volume.stats().heat_records == 0 and migrate(edit volume).copied_blocks == 0
     volume.advance(12h)
   }
-}
-
-// The harbor is halfway through displacing the forest.
-fn studio_in_a_move() -> Volume {
-  var volume = studio(Options { ..roomy, fast_blocks: 100 })
-  for (name, times, max_blocks) in [("forest", 10, 100), ("harbor", 50, 50)] {
-    add_file(edit volume, name)
-    warm(edit volume, name, 100, 200, times)
-    expect volume.migrate(max_blocks).copied_blocks == max_blocks
-  }
-
-  volume
 }
 
 test "a save drops a move that involves either file, with no refund" {

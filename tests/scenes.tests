@@ -1,8 +1,9 @@
 // What the tests of saves and of gaps do to a volume.
 
-import hotextents { Migration, Options, Volume }
+import hotextents { Handle, Migration, Options, Span, Volume }
 
 pub const block = 4096
+pub const mebibyte = 1 << 20
 pub const scene_size = 20_000 * block
 
 pub const roomy = Options { fast_blocks: 40_000, slow_blocks: 1 << 20, daily_blocks: 40_000 }
@@ -31,11 +32,38 @@ pub fn mark(edit volume: Volume, name: Str, blocks: [Int]) {
   for at in blocks { volume.write(volume.open(name), at * block, [7]) }
 }
 
-pub fn first_byte(edit volume: Volume, at: Size) -> u8 {
-  var file = volume.open("scene")
+pub fn first_byte(edit volume: Volume, at: Size, name: Str = "scene") -> u8 {
+  var file = volume.open(name)
   volume.read(edit file, at * block, 1)[0]
 }
 
 pub fn promoted(volume: Volume, name: Str = "scene") -> List<(Int, Int)> {
   volume.promoted(volume.open(name)).map(span => (Int(span.start), Int(span.end)))
+}
+
+pub fn expect_heat(volume: Volume, span: Span, random: F64, sequential: F64) {
+  [run] = volume.heat(volume.open("scene")) else panic("expected one run")
+  expect run.span == span
+  expect run.random.is_near(random, 1e-9) and run.sequential.is_near(sequential, 1e-9)
+}
+
+pub fn stream(edit volume: Volume, edit file: Handle, start: Size, end: Size) {
+  for offset in start..end by mebibyte { _ = volume.read(edit file, offset, mebibyte) }
+}
+
+pub fn read_whole(edit volume: Volume, name: Str = "scene") {
+  var file = volume.open(name)
+  stream(edit volume, edit file, 0, scene_size)
+}
+
+// The harbor is halfway through displacing the forest.
+pub fn studio_in_a_move() -> Volume {
+  var volume = studio(Options { ..roomy, fast_blocks: 100 })
+  for (name, times, max_blocks) in [("forest", 10, 100), ("harbor", 50, 50)] {
+    add_file(edit volume, name)
+    warm(edit volume, name, 100, 200, times)
+    expect volume.migrate(max_blocks).copied_blocks == max_blocks
+  }
+
+  volume
 }
