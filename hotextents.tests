@@ -22,6 +22,7 @@ type Step =
   | write(FileId, Offset)
   | resize(FileId, Offset)
   | save(FileId)
+  | save_keeping(FileId)
   | wait(Minutes)
   | migrate(Length)
 
@@ -100,6 +101,7 @@ fn Trial.apply(edit self, step: Step) {
       @scenes[id].ledger.resize(size)
     }
     :save(id) => @save(id)
+    :save_keeping(id) => @save_keeping(id)
     :wait(minutes) => @wait(minutes * 1m)
     :migrate(blocks) => @migrate(blocks)
   }
@@ -120,6 +122,19 @@ fn Trial.save(edit self, id: FileId) {
   @volume.rename(name, draft)
   @scenes[1 - id] = Scene(name, @volume.create(name))
   @volume.resize(@volume.open(name), max_blocks * block_size)
+}
+
+// Saves a scene over the other, which is kept. Both then take their own names back.
+fn Trial.save_keeping(edit self, id: FileId) {
+  (draft, name) = (copy @scenes[id].name, copy @scenes[1 - id].name)
+  @forget_slow_writes()
+  @volume.replace_keeping(draft, name, "previous")
+  @scenes[id].ledger.replace(@scenes[1 - id].ledger)
+  @scenes[id].streamed_in = @scenes[1 - id].streamed_in.take()
+  @scenes[1 - id].ledger.keep()
+
+  @volume.rename(name, draft)
+  @volume.rename("previous", name)
 }
 
 fn Trial.reopen(edit self, id: FileId, seat: Seat) {
@@ -403,7 +418,7 @@ fn any_step(edit rng: random.Rng) -> Step {
   (id, seat) = (rng.below(2), rng.below(3))
   offset = rng.below(max_blocks * block_size)
   (size, few) = (rng.below(40) + 1, rng.below(9) + 1)
-  match rng.below(41) {
+  match rng.below(42) {
     0..=13 => :read(id, seat, offset, size, few)
     14..=16 => :read_start(id, seat, size)
     17..=21 => :go_on(id, seat, size)
@@ -413,6 +428,7 @@ fn any_step(edit rng: random.Rng) -> Step {
     28 => :resize(id, max(offset, rng.below(max_blocks * block_size)))
     29..=31 => :wait(rng.below(900))
     32 => :save(id)
+    33 => :save_keeping(id)
     else => :migrate(size)
   }
 }

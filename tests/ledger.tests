@@ -56,7 +56,7 @@ data Pass {
   can_break_off: Bool = true,
   has_seen_a_cut: Bool = false,
   is_standing: Bool = true,
-  began_in_draft: Bool = false,
+  is_dropped: Bool = false,
 }
 
 // What's known of a handle. Its pass is a position in the ledger's list.
@@ -102,7 +102,7 @@ pub fn Ledger.read(edit self, edit reader: Reader, offset: Int, size: Int, now: 
   }
 
   reader.last = bytes
-  if not (reader.pass is some(at) and @passes[at].began_in_draft) { @last = bytes }
+  if not (reader.pass is some(at) and @passes[at].is_dropped) { @last = bytes }
 }
 
 fn Ledger.break_off(edit self, at: Int) {
@@ -163,11 +163,15 @@ pub fn Ledger.resize(edit self, size: Int) {
 // This file is saved over another.
 pub fn Ledger.replace(edit self, take other: Ledger) {
   other.resize(@size)
-  own = @passes.map(pass => {
-    Pass { ..pass, began_in_draft: true, is_standing: false, can_break_off: false }
-  })
+  inherited = other.passes.filter(pass => not pass.is_dropped)
+  self = Ledger { ..other, passes: @dropped_passes() + inherited }
+}
 
-  self = Ledger { ..other, passes: own + other.passes }
+// This file is kept as a previous version.
+pub fn Ledger.keep(edit self) { self = Ledger { size: @size, passes: @dropped_passes() } }
+
+fn Ledger.dropped_passes(self) -> List<Pass> {
+  @passes.map(pass => Pass { ..pass, is_dropped: true, is_standing: false, can_break_off: false })
 }
 
 // The counts that migration should act on.

@@ -24,7 +24,8 @@ type Step =
   | remove(Name)
   | rename(Name, Name)
   | replace(Name, Name)
-  | save(Name, Offset?, Offset)
+  | replace_keeping(Name, Name, Name)
+  | save(Name, Offset?, Offset, Name?)
   | work_on(Name, Offset, Length)
   | begin_pass(Seat, Name, Length)
   | begin_backup(Seat, Name, Offset, Length)
@@ -55,11 +56,14 @@ data Seen {
   stale_handles: Int = 0,
   blocks_inherited: Int = 0,
   saves_during_moves: Int = 0,
+  versions_copied_back: Int = 0,
+  versions_kept_during_moves: Int = 0,
 }
 
 type Trial {
   volume: Volume,
   model: Map<Text, List<u8>> = Map(),
+  unread: Set<Name> = Set(),  // Previous versions that have had no counted read.
   readers: [Reader?; 4] = [none; 4],
   rng: random.Rng = random.new(1),
   hours: Int = 0,
@@ -102,6 +106,7 @@ fn Trial.apply(edit self, step: Step) {
     :read(name, offset, size) => {
       var file = @open(name)
       expect @volume.read(edit file, offset, size) == @expected(name, offset, size)
+      @unread.swap_remove(name)
     }
     :resize(name, size) => {
       file = @open(name)
@@ -124,7 +129,8 @@ fn Trial.apply(edit self, step: Step) {
     }
     :rename(name, new_name) => @rename(name, new_name)
     :replace(draft, name) => @replace(draft, name)
-    :save(name, size, changed) => @save(name, size, changed)
+    :replace_keeping(draft, name, previous) => @replace_keeping(draft, name, previous)
+    :save(name, size, changed, previous) => @save(name, size, changed, previous)
     :begin_pass(seat, name, size) => {
       @readers[seat] = Reader { file: @open(name), name }
       @read_as(seat, 0, size)
@@ -190,6 +196,7 @@ fn Trial.read_as(edit self, seat: Seat, offset: Size, size: Size) {
   expect buffer == expected + List.filled(size - expected.size, u8(0xee))
   if expected.is_empty() { return }
 
+  if not reader.is_backup { @unread.swap_remove(name) }
   if reader.is_backup {
     @seen.backups_during_moves += Int(@volume.stats().is_moving)
   } else if reader.is_in_pass and 0 < reader.offset < @model[name.name].size {
@@ -209,10 +216,14 @@ fn Trial.rename(edit self, name: Name, new_name: Name) {
     expect @volume.rename(name.name, new_name.name) fails :already_exists
   } else {
     @volume.rename(name.name, new_name.name)
-    @model[new_name.name] = @model.swap_remove(name.name) else panic("it was just seen")
-    @follow(name, new_name)
+    @move_name(name, new_name)
     @seen.renames_during_moves += Int(@volume.stats().is_moving)
   }
+}
+
+fn Trial.move_name(edit self, name: Name, new_name: Name) {
+  @model[new_name.name] = @model.swap_remove(name.name) else panic("it was just seen")
+  @follow(name, new_name)
 }
 
 fn Trial.replace(edit self, draft: Name, name: Name) {
@@ -230,9 +241,9 @@ fn Trial.replace(edit self, draft: Name, name: Name) {
     }
 
     @volume.replace(draft.name, name.name)
-    @model[name.name] = @model.swap_remove(draft.name) else panic("it was just seen")
+    if @model.has(name.name) { @unread.swap_remove(draft) }
     @follow(name, none)
-    @follow(draft, name)
+    @move_name(draft, name)
 
     stats = @volume.stats()
     expect @fast_set() == expected
@@ -242,6 +253,47 @@ fn Trial.replace(edit self, draft: Name, name: Name) {
     @seen.blocks_inherited += inherited.size
     @seen.saves_during_moves += Int(before.is_moving)
   }
+}
+
+fn Trial.replace_keeping(edit self, draft: Name, name: Name, previous: Name) {
+  if not @model.has(draft.name) {
+    expect @volume.replace_keeping(draft.name, name.name, previous.name) fails :not_found
+    return
+  }
+
+  if Set.of([draft, name, previous]).size < 3 {
+    expect @volume.replace_keeping(draft.name, name.name, previous.name) fails :already_exists
+    return
+  }
+
+  // Every file but the previous version ends up just as it does in this volume.
+  var plain = copy @volume
+  if @model.has(name.name) and @model.has(previous.name) { plain.remove(previous.name) }
+  plain.replace(draft.name, name.name)
+
+  (before, offered) = (@volume.stats(), @fast_set().count(((owner, _)) => owner == name.name))
+  @volume.replace_keeping(draft.name, name.name, previous.name)
+  if @model.has(name.name) {
+    @follow(previous, none)
+    @move_name(name, previous)
+    @unread.add(previous)
+    @unread.swap_remove(draft)
+    @seen.versions_kept_during_moves += Int(before.is_moving)
+  }
+
+  @move_name(draft, name)
+  for other in plain.names() {
+    expect @volume.promoted(@volume.open(other)) == plain.promoted(plain.open(other))
+    expect @volume.heat(@volume.open(other)) == plain.heat(plain.open(other))
+  }
+
+  stats = @volume.stats()
+  copied_back = stats.slow.blocks_written - before.slow.blocks_written
+  expect copied_back <= offered and stats.fast.blocks_written == before.fast.blocks_written
+  expect stats.fast.blocks_read == plain.stats().fast.blocks_read + copied_back
+  expect stats.slow.blocks_read == plain.stats().slow.blocks_read
+  expect stats.copied_today == before.copied_today and stats.is_moving == plain.stats().is_moving
+  @seen.versions_copied_back += Int(copied_back > 0)
 }
 
 // Returns one of a file's blocks, filled up with zeros.
@@ -254,7 +306,7 @@ fn Trial.block(self, name: Name, block: Size) -> List<u8>? {
 }
 
 // Saves as an art tool does, through a copy that has one byte changed and perhaps a new size.
-fn Trial.save(edit self, name: Name, size: Offset?, changed: Offset) {
+fn Trial.save(edit self, name: Name, size: Offset?, changed: Offset, previous: Name?) {
   bytes = copy @model.get(name.name) else return
   @apply(:remove(:spare))
   draft = @open(:spare)
@@ -264,11 +316,17 @@ fn Trial.save(edit self, name: Name, size: Offset?, changed: Offset) {
   @model["spare"] = bytes
   @write(draft, :spare, changed, 1)
   if size is some(new_size) { @apply(:resize(:spare, new_size)) }
-  @replace(:spare, name)
+  match previous {
+    some(kept) => @replace_keeping(:spare, name, kept)
+    none => @replace(:spare, name)
+  }
 }
 
 // Open handles and the move that's under way stay with a file, and not with its name.
 fn Trial.follow(edit self, name: Name, new_name: Name?) {
+  if @unread.has(name) and new_name is some(renamed) { @unread.add(renamed) }
+  @unread.swap_remove(name)
+
   for edit seat in @readers {
     if edit seat is some(reader) and reader.name == name { reader.name = new_name }
   }
@@ -353,6 +411,10 @@ fn Trial.check(self) {
   }
 
   expect volume.stats().free_fast_blocks == fast_blocks - on_fast
+  for name in @unread {
+    file = @volume.open(name.name)
+    expect @volume.promoted(file).is_empty() and @volume.heat(file).is_empty()
+  }
 }
 
 test "a volume agrees with the model" (steps: List<Step>) {
@@ -366,7 +428,7 @@ test "a volume agrees with the model" (steps: List<Step>) {
 fn any_step(edit rng: random.Rng) -> Step {
   name = Name.all[rng.below(3)]
   (offset, size, seat) = (rng.below(65), rng.below(25), rng.below(4))
-  match rng.below(69) {
+  match rng.below(72) {
     0 => :remove(name)
     1..=2 => :resize(name, offset)
     3..=12 => :write(name, offset, size)
@@ -382,8 +444,10 @@ fn any_step(edit rng: random.Rng) -> Step {
     61..=62 => :write_through(seat, offset, size)
     63..=64 => :begin_backup(seat, name, offset, size)
     65 => :replace(Name.all[rng.below(4)], name)
-    66 => :save(name, none, offset)
-    67 => :save(name, rng.below(65), offset)
+    66 => :save(name, none, offset, none)
+    67 => :save(name, rng.below(65), offset, none)
+    68..=69 => :save(name, none, offset, Name.all[rng.below(3)])
+    70 => :replace_keeping(Name.all[rng.below(4)], name, Name.all[rng.below(4)])
     else => :copy_handle(seat, rng.below(4))
   }
 }
@@ -406,4 +470,5 @@ test "it agrees through a long and busy run" {
   expect seen.passes_carried_on >= 100 and seen.passes_broken_off >= 10
   expect seen.backups_during_moves >= 10
   expect seen.blocks_inherited >= 50 and seen.saves_during_moves >= 10
+  expect seen.versions_copied_back >= 5 and seen.versions_kept_during_moves >= 5
 }

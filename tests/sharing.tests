@@ -10,7 +10,7 @@ type Studio { volume: Volume, artists: Int = 3 }
 fn Studio.new() -> Studio {
   var volume = Volume(Options {
     fast_blocks: 4,
-    slow_blocks: 128,
+    slow_blocks: 156,  // The scene, a draft and the previous version.
     daily_blocks: 99,
     block_size: 2,
     half_life: 2h,
@@ -34,13 +34,18 @@ fn Studio.back_up(edit self, offset: Size) -> List<u8> fails hotextents.Error {
   @volume.read(edit file, offset, 8)
 }
 
-fn Studio.save(edit self, offset: Size, bytes: [u8]) fails hotextents.Error {
+fn Studio.save(edit self, offset: Size, bytes: [u8], keeps_previous: Bool) fails hotextents.Error {
   var scene = @volume.open_for_backup("scene")
   contents = @volume.read(edit scene, 0, @volume.size(scene))
   draft = @volume.create("draft")
   @volume.write(draft, 0, contents)
   @volume.write(draft, offset, bytes)
-  @volume.replace("draft", "scene")
+  if keeps_previous {
+    @volume.replace_keeping("draft", "scene", "previous")
+    expect @volume.read(edit scene, 0, 1000) == contents
+  } else {
+    @volume.replace("draft", "scene")
+  }
 }
 
 fn Studio.migrate(edit self) -> Size {
@@ -60,7 +65,7 @@ fn work(artist: Int) {
     for _ in 0..3 { expect Scene.read(artist * 32) == bytes }
     expect Scene.back_up(artist * 32) == bytes
     if round % 4 == 3 {
-      Scene.save(artist * 32, [255])
+      Scene.save(artist * 32, [255], keeps_previous: (artist + round / 4) % 2 == 0)
       expect Scene.read(artist * 32) == concat([[255], bytes[1..]])
     }
   }
