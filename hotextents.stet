@@ -72,6 +72,12 @@ pub type Volume {
   claim are_sound(@files, @storage)
   claim every id, _ in @files { id < @next_id }
 
+  // Each name leads to a file, and no two lead to the same one.
+  claim every _, id in @ids { @files.has(id) }
+  claim every name, id in @ids {
+    every other, other_id in @ids { name == other or id != other_id }
+  }
+
   // The allowance's days are each 24 hours from when the volume was made.
   claim @migrator.allowance.time_of_day.micros() == @heat_map.now.micros() % 86_400_000_000
 
@@ -171,6 +177,14 @@ pub fn Volume.remove(edit self, name: Str) fails Error {
       and @keeps_all_but(removed, old self)
   }
 
+  // Every other file has the same blocks, in the same places.
+  claim every id: Int {
+    if (old @ids).get(name) != id {
+      identical(@files.get(id), (old @files).get(id))
+        and is_kept(id, @files, @storage, old @files, old @storage)
+    }
+  }
+
   handle = @open(name)
   @resize(handle, 0)
   @files.swap_remove(handle.file)
@@ -221,15 +235,7 @@ pub fn Volume.replace(edit self, draft: Str, name: Str) fails Error {
   }
 
   // Every unchanged block stays on the fast device, as do the draft's own, and no others.
-  claim if succeeds and (old self).open(draft) returns saved {
-    every block: Int {
-      @is_promoted(saved, block)
-        == ((old self).is_promoted(saved, block)
-          or ((old self).open(name) returns replaced
-            and (old self).is_promoted(replaced, block)
-            and (old self).is_unchanged(replaced, saved, block)))
-    }
-  }
+  claim if succeeds { @has_inherited(draft, name, old self) }
 
   // No file that's still there has lost a promoted block, and none of the allowance is used.
   claim every handle: Handle, block: Int {
@@ -254,11 +260,60 @@ pub fn Volume.replace(edit self, draft: Str, name: Str) fails Error {
 // that had it is removed. The old file keeps its bytes, and has no heat or promoted blocks. If no
 // file is called `name`, it's a plain rename.
 pub fn Volume.replace_keeping(edit self, draft: Str, name: Str, previous: Str) fails Error {
+  claim if not (old @ids).has(draft) {
+    fails :not_found
+  } else if draft == name or draft == previous or name == previous {
+    fails :already_exists
+  } else {
+    succeeds
+  }
+
+  // The name leads to the draft, and `previous` to the old file if there was one.
+  spec replaces = (old @ids).has(name)
+  claim if succeeds {
+    not @ids.has(draft)
+      and @ids.get(name) == (old @ids).get(draft)
+      and @ids.get(previous) == (old @ids).get(if replaces { name } else { previous })
+  }
+
+  // Every handle finds just the bytes that it did before, unless it's for the version that's
+  // removed.
+  claim every handle: Handle {
+    if succeeds and replaces and (old @ids).get(previous) == handle.file {
+      not @has(handle)
+    } else {
+      @keeps(handle, old self)
+    }
+  }
+
+  // Keeping the old file never costs the draft a promoted block that `replace` would give it.
+  claim if succeeds { @has_inherited(draft, name, old self) }
+
+  // The old file has no promoted block, and no other that's still there has lost one.
+  claim every handle: Handle, block: Int {
+    if succeeds and (old @ids).get(name) == handle.file {
+      not @is_promoted(handle, block)
+    } else if @has(handle) and (old self).is_promoted(handle, block) {
+      @is_promoted(handle, block)
+    }
+  }
+
+  claim @stats().copied_today == (old self).stats().copied_today
+
   id = @open(draft).file
   if draft == name or draft == previous or name == previous { fail :already_exists }
 
   if @ids.get(name) is some(old_id) {
     if @ids.has(previous) { @remove(previous) }
+
+    // Removing a third file has no effect on which blocks are the same in these two.
+    spec (replaced, saved) = ((old @files)[old_id].layout, (old @files)[id].layout)
+    prove identical(@files[old_id].layout, replaced) and identical(@files[id].layout, saved)
+    prove every block: Int {
+      @storage.is_unchanged(replaced, saved, block)
+        == (old @storage).is_unchanged(replaced, saved, block)
+    }
+
     @hand_over(old_id, id, :kept)
     @rename(name, previous)
   }
@@ -271,6 +326,18 @@ type OldFile = emptied | kept
 
 // Gives a draft the old file's heat and unchanged promoted blocks, and drops any move of either.
 fn Volume.hand_over(edit self, from: Int, to: Int, old_file: OldFile) {
+  claim every handle: Handle {
+    (handle.file == from and old_file is :emptied) or @keeps(handle, old self)
+  }
+
+  claim every handle: Handle, block: Int {
+    @is_promoted(handle, block)
+      == ((handle.file != from and (old self).is_promoted(handle, block))
+        or (handle.file == to
+          and (old self).is_promoted(Handle { file: from }, block)
+          and (old self).is_unchanged(Handle { file: from }, handle, block)))
+  }
+
   block_count = @files[to].layout.size.ceil_div(@storage.block_size)
   hand_over_heat(edit @heat_map, edit @files, from, to, block_count)
   hand_over_blocks(edit @storage, edit @files, from, to, old_file)
@@ -317,8 +384,10 @@ fn hand_over_blocks(
 
   claim are_sound(files, storage) and storage.block_size == old storage.block_size
   claim every id: Int {
-    id == from or is_kept(id, files, storage, old files, old storage)
+    (id == from and old_file is :emptied) or is_kept(id, files, storage, old files, old storage)
   }
+
+  claim every block: Int { not files[from].layout.promoted.has(block) }
 
   spec replaced = (old files)[from].layout
   spec draft = (old files)[to].layout

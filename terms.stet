@@ -43,6 +43,18 @@ pub spec fn Volume.is_unchanged(self, handle: Handle, draft: Handle, block: Int)
     and @storage.is_unchanged(@files[handle.file].layout, @files[draft.file].layout, block)
 }
 
+// The draft's promoted blocks are just its own, and the unchanged ones of the file that had the
+// name.
+pub spec fn Volume.has_inherited(self, draft: Str, name: Str, before: Volume) -> Bool {
+  before.open(draft) returns saved and every block: Int {
+    @is_promoted(saved, block)
+      == (before.is_promoted(saved, block)
+        or (before.open(name) returns replaced
+          and before.is_promoted(replaced, block)
+          and before.is_unchanged(replaced, saved, block)))
+  }
+}
+
 // There are enough free blocks for the file to have this many bytes.
 pub spec fn Volume.fits(self, handle: Handle, size: Int) -> Bool {
   size.ceil_div(@storage.block_size) - @length(handle).ceil_div(@storage.block_size)

@@ -264,6 +264,8 @@ pub fn Storage.demote(edit self, edit file: Layout, span: Span) {
     file.promoted.has(block) == ((old file).promoted.has(block) and not span.has(block))
   }
 
+  claim @fast.holds_the_same_as(old @fast)
+
   leaving = file.promoted.within(span)
   for done, extent in leaving {
     // The homes of the extents so far are up to date, and only those of dirty blocks have changed.
@@ -293,6 +295,10 @@ pub fn Storage.demote(edit self, edit file: Layout, span: Span) {
 
 pub fn Storage.demote_all(edit self, edit file: Layout) {
   proved require @holds(file)
+
+  claim @holds(file) and @spares_others(file, old self, old file)
+  claim @has_same_bytes(file, old self, old file) and @fast.holds_the_same_as(old @fast)
+  claim every block: Int { not file.promoted.has(block) }
 
   last = file.promoted.last() else return
   @demote(edit file, Span { start: 0, end: last.span.end })
