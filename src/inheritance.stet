@@ -152,7 +152,6 @@ fn take_back(edit map: ExtentMap, edit space: FreeSpace, added: ExtentMap) {
 
   extents = added.extents()
   for at, extent in extents {
-    invariant owns(map, space)
     invariant every block: Int {
       if (any done in extents[..at] { done.span.has(block) }) {
         not (old map).has(block) and map.slot(block) == added.slot(block)

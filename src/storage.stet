@@ -91,8 +91,6 @@ pub fn Storage.write(edit self, edit file: Layout, offset: Size, bytes: [u8]) {
   file.promoted.mark_dirty(touched(offset, bytes.size, @block_size))
   var done = 0
   while done < bytes.size {
-    invariant @keeps(file) and @spares_others(file, old self, old file)
-
     // The bytes so far are in the file, and nothing else in it has changed.
     invariant @has_written(file, old self, old file, offset, bytes[..done])
 
