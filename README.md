@@ -41,6 +41,7 @@ Offsets and sizes of files are in bytes. Spans, devices and the allowance are in
 | `write(handle, offset, bytes)`, `resize(handle, size)`, `size(handle)` | A file grows with zeros. |
 | `remove(name)`, `rename(name, new_name)`, `names()` | Names are flat, with no folders. |
 | `replace(draft, name)` | Gives the draft that name, and removes the old file, in one step. |
+| `replace_keeping(draft, name, previous)` | Does the same, but keeps the old file under the name `previous`. |
 | `advance(elapsed)` | Lets counts decay, and renews the allowance each 24 hours. |
 | `migrate(max_blocks)` | Copies at most that many blocks, and returns the moves that it began, with their estimates. A longer move carries on in the next call. |
 | `heat(handle)`, `promoted(handle)`, `stats()` | Show a file's runs, its blocks on the fast device, and the devices' work. |
@@ -73,6 +74,36 @@ fn save(edit volume: Volume, contents: [u8]) {
 - **Its cost.** It reads each of the old file's promoted blocks at most once from each file, to
   compare them. It writes no block, and uses none of the allowance. A move that's under way is
   dropped if it involves either file.
+
+### Keeping the previous version
+
+Save with `replace_keeping`, and you can go back. Going back is a save too, so the scene keeps its
+heat and its unchanged promoted blocks.
+
+```stet
+fn save(edit volume: Volume, contents: [u8]) {
+  draft = volume.create("harbor.draft")
+  volume.write(draft, 0, contents)
+  volume.replace_keeping("harbor.draft", "harbor.scene", "harbor.previous")
+}
+
+// This removes the version that was a mistake.
+fn go_back(edit volume: Volume) { volume.replace("harbor.previous", "harbor.scene") }
+```
+
+- **Names.** It fails with `:not_found` if there's no such draft, or else with `:already_exists` if
+  any two of the names are the same. It needs no free blocks. If no file is called `name`, it's a
+  plain rename. Otherwise any file that's already called `previous` is removed.
+- **The saved scene** gets the heat, passes and promoted blocks that `replace` would give it, and a
+  move that involves either file is dropped.
+- **The previous version** keeps its handles, a backup's too, so a reader can finish the version
+  that it began. To see the new one, open the name again. It starts with no heat and nothing
+  promoted, and a pass that's under way in it is never counted there. From then on it's an ordinary
+  file, which is promoted if people go on reading it.
+- **Its cost.** It compares blocks as `replace` does. It also copies each of the old file's promoted
+  extents that has been written back to the slow device, whole, since the latest bytes are only on
+  the fast one. That shows in the devices' activity, but uses none of the allowance, and happens
+  even when that's spent.
 
 ## Backing up
 
@@ -153,7 +184,8 @@ displacing them with as many others took 0.35 s. A random read of such a file to
 
 bench/saves.stet times `replace`. It took 10 ms with 128 MiB promoted, and 0.2 s with a million
 one-byte blocks of which every third had changed. Filling those 350,000 gaps took 0.5 s. If either
-file has had a counted read, a save also looks at every heat record, which takes about 50 µs.
+file has had a counted read, a save also looks at every heat record, which takes about 50 µs. With
+every promoted block to copy back, `replace_keeping` took 70 ms and 0.5 s on the same two scenes.
 
 ## What's proved
 
@@ -164,22 +196,26 @@ inside their file and aren't on the fast device already.
 **Your bytes**
 - A read returns the file's latest bytes, wherever they are and even during a move. A write changes
   just the bytes that it's given, and a file grows with zeros, so you never see another file's bytes
-  or ones that you cut off. Only `create`, `remove`, `replace`, `resize` and `write` change any
-  file, and each changes only its own. That a name leads to the right file, through renames too, is
-  tested.
+  or ones that you cut off. Only `create`, `remove`, `replace`, `replace_keeping`, `resize` and
+  `write` change any file, and each changes only its own. That a name leads to the right file,
+  through renames too, is tested.
 - A read is only refused if its file is gone, and a write or a resize also if there aren't enough
   free blocks. A call that's refused changes nothing.
 - No block of either device has two owners, or is free while a file has it. That every block which
   no file has is free again is tested.
 
 **Saves**
-- After a save, the name leads to exactly the draft's bytes. The old file's handles find nothing,
-  and every other handle finds just the bytes that it did before. A save is only refused if there's
-  no such draft or the names are the same.
+- After either kind of save, the name leads to exactly the draft's bytes. A save is only refused if
+  there's no such draft or two of the names are the same.
+- After `replace`, the old file's handles find nothing. When `replace_keeping` keeps a file,
+  `previous` leads to it, and the handles of the file that had that name find nothing. Every other
+  handle finds just the bytes that it did before.
 - The new file's promoted blocks are exactly the draft's own, and those of the old file that the
   draft has with the same bytes. No other file loses a promoted block, and none of the allowance is
   used. What a save reads and writes, that the blocks are clean, and what becomes of heat, passes
   and a move that's under way are tested.
+- The previous version starts with no promoted block. That it gets none for as long as nobody reads
+  it is tested.
 
 **Backups that use `open_for_backup`**
 - A read through such a handle changes nothing in the volume but the devices' activity and where
@@ -207,7 +243,8 @@ inside their file and aren't on the fast device already.
 - A move is approved exactly when its estimated saving exceeds the estimated loss plus the cost of
   moving. That the estimates are right, and that only approved moves happen, is tested.
 - The blocks charged to a day never exceed the allowance. No call changes the allowance, and only a
-  day's end renews it. That every block copied is charged is tested against the devices' own counts.
+  day's end renews it. That every block which migration copies is charged is tested against the
+  devices' own counts.
 - The heat records that are kept never exceed their limit, which no call changes. (A call that sorts
   or joins them briefly uses a few times as much memory. Each file also has about 200 bytes for its
   passes, which the limit leaves out.)
@@ -225,4 +262,5 @@ inside their file and aren't on the fast device already.
   block to the least, the cheapest clean blocks leave first, and no part is passed over that could
   have paid for free and clean blocks. Nor is a gap that pays, and fits in the free ones.
 - **The whole volume** runs beside a list of bytes for each name, with open handles, backups,
-  renames, saves and a small limit on records, and also with several tasks.
+  renames, saves and a small limit on records, and also with several tasks. The heat that
+  `replace_keeping` gives a scene is compared with what `replace` gives it on a copy of the volume.
