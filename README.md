@@ -224,27 +224,31 @@ inside their file and aren't on the fast device already.
   a volume that gets no backup. So is that the read shows in the activity.
 
 **Backups that use `open`**
-- On any volume, a new handle that reads a file from its first byte, with each read starting where
-  the last ended, leaves migration's counts exactly as they were. That's so if the file remembers at
-  most one other pass in that period. If a third pass comes later, this one may be counted then.
-- On a volume with one file and no other reads, backups that begin 12 hours or more apart never
-  copy a block, whatever the options, the sizes of the reads and the pauses (proved.stet). Backups
-  that overlap, give up, reuse a handle or meet a resize are tested. So is that they leave an
-  artist's moves as they were, within the limits above, whether they come before, between or after
-  the reads.
-- Times that are 12 hours or more apart are in different periods, and a pass's read is only counted
-  as far as the file remembers a pass of the same period reaching. With three passes or more, that
-  what's remembered is right is tested.
-- The counts of one jump and one read of each block never give a saving above the cost of a move.
-  That a pass which reopens the file for each read is counted so, if it's the only reader, is
-  tested.
+
+Here a pass is a new handle that reads from a file's first byte, with each read starting just where
+the last ended. Reads that overlap aren't covered, and can get a file promoted (REVIEWS.md).
+
+- A pass leaves migration's counts exactly as they were, if the file remembers at most one other
+  pass in that period. If a third comes later, this one may be counted then. That it still holds
+  when other calls come between the pass's reads is tested.
+- On a volume with one file and no other reads or writes, passes that begin 12 hours or more apart
+  never copy a block, whatever the options, the sizes of the reads and the pauses (proved.stet).
+  Backups that run at the same time, reuse a handle or meet a resize are tested. So is that they
+  leave an artist's moves as they were, apart from the cases under Limits.
+- Times that are 12 hours or more apart are in different periods. A pass's read of a block only
+  counts if the file remembers a pass of the same period that reached that block. That a file
+  remembers a period's passes correctly, when there's more than one, is tested.
+- One jump and one read of each block never save enough to pay for a move. That a lone reader who
+  reopens the file for each read gets just those counts is tested.
 
 **Migration**
 - A move is approved exactly when its estimated saving exceeds the estimated loss plus the cost of
-  moving. That the estimates are right, and that only approved moves happen, is tested.
+  moving. That only approved moves happen is tested. So are the estimates, but only under the limit
+  on heat records. At the limit, a busy part can lose its counts and be displaced (REVIEWS.md).
 - The blocks charged to a day never exceed the allowance. No call changes the allowance, and only a
   day's end renews it. That every block which migration copies is charged is tested against the
-  devices' own counts.
+  devices' own counts. What `replace_keeping` copies back isn't charged, so a day's copying can add
+  up to more than the allowance.
 - The heat records that are kept never exceed their limit, which no call changes. (A call that sorts
   or joins them briefly uses a few times as much memory. Each file also has about 200 bytes for its
   passes, which the limit leaves out.)
