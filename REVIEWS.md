@@ -83,3 +83,92 @@ Each case starts from a new volume with 40,000 fast blocks, 1,048,576 slow block
   of one block that was read twice every 12 hours for 30 days wasn't promoted.
 - **A save that shifts the bytes by one** loses every promoted block, and migration copies them anew.
 - **Two days' allowances can be spent a second apart,** on either side of a day's end.
+
+## 2027-01-08, second review, at fbf09d6
+
+Four more bugs, all in what gets promoted. The code hasn't changed, so the four above still stand.
+
+**Tried,** through callers that aren't committed:
+- The devices' time for the same reads before and after a move, and the same bytes in reads of
+  different sizes.
+- A full fast device whose blocks have been written, migrating twice running, and the weeks after
+  saves that change scattered blocks.
+- 500 layouts with known busy parts, each with steps of 1, 7 and 40,000 blocks for `migrate`, one
+  `advance` or 1,800, and `read` or `read_into`. Exactly those parts were promoted every time.
+- README.md's first example in a project of its own, the demo, and 100,000 short-lived files after a
+  large one was removed. All were fine. I didn't repeat the first review's random runs on bytes.
+
+The cases start as those above do. Each file is read through one handle, and a span is read in one
+read, unless it says otherwise.
+
+### Bugs, worst first
+
+**5. A small asset that's read in pieces has just its first block promoted, which saves nothing.**
+- Input: the fast device has 1,000 blocks, and "index" and "scene" have 200,000 each. In five
+  rounds, read the index's blocks 100, 200 and so on up to 100,000. Migrate. The scene has an asset
+  of 10 blocks at each of those places. In ten rounds, read each asset's first 16 bytes, and then
+  the rest of it. Migrate.
+- Right: the second migration copies nothing, as when each asset takes one read. An asset's first
+  block saves no seek while its second is on the slow device. SPEC.md promotes the runs "that save
+  most time per block".
+- Seen: the assets' first blocks displace all of the index, for a stated saving of 79 s and a loss
+  of 40 s. Repeating all those reads then takes 123.2 s, against 82.5 s without that migration.
+  Three more days of them don't undo it. It's the same if assets are read a block at a time.
+- Room doesn't help. On a new volume, read block 100 and then block 101, 300 times, and migrate
+  twice. Only 100..101 is promoted, and those reads take 2.42 s, no less than before. With both
+  blocks promoted they'd take 25 ms. A file of 10 blocks, after four passes by new handles in reads
+  of 4 KiB, has only 0..1 promoted, though README.md says that three passes promote a small file.
+
+**6. `migrate` stops early when it displaces written parts, so one night's work takes fifty.**
+- Input: the fast device has 15,050 blocks, and "old" and "new" have 200,000 each. For k from 1 to
+  50, read 301 blocks of "old" from block 1,000k, ten times. Migrate, write a byte at the start of
+  each of those parts, and let 30 days pass. For k from 1 to 150, read 100 blocks of "new" from
+  block 1,000k, ten times. Migrate.
+- Right: that call copies 30,000 blocks and promotes all 150 parts, as it does if the old parts have
+  300 blocks and the device 15,000. The comment on `migrate` says that a call which copies less than
+  it may "found nothing more that's worth moving", apart from gaps, and these aren't gaps.
+- Seen: it copies 600 blocks and promotes 3 parts. So does each of the next 49 calls, with nothing
+  between them. With those reads and one migration each day, 21 parts are promoted after a week, and
+  the last on the fiftieth day. NOTES.md lets the planner skip other written parts, but gives the
+  cost of that as "about one seek's time on a move".
+
+**7. After a save, a scene that nobody has read for a year can keep the whole fast device.**
+- Input: the fast device has 10,000 blocks, and "scene", "other" and "draft" have 20,000 each. Read
+  the scene's 100..10,100 ten times, and migrate. Write the byte 7 in the draft's blocks 100, 110
+  and so on up to 10,090, `replace` the scene with it, and migrate. Write over all of the scene's
+  100..10,100, and let 365 days pass. Each day for 30 days, read 100..10,100 of "other" ten times,
+  and migrate.
+- Right: "other" displaces the scene, as it does if the draft has no 7s. Either way the scene ends
+  with the same bytes and no heat, and lies in one piece on each device, so copying it back needs
+  0.28 s. Each day's reads of "other" would save over 2 s.
+- Seen: nothing is copied in 30 days. The scene is priced as 1,000 parts with a seek each, 8.35 s in
+  all. Thirty more reads at once do displace it, and the slow device then makes 1,001 seeks.
+
+**8. After a save, a read from the first byte can go uncounted.** This one is slight.
+- Input: "scene" and "draft" have 100 blocks each. Read the draft's first 16 bytes, `replace` the
+  scene with it, and read 0..100 three times through the same handle. Migrate.
+- Right: all three count, and 0..100 is promoted, as it is if the read before the save was of the
+  whole draft. NOTES.md says that once such a handle goes "back to the first byte, that handle's
+  reads count again".
+- Seen: the heat has 2 random and 198 sequential reads, and nothing is copied.
+
+### More known gaps that could hurt, for the owner to decide
+
+- **Displacing one block of a busy run can make reading 16 times slower.** With 100 fast blocks,
+  read 100..200 a hundred times, migrate, read block 9,000 three times, and migrate. Block 100 is
+  displaced, for a stated loss of 10 ms, and the same reads go from 52 ms to 830 ms. README.md
+  leaves a gap's seeks out of displacement on purpose.
+- **Some blocks that a save changes don't come back.** A part of 10,000 blocks got 2,000 random
+  reads a day, and a daily save changed 500 random blocks of it. Its promoted blocks fell from 9,995
+  to about 8,000 in 15 days, with most of the fast device and the allowance unused.
+- **A file's start loses to a block that's read a quarter as often,** since only its busiest period
+  counts. With one fast block, a file of one block that was read 100 times in each period was
+  displaced in the sixth, by a block in the middle of another file that was read 25 times in each.
+- **A file that grows alone can be scattered too,** though Limits only warns of files that grow
+  together. After every other one of 20,000 one-block files was removed, a draft of 40 MiB was
+  written 4 KiB at a time, on a nearly empty device. Reading it took 80 s, or 0.26 s if it had been
+  resized first.
+- **One stray read can keep a busy part off an empty fast device.** Three reads of 100..1,100
+  promote it, but nothing is promoted if block 2,100 is also read once.
+- **A handle from another volume isn't refused.** A write through one changed an unrelated file.
+  The comment on `Handle` warns against that, but README.md doesn't.
