@@ -1,10 +1,7 @@
 # Notes
 
 ## Open questions about the spec
-- Should the blocks that `replace_keeping` copies back count toward the allowance? What was written
-  to the old file's promoted blocks is only on the fast device, so the previous version would lose
-  it otherwise. For now they don't count, since a save uses no allowance and has to work when it's
-  spent. So saves and migration together can copy more in a day than the allowance.
+None.
 
 ## Rules that must always hold
 1. I read back the bytes that I last wrote, even while that part of the file is being moved.
@@ -68,6 +65,8 @@
   count again. Every handle still remembers its own last read.
 - A previous version that people do read competes for the fast device like any other file, so
   migration may later displace part of the scene for it.
+- What `replace_keeping` copies back doesn't count toward the allowance, so saves and migration
+  together can copy more in a day than that.
 - A save doesn't compare a block that both files had promoted. It keeps the draft's, written or not.
 - The reads that reach a gap are those that jump into it and those that carry on into it, but no
   more than its whole run has had: the run's jumps, or the reads of one block if those are more.
