@@ -1,6 +1,6 @@
 // One forward pass through one handle never promotes a file, however its reads overlap.
 
-import hotextents { Volume }
+import hotextents { Options, Timing, Volume }
 import ./scenes { add_file, block, mebibyte, migrate, promoted, roomy, scene_size, studio, warm }
 
 test "a parser that reads each record's header and then its body promotes nothing" {
@@ -32,4 +32,47 @@ test "nor does a window that slides off a file's end, or a look back into each r
   }
 
   expect migrate(edit volume).copied_blocks == 0
+}
+
+type Micros = Int where 0 <= it <= 20_000
+type Offset = Int where 0 <= it <= 9
+type Length = Int where 1 <= it <= 200
+
+// Each read starts anywhere after the last one's start that skips no whole block.
+test "any forward pass counts one jump and one read of each block, and promotes nothing" (
+  seek: Micros,
+  per_block: Micros,
+  start: Offset,
+  reads: List<(Length, Length, u8)>,
+) {
+  // No fast device could make a move more tempting than this one.
+  var volume = Volume(Options {
+    fast_blocks: 1000,
+    slow_blocks: 1000,
+    daily_blocks: 1000,
+    block_size: 4,
+    max_heat_records: each(2, 1000),
+    fast_timing: Timing { seek: 0s, per_block: 1us },
+    slow_timing: Timing { seek: seek * 1us, per_block: (per_block + 1) * 1us },
+  })
+
+  var file = volume.create("scene"), offset: Int = start, furthest = 0
+  volume.resize(file, 600)
+  pauses = each(false, true)
+  for (length, step, minutes) in reads {
+    if offset >= 600 { break }
+    furthest = max(furthest, offset + volume.read(edit file, offset, length).size)
+    offset = min(offset + step, furthest.round_up(4) + 3)
+    if pauses {
+      volume.advance(minutes * 1m)
+    } else {
+      heat = volume.heat(file)
+      expect heat.sum(run => run.random).is_near(1.0, 1e-9)
+      expect heat
+        .sum(run => run.sequential)
+        .is_near(F64(furthest.ceil_div(4) - start / 4 - 1), 1e-9)
+    }
+
+    expect volume.migrate(1000).copied_blocks == 0
+  }
 }
