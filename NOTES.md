@@ -24,15 +24,19 @@ None.
 11. Keeping the previous version never costs the saved scene a promoted block: it gets just those
     that `replace` would give it.
 12. A previous version that nobody reads takes no room on the fast device.
+13. One forward pass through one handle never promotes a file, however its reads overlap.
 
 ## Other rules that a user would notice
 - The fast device adds no capacity. A promoted block keeps its place on the slow device.
 - A day is each 24 hours from when the volume was made, so two days' allowances can be spent close
   together, on either side of the boundary.
 - The caller sets the limit on heat records, which is for the whole volume.
-- A read is sequential if it moves forward from its handle's last read, or else the file's last
-  counted one, without skipping a whole block. Reading backward is random. So is reading in order
-  with a new `open` for each read, while someone else is reading that file.
+- A read carries on from its handle's last one if it starts later, or at the same byte and is
+  longer, and skips no whole block past the furthest byte that this series of reads has reached. It
+  may lie inside an earlier read. Only the blocks that it's the first to reach count, as sequential.
+- Failing that, a read carries on from the file's last counted one in the same way, if it also ends
+  later. Any other is a jump: going back, reading the same bytes again, and reading in order with a
+  new `open` for each read while someone else is reading that file.
 - A read of a file's start, by a handle that then does nothing, is a pass. It takes three passes in
   one period to promote a header that way.
 - A pass's first read is always a jump. Passes don't add to a block's other reads: the block has the

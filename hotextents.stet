@@ -13,7 +13,7 @@ import ./src/heat { HeatMap }
 import ./src/migration { Migrator }
 import ./src/passes { Pass }
 import ./src/storage { Storage }
-import ./src/stream { ByteRange }
+import ./src/stream { ByteRange, Series }
 
 pub type BlockSize = blocks.BlockSize
 
@@ -56,7 +56,7 @@ Error is Shown {
 pub type Handle {
   file: Int,
   is_counted: Bool = true,  // A backup's reads aren't.
-  last_read: ByteRange? = none,
+  series: Series? = none,
   pass: Pass? = none,
 }
 
@@ -586,36 +586,33 @@ fn count_read(
   }
 
   if handle.pass is some(pass)
-      and handle.last_read is some(last)
-      and not pass.includes(bytes, last, heat_map.now, block_size) {
-    if not pass.is_succeeded_by(bytes, heat_map.now) and file.passes.break_off(pass, last) {
+      and handle.series is some(series)
+      and not pass.includes(bytes, series, heat_map.now, block_size) {
+    if not pass.is_succeeded_by(bytes, heat_map.now)
+        and file.passes.break_off(pass, series.reached) {
       heat_map.record_late(handle.file, pass.progress)
     }
 
     handle.pass = none
   }
 
-  if handle.pass is some(pass) and file.passes.has_dropped(pass) {
-    handle.last_read = bytes
-    return
-  }
-
-  // A pass begins with a jump, whatever was read before it.
-  begins_pass = bytes.offset == 0 and handle.pass is none
-  if begins_pass {
+  // A pass begins with a jump, whatever was read before it. Otherwise the handle's own reads come
+  // first, so that other readers can't break up its series.
+  var series = Series(bytes), reached: Int? = none
+  if bytes.offset == 0 and handle.pass is none {
     handle.pass = file.passes.begin(heat_map.now, file.layout.size)
+  } else if handle.series is some(own) and own.includes(bytes, block_size) {
+    series = own.after(bytes)
+    reached = own.reached
+  } else if file.last_read is some(last) and bytes.continues(last, block_size) {
+    reached = last.end()
   }
 
-  last = if begins_pass {
-    none
-  } else {
-    bytes.predecessor(handle.last_read, file.last_read, block_size)
-  }
+  handle.series = series
+  if handle.pass is some(pass) and file.passes.has_dropped(pass) { return }
 
-  handle.last_read = bytes
   file.last_read = bytes
-
-  visit = bytes.visit(last, block_size) else return
+  visit = bytes.visit(reached, block_size) else return
   if edit handle.pass is some(pass) {
     counted = file.passes.advance(edit pass, visit)
     if counted.held_back is some(earlier) { heat_map.record_held_back(handle.file, earlier) }

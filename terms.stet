@@ -7,7 +7,7 @@ pub spec fn Handle.is_for_the_file_of(self, other: Handle) -> Bool { @file == ot
 pub spec fn Handle.is_for_backup(self) -> Bool { not @is_counted }
 
 // It's as `create` or `open` returned it.
-pub spec fn Handle.is_new(self) -> Bool { @is_counted and @last_read is none and @pass is none }
+pub spec fn Handle.is_new(self) -> Bool { @is_counted and @series is none and @pass is none }
 
 pub spec fn Volume.has(self, handle: Handle) -> Bool { @files.has(handle.file) }
 
@@ -61,9 +61,9 @@ pub spec fn Volume.fits(self, handle: Handle, size: Int) -> Bool {
     <= @storage.slow_space.available
 }
 
-// A read at this offset is a new handle's first in a pass, or the next in that pass, and the file
-// remembers at most one other pass in that period. Reads through `open_for_backup` are never a
-// pass.
+// A read at this offset is a new handle's first in a pass, or starts later than that pass's last
+// without skipping a byte, and the file remembers at most one other pass in that period. Reads
+// through `open_for_backup` are never a pass.
 pub spec fn Volume.is_lone_pass(self, handle: Handle, offset: Int) -> Bool {
   handle.is_counted
     and @files.get(handle.file) is some(file)
@@ -79,9 +79,9 @@ spec fn is_lone_pass(
 ) -> Bool {
   match handle.pass {
     none => offset == 0 and file.passes.has_room(period)
-    some(pass) => handle.last_read is some(last)
-      and offset == last.offset + last.size
-      and file.passes.holds_back(pass, offset.ceil_div(block_size))
+    some(pass) => handle.series is some(series)
+      and series.last.offset < offset <= series.reached
+      and file.passes.holds_back(pass, series.reached.ceil_div(block_size))
   }
 }
 

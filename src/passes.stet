@@ -8,7 +8,7 @@
 
 import ./blocks { BlockSize, Span }
 import ./periods { Time }
-import ./stream { ByteRange, Visit }
+import ./stream { ByteRange, Series, Visit }
 
 // How many blocks a pass has read in all, and how many of them with the jump that began it.
 pub data Progress { began: Time, by_jump: Size = 0, blocks: Size = 0 }
@@ -30,18 +30,18 @@ pub fn Progress.visits(self) -> List<Visit> {
 // It's complete once it has read as many bytes as its file had when it began.
 pub type Pass { number: Int, goal: Size, pub readonly progress: Progress }
 
-// Says whether a read belongs to the pass, given the handle's read before it.
+// Says whether a read belongs to the pass, given the handle's reads before it.
 pub fn Pass.includes(
   self,
   bytes: ByteRange,
-  last: ByteRange,
+  series: Series,
   now: Time,
   block_size: BlockSize,
 ) -> Bool {
   // A pass can take as long as it likes.
-  claim if bytes.offset == last.offset + last.size { result }
+  claim if series.last.offset < bytes.offset <= series.reached { result }
 
-  bytes.continues(last, block_size) and (bytes.offset > 0 or now.period == @progress.began.period)
+  series.includes(bytes, block_size) and (bytes.offset > 0 or now.period == @progress.began.period)
 }
 
 // Says whether a read starts the file afresh, as the next night's backup does. However far the pass
@@ -196,11 +196,11 @@ pub fn Passes.advance(edit self, edit pass: Pass, visit: Visit) -> Counted {
 
 // Ends a pass whose handle has gone elsewhere. Returns true if it broke off before the file's end,
 // so that its reads are now to be counted as ordinary ones.
-pub fn Passes.break_off(edit self, pass: Pass, last: ByteRange) -> Bool {
+pub fn Passes.break_off(edit self, pass: Pass, reached: Int) -> Bool {
   // A complete pass is never taken for ordinary reads.
-  claim if last.offset + last.size >= pass.goal { not result }
+  claim if reached >= pass.goal { not result }
 
-  if last.offset + last.size >= pass.goal { return false }
+  if reached >= pass.goal { return false }
 
   // Otherwise its reads would add to those of the period's real passes.
   is_open = pass.number >= @oldest_open

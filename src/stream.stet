@@ -6,7 +6,7 @@ import ./runs { Heat }
 // The bytes that a read returned.
 pub data ByteRange { offset: Size, size: Size } where size > 0
 
-fn ByteRange.end(self) -> Int { @offset + @size }
+pub fn ByteRange.end(self) -> Int { @offset + @size }
 
 // The blocks that a read counts toward, and whether it had to jump to the first of them.
 pub data Visit { span: Span, is_jump: Bool }
@@ -18,8 +18,31 @@ pub fn Visit.heat(self) -> Heat {
   Heat { random, sequential: 1.0 - random }
 }
 
-// A read continues another if it moves forward without skipping a whole block. It may overlap the
-// other, as a parser's reads do.
+// Reads through one handle that each carry on from the one before. `reached` is where the furthest
+// of them ended.
+pub data Series { last: ByteRange, reached: Int }
+
+pub fn Series.new(first: ByteRange) -> Series { Series { last: first, reached: first.end() } }
+
+// A read carries on if it moves forward without skipping a whole block. It may overlap earlier
+// ones or lie inside them, as a parser's reads do.
+pub fn Series.includes(self, bytes: ByteRange, block_size: BlockSize) -> Bool {
+  // A read that starts later, and in or just after what's been read, is never taken for a jump.
+  claim if @last.offset < bytes.offset <= @reached { result }
+
+  // Going back, or reading the same bytes again, is never taken for a sequential read.
+  claim if bytes.offset < @last.offset or bytes == @last { not result }
+
+  (bytes.offset, bytes.size) > (@last.offset, @last.size)
+    and bytes.offset / block_size <= @reached.ceil_div(block_size)
+}
+
+pub fn Series.after(self, bytes: ByteRange) -> Series {
+  Series { last: bytes, reached: max(@reached, bytes.end()) }
+}
+
+// Says whether a read carries on from a file's last one, as a pass that reopens the file does. That
+// may have been anyone's, so this one has to end later too.
 pub fn ByteRange.continues(self, last: ByteRange, block_size: BlockSize) -> Bool {
   // A read that starts where the last one ended is never taken for a random one.
   claim if @offset == last.offset + last.size { result }
@@ -27,34 +50,19 @@ pub fn ByteRange.continues(self, last: ByteRange, block_size: BlockSize) -> Bool
   // Reading the same bytes again is never taken for a sequential one.
   claim if self == last { not result }
 
-  @offset >= last.offset
-    and @end() > last.end()
-    and @offset / block_size <= last.end().ceil_div(block_size)
+  Series(last).includes(self, block_size) and @end() > last.end()
 }
 
-// Returns the read that this one should be compared with. A handle's own last read comes first, so
-// that other readers can't break up its pass. The file's is for a pass that reopens the file.
-pub fn ByteRange.predecessor(
-  self,
-  by_handle: ByteRange?,
-  in_file: ByteRange?,
-  block_size: BlockSize,
-) -> ByteRange? {
-  if by_handle is some(last) and @continues(last, block_size) { by_handle } else { in_file }
-}
-
-// Returns what a read counts as, given the one before it. If it continues that one, only the blocks
-// that it's the first to reach count, so a pass in tiny reads still counts once for each block.
-pub fn ByteRange.visit(self, last: ByteRange?, block_size: BlockSize) -> Visit? {
-  claim if last is some(before)
-      and @offset == before.offset + before.size
-      and result is some(visit) {
-    not visit.is_jump and visit.span.start * block_size >= @offset
+// Returns what a read counts as. If it carries on from reads that have reached some byte, only the
+// blocks that it's the first to reach count, so a pass in tiny reads counts once for each block.
+pub fn ByteRange.visit(self, reached: Int?, block_size: BlockSize) -> Visit? {
+  claim if reached is some(end) and result is some(visit) {
+    not visit.is_jump and visit.span.start * block_size >= end
   }
 
   span = touched(@offset, @size, block_size)
-  if last is some(before) and @continues(before, block_size) {
-    start = before.end().ceil_div(block_size)
+  if reached is some(end) {
+    start = end.ceil_div(block_size)
     if start >= span.end { return none }
     return Visit { span: Span { start, end: span.end }, is_jump: false }
   }

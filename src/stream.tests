@@ -1,7 +1,9 @@
-// Blocks have 4 bytes, and the read before was of bytes 8 to 14.
+// Blocks have 4 bytes, and the handle has read bytes 4 to 14 and then 8 to 10.
 fn counted(offset: Size, size: Size) -> Text {
-  visit =
-    ByteRange { offset, size }.visit(ByteRange { offset: 8, size: 6 }, 4) else return "nothing"
+  series = Series(ByteRange { offset: 4, size: 10 }).after(ByteRange { offset: 8, size: 2 })
+  bytes = ByteRange { offset, size }
+  reached = if series.includes(bytes, 4) { some(series.reached) } else { none }
+  visit = bytes.visit(reached, 4) else return "nothing"
   "{if visit.is_jump { "jump" } else { "on" }} {visit.span.start}..{visit.span.end}"
 }
 
@@ -11,7 +13,10 @@ test counted {
   10, 12 => "on 4..6"
   19, 1  => "on 4..5"
   20, 1  => "jump 5..6"
-  8, 6   => "jump 2..4"
+  9, 1   => "nothing"
+  8, 3   => "nothing"
+  8, 2   => "jump 2..3"
+  8, 1   => "jump 2..3"
   7, 10  => "jump 1..5"
 }
 

@@ -46,6 +46,14 @@ fn Bytes.follows(self, last: Bytes?) -> Bool {
     and @start < (blocks_in(before.end) + 1) * block_size
 }
 
+// It starts later than its handle's last read, and skips no whole block past the furthest byte.
+fn Bytes.carries_on(self, reader: Reader) -> Bool {
+  @follows(reader.last)
+    or (reader.last is some(before)
+      and @start > before.start
+      and @start < (blocks_in(reader.furthest) + 1) * block_size)
+}
+
 data Pass {
   began: Duration,
   period: Int,
@@ -60,11 +68,11 @@ data Pass {
 }
 
 // What's known of a handle. Its pass is a position in the ledger's list.
-pub type Reader { last: Bytes? = none, pass: Int? = none }
+pub type Reader { last: Bytes? = none, furthest: Int = 0, pass: Int? = none }
 
 pub fn Reader.new() -> Reader { Reader {} }
 
-pub fn Reader.offset(self) -> Int { @last?.end else 0 }
+pub fn Reader.offset(self) -> Int { @furthest }
 
 pub type Ledger {
   pub readonly size: Int,
@@ -83,25 +91,29 @@ pub fn Ledger.read(edit self, edit reader: Reader, offset: Int, size: Int, now: 
   if bytes.end <= bytes.start { return }
 
   if reader.pass is some(at)
-      and (not bytes.follows(reader.last) or (offset == 0 and @passes[at].period != period)) {
+      and (not bytes.carries_on(reader) or (offset == 0 and @passes[at].period != period)) {
     is_next_night = offset == 0 and now >= @passes[at].began + 12h
     if reader.offset() < @passes[at].goal and not is_next_night { @break_off(at) }
     reader.pass = none
   }
 
   end = blocks_in(bytes.end)
+  carries_on = bytes.carries_on(reader) and (offset > 0 or reader.pass is not none)
   if reader.pass is some(at) {
     if end > blocks_in(reader.offset()) { @passes[at].blocks = end }
   } else if offset == 0 {
     reader.pass = @passes.size
     @passes.push(Pass { began: now, period, goal: @size, first_blocks: end, blocks: end })
-  } else if [reader.last, @last].first_where(last => bytes.follows(last)) is some(some(last)) {
+  } else if carries_on {
+    add_reads(edit @ordinary, blocks_in(reader.furthest), 0, end, 1.0)
+  } else if @last is some(last) and bytes.follows(last) {
     add_reads(edit @ordinary, blocks_in(last.end), 0, end, 1.0)
   } else {
     add_reads(edit @ordinary, offset / block_size, end, end, 1.0)
   }
 
   reader.last = bytes
+  reader.furthest = if carries_on { max(reader.furthest, bytes.end) } else { bytes.end }
   if not (reader.pass is some(at) and @passes[at].is_dropped) { @last = bytes }
 }
 
