@@ -14,7 +14,9 @@ pub fn studio(options: Options = roomy) -> Volume {
   volume
 }
 
-pub fn add_file(edit volume: Volume, name: Str) { volume.resize(volume.create(name), scene_size) }
+pub fn add_file(edit volume: Volume, name: Str, blocks: Size = 20_000) {
+  volume.resize(volume.create(name), blocks * block)
+}
 
 pub fn save(edit volume: Volume) { volume.replace("draft", "scene") }
 
