@@ -25,6 +25,7 @@ None.
     that `replace` would give it.
 12. A previous version that nobody reads takes no room on the fast device.
 13. One forward pass through one handle never promotes a file, however its reads overlap.
+14. An asset that I read straight through gets the same blocks promoted, in one read or in many.
 
 ## Other rules that a user would notice
 - The fast device adds no capacity. A promoted block keeps its place on the slow device.
@@ -37,6 +38,10 @@ None.
 - Failing that, a read carries on from the file's last counted one in the same way, if it also ends
   later. Any other is a jump: going back, reading the same bytes again, and reading in order with a
   new `open` for each read while someone else is reading that file.
+- A jump and the reads that carry on from it through the same handle, less than a minute later,
+  count as one read that was made at the jump. A migration between them makes no difference. Later
+  ones count as sequential, as do those after a save or a cut into what the handle has read.
+- Where two ways to split a file's runs are exactly tied, rounding decides.
 - A read of a file's start, by a handle that then does nothing, is a pass. It takes three passes in
   one period to promote a header that way.
 - A pass's first read is always a jump. Passes don't add to a block's other reads: the block has the

@@ -118,7 +118,8 @@ a backup's too.
 ## How it decides
 
 - **Counting.** A read that jumps counts as one random block read, and the blocks after that as
-  sequential ones. Both are spread over all the blocks of the read.
+  sequential ones. Both are spread over all the blocks of the read. A handle that jumps and then
+  carries on within a minute has made one read, in however many pieces.
 - **Passes.** A pass is one handle reading a file in order from its first byte. Time is cut into
   periods of 12 hours from when the volume was made, and a pass belongs to the one that it began in.
   In each period the first pass over a block is left out, and a file's second pass is held back

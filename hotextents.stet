@@ -13,7 +13,7 @@ import ./src/heat { HeatMap }
 import ./src/migration { Migrator }
 import ./src/passes { Pass }
 import ./src/storage { Storage }
-import ./src/stream { ByteRange, Series }
+import ./src/stream { ByteRange, Jump, Series }
 
 pub type BlockSize = blocks.BlockSize
 
@@ -363,12 +363,14 @@ fn hand_over_heat(
   (last_read, passes) = (files[from].last_read, files[from].passes)
   files[from].last_read = none
   files[from].passes.drop_all()
+  files[from].cuts.add(0)
 
   edit file = files[to]
   if file.last_read is not none { heat_map.forget(to, 0) }
   if last_read is not none { heat_map.hand_over(from, to, block_count) }
   file.last_read = last_read
   file.passes.take_over(passes, block_count)
+  file.cuts.add(0)
 }
 
 // Takes all of a file's promoted blocks, and gives another those that are the same in both.
@@ -446,6 +448,7 @@ pub fn Volume.resize(edit self, handle: Handle, size: Size) fails Error {
     blocks_left = size.ceil_div(@storage.block_size)
     @heat_map.forget(handle.file, blocks_left)
     file.passes.forget(blocks_left)
+    file.cuts.add(blocks_left)
     @migrator.leave_alone(handle.file)
   }
 
@@ -613,15 +616,23 @@ fn count_read(
 
   file.last_read = bytes
   visit = bytes.visit(reached, block_size) else return
+  if visit.is_jump {
+    series.jump = Jump { start: visit.span.start, made: heat_map.now, cuts: file.cuts.count() }
+  } else if series.jump is some(jump) {
+    series.jump = jump.shared_with(visit, heat_map.now, file.cuts)
+  }
+
   if edit handle.pass is some(pass) {
-    counted = file.passes.advance(edit pass, visit)
+    counted = file.passes.advance(edit pass, visit, shares_jump: series.jump is not none)
     if counted.held_back is some(earlier) { heat_map.record_held_back(handle.file, earlier) }
     if counted.visit is some(part) {
-      heat_map.record_pass(handle.file, pass.progress.began.period, part)
+      heat_map.record_pass(handle.file, pass.progress.began.period, part, edit series.jump)
     }
   } else {
-    heat_map.record(handle.file, visit)
+    heat_map.record(handle.file, visit, edit series.jump)
   }
+
+  handle.series = series
 }
 
 // Blocks of a file that are used alike, with decaying counts of the block reads in all of them. A

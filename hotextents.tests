@@ -173,7 +173,7 @@ fn Trial.wait(edit self, elapsed: Duration) {
   @volume.advance(elapsed)
   @now += elapsed
   half_lives = elapsed.float_seconds() / (F64(@setup.half_life_hours) * 3600.0)
-  for edit scene in @scenes { scene.ledger.decay(F64(0.5).pow(half_lives)) }
+  for edit scene in @scenes { scene.ledger.decay(F64(0.5).pow(half_lives), @now) }
 }
 
 // Each run has just the reads of its blocks, and no read is outside the runs.

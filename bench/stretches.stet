@@ -41,7 +41,7 @@ fn time_a_move_for_each_stretch(blocks: Size) -> Times {
     start = Clock.monotonic()
     migration = volume.migrate(blocks)
     times[work] = Clock.monotonic() - start
-    if migration.copied_blocks != blocks - 3 or migration.begun.size != blocks / 2 - 1 {
+    if migration.copied_blocks != blocks - 1 or migration.begun.size != blocks / 2 - 1 {
       panic("the moves have changed")
     }
 

@@ -1,5 +1,6 @@
 // What the volume keeps for each file.
 
+import ./cuts { Cuts }
 import ./passes { Passes }
 import ./storage { Layout, Storage, other_file_is_spared }
 import ./stream { ByteRange }
@@ -9,6 +10,8 @@ pub data File {
   layout: Layout = Layout(),
   last_read: ByteRange? = none,
   passes: Passes = Passes(),
+  // A save counts as a cut to nothing, since the file's own reads are dropped.
+  cuts: Cuts = Cuts(),
 }
 
 // An idle file has no heat, and is in no move. A saved draft can have promoted blocks without a

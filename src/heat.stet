@@ -3,17 +3,25 @@
 // A read only appends a record to a short log. When the log is full it's folded into the sorted
 // records all at once, so that no read has to search or shift them. The records keep all the detail
 // that fits in their limit, since a difference that's too slight to act on now may grow.
+//
+// A jump and the reads that share it have one record, which grows with each of them.
 
 import ./blocks { Span }
 import ./joining
 import ./passes { Progress }
 import ./periods { Time }
 import ./runs { Heat, Run }
-import ./stream { Visit }
+import ./stream { Jump, Visit }
 import ./tallies { Tally }
 
 // A count below this for each block is forgotten, long before it could become a slow subnormal.
 const negligible = 1e-18
+
+// How far a jump's record may be from what's expected, as a fraction. A pass may have to take over
+// the record of one that began a little earlier or later, since the pass that's left out is
+// whichever is ahead at the time.
+const own_tolerance = 1e-9
+const pass_tolerance = 0.01
 
 // Half of the records are for the log.
 pub type RecordLimit = Size where it >= 2
@@ -51,16 +59,75 @@ pub fn HeatMap.record_count(self) -> Int {
 
 pub spec fn HeatMap.is_empty(self) -> Bool { @settled.is_empty() and @log.is_empty() }
 
-// Counts a read that's no part of a pass.
-pub fn HeatMap.record(edit self, file: Int, visit: Visit) {
-  @append(Tally.ordinary.key(file), visit.span, visit.heat())
+// Counts a read that's no part of a pass. `jump` is the one that it made or shares, if any.
+pub fn HeatMap.record(edit self, file: Int, visit: Visit, edit jump: Jump?) {
+  @count(Tally.ordinary.key(file), visit, edit jump, own_tolerance)
 }
 
 // Counts a read of a pass that began in a period, unless that period's tally has been closed.
-pub fn HeatMap.record_pass(edit self, file: Int, period: Int, visit: Visit) {
+pub fn HeatMap.record_pass(edit self, file: Int, period: Int, visit: Visit, edit jump: Jump?) {
   if @is_open(period) {
-    @append(Tally.of(period).key(file), visit.span, visit.heat())
+    @count(Tally.of(period).key(file), visit, edit jump, pass_tolerance)
   }
+}
+
+fn HeatMap.count(edit self, key: Int, visit: Visit, edit jump: Jump?, tolerance: F64) {
+  if not visit.is_jump and edit jump is some(shared) {
+    if @spread(key, edit shared, visit.span, tolerance) { return }
+    jump = none
+  }
+
+  @append(key, visit.span, visit.heat())
+  if edit jump is some(made) { made.slot = @log.size - 1 }
+}
+
+// Turns a jump's read into a longer one that has these blocks too. Returns false if the first is no
+// longer counted as it was, because it's been joined, or a copy of the handle got there first.
+fn HeatMap.spread(edit self, key: Int, edit jump: Jump, more: Span, tolerance: F64) -> Bool {
+  age = @growth(@now.since(jump.made))
+  shorter = Visit { span: Span { start: jump.start, end: more.start }, is_jump: true }
+  longer = Visit { span: Span { start: jump.start, end: more.end }, is_jump: true }
+  counted = Run { file: key, span: shorter.span, heat: shorter.heat().times(@weight / age) }
+  if @find(counted, jump.slot, tolerance) is some(slot) {
+    @log[slot] = Run { file: key, span: longer.span, heat: longer.heat().times(@weight / age) }
+    jump.slot = slot
+    return true
+  }
+
+  if not @take_back(counted, tolerance) { return false }
+
+  @append(key, longer.span, longer.heat().times(1.0 / age))
+  jump.slot = @log.size - 1
+  true
+}
+
+fn HeatMap.find(self, jump: Run, likely: Size, tolerance: F64) -> Int? {
+  if @log.get(likely) is some(record) and is_same_jump(record, jump, tolerance) { return likely }
+  @log.find_last_where(record => is_same_jump(record, jump, tolerance))
+}
+
+fn is_same_jump(record: Run, jump: Run, tolerance: F64) -> Bool {
+  record.span == jump.span
+    and record.file == jump.file
+    and (record.heat.random - jump.heat.random).abs() < jump.heat.random * tolerance
+}
+
+// Takes a jump's read out of the sorted records, if they have it and there's room for what's left.
+fn HeatMap.take_back(edit self, jump: Run, tolerance: F64) -> Bool {
+  least = jump.heat.random * (1.0 - tolerance)
+  if runs.covering(@settled, jump.file, jump.span).any(run => run.heat.random <= least) {
+    return false
+  }
+
+  (first, last) = runs.bounds(@settled, jump.file, Span { ..jump.span, end: jump.span.end + 1 })
+  left = runs.subtract(@settled[first..last], jump)
+  if @settled.size - (last - first) + left.size > @max_records / 2 { return false }
+
+  after = @settled.split_off(last)
+  @settled.truncate(first)
+  @settled.append(left)
+  @settled.append(after)
+  true
 }
 
 // Counts the reads that a pass has made so far in the same way.
@@ -92,8 +159,9 @@ fn HeatMap.append(edit self, key: Int, span: Span, counts: Heat) {
 
   heat = counts.times(@weight)
 
-  // However long a pass is, it takes one record.
-  if edit @log.last() is some(last)
+  // However long reads go on once they've stopped sharing a jump, they take one more record.
+  if heat.random == 0.0
+      and edit @log.last() is some(last)
       and last.span.end == span.start
       and last.file == key
       and last.heat == heat {

@@ -2,22 +2,33 @@ fn jump(start: Size, size: Size) -> Visit {
   Visit { span: Span.of_size(start, size), is_jump: true }
 }
 
+// These share no jump with another read.
+fn HeatMap.read(edit self, file: Int, visit: Visit) {
+  var shared: Jump? = none
+  @record(file, visit, edit shared)
+}
+
+fn HeatMap.read_in_pass(edit self, file: Int, period: Int, visit: Visit) {
+  var shared: Jump? = none
+  @record_pass(file, period, visit, edit shared)
+}
+
 test "counts halve with each half-life, and are gone after an age" {
   var map = HeatMap(10h, 16, 0.01)
-  for _ in 0..8 { map.record(0, jump(5, 1)) }
+  for _ in 0..8 { map.read(0, jump(5, 1)) }
   map.decay(5h)
   map.decay(25h)
   expect map.current()[0].heat.random.is_near(1.0, 1e-9)
 
   map.decay(Duration.from_seconds(Int.max_value()))
-  map.record(0, jump(5, 1))
+  map.read(0, jump(5, 1))
   expect map.current().map(run => run.heat.random) == [1.0]
 }
 
 test "a long pass takes one record" {
   var map = HeatMap(10h, 16, 0.01)
   for block in 0..100 {
-    map.record(0, Visit { span: Span.of_size(block, 1), is_jump: false })
+    map.read(0, Visit { span: Span.of_size(block, 1), is_jump: false })
   }
 
   expect map.record_count() == 1
@@ -33,7 +44,7 @@ test "only the passes of the busiest period count, however long ago it was" {
   var map = HeatMap(1_000_000h, 16, 0.01)
   gap = each(12h, 24h, 36h)
   for (passes, busiest) in [(2, 2.0), (1, 2.0), (5, 5.0), (3, 5.0), (4, 5.0), (0, 5.0), (6, 6.0)] {
-    for _ in 0..passes { map.record_pass(0, map.now.period, jump(0, 1)) }
+    for _ in 0..passes { map.read_in_pass(0, map.now.period, jump(0, 1)) }
     expect counts(map) == [(0, 1, busiest, 0.0)]
     map.decay(gap)
   }
@@ -45,7 +56,7 @@ test "only the passes of the busiest period count, however long ago it was" {
 test "a pass counts toward the period that it began in, until the next one ends" {
   var map = HeatMap(1_000_000h, 16, 0.01)
   for expected in [1.0, 2.0, 2.0, 2.0, 2.0] {
-    map.record_pass(0, 0, jump(0, 1))
+    map.read_in_pass(0, 0, jump(0, 1))
     expect counts(map) == [(0, 1, expected, 0.0)]
     map.decay(12h)
   }
@@ -54,7 +65,7 @@ test "a pass counts toward the period that it began in, until the next one ends"
 test "the jumps of different periods don't add up when they're spread over different blocks" {
   var map = HeatMap(1_000_000h, 16, 0.01)
   for size in [1, 10, 100] {
-    map.record_pass(0, map.now.period, jump(0, size))
+    map.read_in_pass(0, map.now.period, jump(0, size))
     map.decay(12h)
   }
 
@@ -65,7 +76,7 @@ test "the records stay within their limit, and keep the busiest block" {
   limit = each(2, 8, 9, 10, 11, 40)
   var map = HeatMap(10h, limit, 0.01)
   for i in 0..600 {
-    map.record(i % 3, if i % 6 == 0 { jump(5000, 1) } else { jump(i * 7919 % 10_000, 3) })
+    map.read(i % 3, if i % 6 == 0 { jump(5000, 1) } else { jump(i * 7919 % 10_000, 3) })
     expect map.record_count() <= limit
   }
 
@@ -85,7 +96,7 @@ test "it agrees with a count for each block" (steps: List<Step>) {
   for step in steps {
     match step {
       :read(file, start, size, is_jump) => {
-        map.record(file, Visit { span: Span.of_size(start, size), is_jump })
+        map.read(file, Visit { span: Span.of_size(start, size), is_jump })
         for block in start..start + size {
           random[file][block] += F64(Int(is_jump)) / F64(size)
           sequential[file][block] += F64(size - Int(is_jump)) / F64(size)

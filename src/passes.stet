@@ -10,7 +10,7 @@ import ./blocks { BlockSize, Span }
 import ./periods { Time }
 import ./stream { ByteRange, Series, Visit }
 
-// How many blocks a pass has read in all, and how many of them with the jump that began it.
+// How many blocks a pass has read in all, and how many of them share the jump that began it.
 pub data Progress { began: Time, by_jump: Size = 0, blocks: Size = 0 }
 
 pub fn Progress.visits(self) -> List<Visit> {
@@ -155,7 +155,7 @@ pub fn Passes.begin(edit self, now: Time, file_size: Size) -> Pass {
 }
 
 // Moves a pass on, and returns what's to be counted of its read.
-pub fn Passes.advance(edit self, edit pass: Pass, visit: Visit) -> Counted {
+pub fn Passes.advance(edit self, edit pass: Pass, visit: Visit, shares_jump: Bool) -> Counted {
   // A block only counts if a pass that began in the same period has already reached it.
   claim if result.visit is some(counted) {
     any earlier in old @recent {
@@ -185,7 +185,7 @@ pub fn Passes.advance(edit self, edit pass: Pass, visit: Visit) -> Counted {
   }
 
   pass.progress.blocks = visit.span.end
-  if visit.is_jump { pass.progress.by_jump = visit.span.end }
+  if shares_jump { pass.progress.by_jump = visit.span.end }
 
   period = pass.progress.began.period
   edit uncounted = @recent[period % 2]

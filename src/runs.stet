@@ -15,6 +15,20 @@ pub fn Heat.plus(self, other: Heat) -> Heat {
   Heat { random: @random + other.random, sequential: @sequential + other.sequential }
 }
 
+pub fn Heat.reads(self) -> F64 { @random + @sequential }
+
+// Rounding can leave a count slightly short of a read that's in it.
+fn Heat.minus(self, other: Heat) -> Heat {
+  Heat {
+    random: max(@random - other.random, 0.0),
+    sequential: max(@sequential - other.sequential, 0.0),
+  }
+}
+
+fn Heat.distance(self, other: Heat) -> F64 {
+  (@random - other.random).abs() + (@sequential - other.sequential).abs()
+}
+
 fn Heat.greater(self, other: Heat) -> Heat {
   Heat { random: max(@random, other.random), sequential: max(@sequential, other.sequential) }
 }
@@ -45,9 +59,15 @@ pub fn Run.after(self, span: Span) -> Run? { Run { ..self, span: try @span.after
 
 // Returns the runs of a tidy list that overlap a span of a file.
 pub fn overlapping(runs: [Run], file: Int, span: Span) -> [Run] {
+  (first, last) = bounds(runs, file, span)
+  runs[first..last]
+}
+
+// Returns where those runs start and end in the list.
+pub fn bounds(runs: [Run], file: Int, span: Span) -> (Size, Size) {
   first = runs.partition_point(run => (run.file, run.span.end) <= (file, span.start))
   last = runs.partition_point(run => (run.file, run.span.start) < (file, span.end))
-  runs[first..last]
+  (first, last)
 }
 
 // Returns runs that cover exactly a span of a file, with their heat from a tidy list.
@@ -71,6 +91,24 @@ pub fn sum(runs: [Run]) -> List<Run> {
 
 // Adds two tidy lists.
 pub fn add(left: [Run], right: [Run]) -> List<Run> { merge(left, right, (a, b) => a.plus(b)) }
+
+// Takes a read out of a tidy list that has it, along with the split where it ended.
+pub fn subtract(runs: [Run], read: Run) -> List<Run> {
+  var left = List<Run>()
+  for run in merge(runs, [read], (a, b) => a.minus(b)) {
+    rounding = (run.heat.reads() + read.heat.reads()) * 1e-12
+    if run.span.start == read.span.end
+        and edit left.last() is some(before)
+        and before.span.end == run.span.start
+        and before.heat.distance(run.heat) < rounding {
+      before.span.end = run.span.end
+    } else if run.heat.reads() >= rounding {
+      left.push(run)
+    }
+  }
+
+  left
+}
 
 // Gives each block the greater of its counts in two tidy lists.
 pub fn greater(left: [Run], right: [Run]) -> List<Run> {

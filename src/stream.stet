@@ -1,6 +1,8 @@
 // Tells a sequential read from a random one.
 
 import ./blocks { BlockSize, Span, touched }
+import ./cuts { Cuts }
+import ./periods { Time }
 import ./runs { Heat }
 
 // The bytes that a read returned.
@@ -18,9 +20,20 @@ pub fn Visit.heat(self) -> Heat {
   Heat { random, sequential: 1.0 - random }
 }
 
+// A jump to the block `start`, which the reads that carry on from it share. `cuts` is how many its
+// file had had by the latest of those, and `slot` is where its record is likely to be in the log.
+pub data Jump { start: Size, made: Time, cuts: Int, slot: Size = 0 }
+
+// Returns the jump if a read that carries on can share it. That then counts as if it had come with
+// the jump, so it has to come soon after.
+pub fn Jump.shared_with(self, visit: Visit, now: Time, cuts: Cuts) -> Jump? {
+  if now.since(@made) >= 1m or not cuts.have_spared(visit.span.start, @cuts) { return none }
+  Jump { ..self, cuts: cuts.count() }
+}
+
 // Reads through one handle that each carry on from the one before. `reached` is where the furthest
 // of them ended.
-pub data Series { last: ByteRange, reached: Int }
+pub data Series { last: ByteRange, reached: Int, jump: Jump? = none }
 
 pub fn Series.new(first: ByteRange) -> Series { Series { last: first, reached: first.end() } }
 
@@ -38,7 +51,7 @@ pub fn Series.includes(self, bytes: ByteRange, block_size: BlockSize) -> Bool {
 }
 
 pub fn Series.after(self, bytes: ByteRange) -> Series {
-  Series { last: bytes, reached: max(@reached, bytes.end()) }
+  Series { ..self, last: bytes, reached: max(@reached, bytes.end()) }
 }
 
 // Says whether a read carries on from a file's last one, as a pass that reopens the file does. That

@@ -59,8 +59,8 @@ test "a backup and one other whole read leave no records, and a third counts the
 
   read_start(edit volume, 40)
 
-  // Only the first block pays, by the two jumps to it.
-  expect volume.migrate(40).begun.map(move => move.incoming.saving) == [2 * 7943us]
+  // That's two jumps and 78 sequential reads, of which one for each block is left out.
+  expect volume.migrate(40).begun.map(move => move.incoming.saving) == [2 * 7943us + 38 * 23us]
 }
 
 type Block = Int where 0 <= it < 39  // The artist never reads the scene whole.

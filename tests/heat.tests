@@ -34,10 +34,11 @@ test "another reader doesn't make a pass look random" {
     _ = volume.read(edit artist, 0, 4)
   }
 
-  expect volume.heat(backup) == [
-    Run { span: Span { start: 0, end: 1 }, random: 1001.0, sequential: 0.0 },
-    Run { span: Span { start: 1, end: 1000 }, random: 0.0, sequential: 999.0 },
-  ]
+  // The pass's one jump is spread over its 1,000 blocks.
+  [header, rest] = volume.heat(backup) else panic("expected two runs")
+  expect header.span == Span { start: 0, end: 1 } and rest.span == Span { start: 1, end: 1000 }
+  expect header.random.is_near(1000.001, 1e-9) and header.sequential.is_near(0.999, 1e-9)
+  expect rest.random.is_near(0.999, 1e-9) and rest.sequential.is_near(998.001, 1e-9)
 }
 
 test "counts decay, and go with the blocks that are cut off" {

@@ -36,6 +36,16 @@ fn greater(a: Counts, b: Counts) -> Counts {
   out
 }
 
+// Of two periods' passes, the jumps are all those of the one that has more.
+fn busier(a: Counts, b: Counts) -> Counts {
+  var out = greater(a, b)
+  for block, count in if total(a).random >= total(b).random { a } else { b } {
+    out[block].random = count.random
+  }
+
+  out
+}
+
 data Bytes { start: Int, end: Int }
 
 // It moves forward, and the gap between the two holds no whole block.
@@ -63,12 +73,16 @@ data Pass {
   weight: F64 = 1.0,
   can_break_off: Bool = true,
   has_seen_a_cut: Bool = false,
+  was_cut_into: Bool = false,
   is_standing: Bool = true,
   is_dropped: Bool = false,
 }
 
-// What's known of a handle. Its pass is a position in the ledger's list.
-pub type Reader { last: Bytes? = none, furthest: Int = 0, pass: Int? = none }
+// Reads that count as one, since they came within a minute of the jump that began them.
+data Jump { start: Int, end: Int, made: Duration, is_open: Bool = true }
+
+// What's known of a handle. Its pass and its jump are positions in the ledger's lists.
+pub type Reader { last: Bytes? = none, furthest: Int = 0, pass: Int? = none, jump: Int? = none }
 
 pub fn Reader.new() -> Reader { Reader {} }
 
@@ -78,8 +92,10 @@ pub type Ledger {
   pub readonly size: Int,
   last: Bytes? = none,
   ordinary: Counts = [Count {}; max_blocks],
-  busiest: Counts = [Count {}; max_blocks],
+  busiest: Counts = [Count {}; max_blocks],  // Of the periods before the last.
+  recent: List<(Int, Counts)> = [],
   passes: List<Pass> = [],
+  jumps: List<Jump> = [],
 }
 
 pub fn Ledger.new(size: Int) -> Ledger { Ledger { size } }
@@ -99,17 +115,31 @@ pub fn Ledger.read(edit self, edit reader: Reader, offset: Int, size: Int, now: 
 
   end = blocks_in(bytes.end)
   carries_on = bytes.carries_on(reader) and (offset > 0 or reader.pass is not none)
+  if not carries_on { reader.jump = none }
   if reader.pass is some(at) {
-    if end > blocks_in(reader.offset()) { @passes[at].blocks = end }
+    if end > blocks_in(reader.offset()) {
+      @passes[at].blocks = end
+      if now < @passes[at].began + 1m and not @passes[at].was_cut_into {
+        @passes[at].first_blocks = end
+      }
+    }
   } else if offset == 0 {
     reader.pass = @passes.size
     @passes.push(Pass { began: now, period, goal: @size, first_blocks: end, blocks: end })
+  } else if reader.jump is some(at) and @jumps[at].is_open and now < @jumps[at].made + 1m {
+    // Time only passes in whole minutes here, so nothing has decayed.
+    edit jump = @jumps[at]
+    add_reads(edit @ordinary, jump.start, jump.end, jump.end, -1.0)
+    jump.end = max(jump.end, end)
+    add_reads(edit @ordinary, jump.start, jump.end, jump.end, 1.0)
   } else if carries_on {
     add_reads(edit @ordinary, blocks_in(reader.furthest), 0, end, 1.0)
   } else if @last is some(last) and bytes.follows(last) {
     add_reads(edit @ordinary, blocks_in(last.end), 0, end, 1.0)
   } else {
     add_reads(edit @ordinary, offset / block_size, end, end, 1.0)
+    reader.jump = @jumps.size
+    @jumps.push(Jump { start: offset / block_size, end, made: now })
   }
 
   reader.last = bytes
@@ -145,27 +175,38 @@ pub fn Ledger.count_period(edit self, period: Int) {
     is_first = false
   }
 
-  @busiest = greater(@busiest, counts)
+  @recent.push((period, counts))
 }
 
-pub fn Ledger.decay(edit self, factor: F64) {
-  for block in 0..max_blocks {
-    @ordinary[block].random *= factor
-    @ordinary[block].sequential *= factor
-    @busiest[block].random *= factor
-    @busiest[block].sequential *= factor
-  }
-
+pub fn Ledger.decay(edit self, factor: F64, now: Duration) {
+  scale(edit @ordinary, factor)
+  scale(edit @busiest, factor)
+  for edit period in @recent { scale(edit period.1, factor) }
   for edit pass in @passes { pass.weight *= factor }
+  while @recent.first() is some((period, _)) and period < now / 12h - 1 {
+    @busiest = busier(@busiest, @recent.remove(0).1)
+  }
+}
+
+fn scale(edit counts: Counts, factor: F64) {
+  for edit count in counts {
+    count = Count { random: count.random * factor, sequential: count.sequential * factor }
+  }
 }
 
 pub fn Ledger.resize(edit self, size: Int) {
   if size < @size {
     @ordinary[blocks_in(size)..].fill(Count {})
     @busiest[blocks_in(size)..].fill(Count {})
+    for edit period in @recent { period.1[blocks_in(size)..].fill(Count {}) }
     for edit pass in @passes {
+      if pass.blocks > blocks_in(size) { pass.was_cut_into = true }
       pass.blocks = min(pass.blocks, blocks_in(size))
       pass.has_seen_a_cut = true
+    }
+
+    for edit jump in @jumps {
+      if jump.end > blocks_in(size) { jump.is_open = false }
     }
   }
 
@@ -176,18 +217,26 @@ pub fn Ledger.resize(edit self, size: Int) {
 pub fn Ledger.replace(edit self, take other: Ledger) {
   other.resize(@size)
   inherited = other.passes.filter(pass => not pass.is_dropped)
-  self = Ledger { ..other, passes: @dropped_passes() + inherited }
+  self = Ledger { ..other, passes: @dropped_passes() + inherited, jumps: @closed_jumps() }
 }
 
 // This file is kept as a previous version.
-pub fn Ledger.keep(edit self) { self = Ledger { size: @size, passes: @dropped_passes() } }
+pub fn Ledger.keep(edit self) {
+  self = Ledger { size: @size, passes: @dropped_passes(), jumps: @closed_jumps() }
+}
+
+fn Ledger.closed_jumps(self) -> List<Jump> { @jumps.map(jump => Jump { ..jump, is_open: false }) }
 
 fn Ledger.dropped_passes(self) -> List<Pass> {
   @passes.map(pass => Pass { ..pass, is_dropped: true, is_standing: false, can_break_off: false })
 }
 
 // The counts that migration should act on.
-pub fn Ledger.counted(self) -> Counts { greater(@ordinary, @busiest) }
+pub fn Ledger.counted(self) -> Counts {
+  var busiest = @busiest
+  for (_, counts) in @recent { busiest = busier(busiest, counts) }
+  greater(@ordinary, busiest)
+}
 
 // The counts that `heat` should show.
 pub fn Ledger.shown(self) -> Counts {

@@ -1,7 +1,7 @@
 // An asset that's read straight through gets the same blocks promoted, in one read or in many.
 
-import hotextents { Handle, Options, Volume }
-import ./scenes { add_file, block, migrate, promoted, read_whole, roomy }
+import hotextents { Handle, Options, Span, Volume }
+import ./scenes { add_file, block, expect_heat, migrate, promoted, read_whole, roomy, studio, warm }
 
 const assets = List.filled_by(1000, i => (100 * (i + 1), 100 * (i + 1) + 10))
 
@@ -50,6 +50,55 @@ test "three passes in small reads promote all of a small file, and four a large 
 
   read_whole(edit volume, "large")
   expect migrate(edit volume).copied_blocks == 20_000 and promoted(volume, "large") == [(0, 20_000)]
+}
+
+test "pieces count as one read for a minute, migration or no migration" {
+  var volume = studio(), file = volume.open("scene")
+  _ = volume.read(edit file, 100 * block, block)
+  if each(false, true) { _ = migrate(edit volume) }
+  volume.advance(59s)
+  _ = volume.read(edit file, 101 * block, 9 * block)
+  faded = F64(0.5).pow(59.0 / (48.0 * 3600.0))
+  expect_heat(volume, Span { start: 100, end: 110 }, faded, 9.0 * faded)
+  _ = migrate(edit volume)
+  expect volume.stats().heat_records == 1
+
+  volume.advance(1s)
+  _ = volume.read(edit file, 110 * block, block)
+  _ = migrate(edit volume)
+  expect volume.stats().heat_records == 2
+}
+
+test "copies of a handle that all carry on have one jump between them" {
+  var volume = studio(), file = volume.open("scene")
+  _ = volume.read(edit file, 100 * block, block)
+  migrates = each(false, true)
+  for _ in 0..10 {
+    var twin = copy file
+    _ = volume.read(edit twin, 101 * block, 9 * block)
+    if migrates { _ = volume.migrate(1) }
+  }
+
+  heat = volume.heat(file)
+  expect heat.sum(run => run.random).is_near(1.0, 1e-9)
+  expect heat.sum(run => run.sequential).is_near(90.0, 1e-9)
+}
+
+test "a handle whose jump was cut off doesn't carry on from someone else's" {
+  var volume = studio(), file = volume.open("scene")
+  _ = volume.read(edit file, 100 * block, block)
+  for blocks in [50, 20_000, 10_000] { volume.resize(file, blocks * block) }
+  warm(edit volume, "scene", 100, 101)
+  _ = volume.read(edit file, 101 * block, 9 * block)
+  expect volume.heat(file).map(run => run.random) == [10.0, 0.0]
+}
+
+test "a cut that was made before the handle read that far makes no difference" {
+  var volume = studio(), file = volume.open("scene")
+  _ = volume.read(edit file, 100 * block, block)
+  for blocks in [101, 20_000] { volume.resize(file, blocks * block) }
+  for at in 101..110 { _ = volume.read(edit file, at * block, block) }
+  expect_heat(volume, Span { start: 100, end: 110 }, 1.0, 9.0)
 }
 
 type Offset = Int where 0 <= it < 24
@@ -102,28 +151,50 @@ fn read_round(edit volume: Volume, round: [Asset], turns: [Turn], in_pieces: Boo
   volume.remove("other")
 }
 
-test "any assets get the same heat and moves in one read each as in pieces that take turns" (
-  fast_blocks: Length,
-  rounds: List<(List<Asset>, List<Turn>, Minutes)>,
+type Rounds = List<(List<Asset>, List<Turn>, Minutes)>
+
+// Reads the assets whole in one volume and in pieces in another, and compares the two each round.
+fn compare(
+  options: Options,
+  rounds: Rounds,
+  check: fn(edit Volume, edit Volume) fails hotextents.Error,
 ) {
-  var whole = Volume(Options { ..roomy, fast_blocks, block_size: 4, max_heat_records: 128 })
-  scene = whole.create("scene")
-  whole.resize(scene, 100)
+  var whole = Volume(Options { ..options, block_size: 4 })
+  whole.resize(whole.create("scene"), 100)
   var cut_up = copy whole
   for (round, turns, minutes) in rounds {
     read_round(edit whole, round, turns, in_pieces: false)
     read_round(edit cut_up, round, turns, in_pieces: true)
-
-    (expected, found) = (whole.heat(scene), cut_up.heat(scene))
-    expect found.map(run => run.span) == expected.map(run => run.span)
-    for i, run in found {
-      expect run.random.is_near(expected[i].random, 1e-9)
-      expect run.sequential.is_near(expected[i].sequential, 1e-9)
-    }
-
-    expect migrate(edit cut_up).copied_blocks == migrate(edit whole).copied_blocks
-    expect promoted(cut_up) == promoted(whole)
+    check(edit whole, edit cut_up)
     whole.advance(minutes * 1m)
     cut_up.advance(minutes * 1m)
   }
+}
+
+test "any assets get the same moves in one read each as in pieces that take turns" (
+  fast_blocks: Length,
+  rounds: Rounds,
+) {
+  compare(Options { ..roomy, fast_blocks }, rounds, (whole, cut_up) => {
+    expect migrate(edit cut_up).copied_blocks == migrate(edit whole).copied_blocks
+    expect promoted(cut_up) == promoted(whole)
+  })
+}
+
+// The random and sequential reads of the scene's first blocks.
+fn reads_before(take volume: Volume, end: Size) -> (F64, F64) {
+  scene = volume.open("scene")
+  volume.resize(scene, 4 * end)
+  heat = volume.heat(scene)
+  (heat.sum(run => run.random), heat.sum(run => run.sequential))
+}
+
+// This compares counts, since they're added in another order, and rounding can tip a tied split.
+test "and the same counts if the log of records fills up between the pieces" (rounds: Rounds) {
+  compare(Options { ..roomy, max_heat_records: 128 }, rounds, (whole, cut_up) => {
+    for end in 1..=12 {
+      (expected, found) = (reads_before(whole, end), reads_before(cut_up, end))
+      expect found.0.is_near(expected.0, 1e-9) and found.1.is_near(expected.1, 1e-9)
+    }
+  })
 }

@@ -36,7 +36,11 @@ fn busy_time(volume: Volume) -> Duration { volume.stats().fast.busy + volume.sta
 test "a scattered file that's streamed is promoted in one piece, and saves what was estimated" {
   var volume = studio(2000)
   for _ in 0..5 { stream(edit volume, "forest") }
-  moves = volume.migrate(9000).begun
+  var moves = volume.migrate(9000).begun
+
+  // No read carries on into the first stretch, so it only pays as a gap.
+  expect volume.promoted(volume.open("forest")) == [Span { start: 16, end: 1600 }]
+  moves += volume.migrate(9000).begun
   expect volume.promoted(volume.open("forest")) == [Span { start: 0, end: 1600 }]
 
   // The first pass is left out, and so is a sequential read of each block.
