@@ -1,0 +1,25 @@
+// A file's counts are never forgotten to make room for those of a less read one.
+
+import hotextents { Options, Volume }
+import ./scenes { add_file, migrate, promoted, roomy, warm }
+
+fn add_files(edit volume: Volume, kind: Str, files: Size, reads: Int) {
+  for i in 0..files {
+    add_file(edit volume, "{kind} {i}", 10)
+    warm(edit volume, "{kind} {i}", 5, 6, reads)
+  }
+}
+
+test "files that were read twice don't displace those that were read 100 times" {
+  set_time_limit(120s)
+  (busy, new, max_heat_records) = each((32, 1, 64), (16_384, 512, 32_768))
+  var volume = Volume(Options { ..roomy, fast_blocks: busy, max_heat_records })
+  add_files(edit volume, "busy", busy, 100)
+  expect migrate(edit volume).copied_blocks == busy
+
+  add_files(edit volume, "new", new, 2)
+  expect migrate(edit volume).copied_blocks == 0
+
+  warm(edit volume, "new 0", 5, 6, 1000)
+  expect migrate(edit volume).copied_blocks == 1 and promoted(volume, "new 0") == [(5, 6)]
+}
