@@ -128,3 +128,52 @@ test "it agrees with a count for each block" (steps: List<Step>) {
     }
   }
 }
+
+type Crowded = Int where 0 <= it < 6
+type Times = Int where 1 <= it <= 12
+type Limit = Int where 2 <= it <= 20
+type Load = read(Crowded, Block, Length, Times) | pass(Crowded, Times) | next_period
+
+// How much each file has been read, with a sequential read as a hundredth of a random one.
+fn reads_of_files(map: HeatMap) -> [F64; 6] {
+  var reads = [0.0; 6]
+  for run in map.current() {
+    reads[run.file] += run.total().random + run.total().sequential * 0.01
+  }
+
+  reads
+}
+
+// Does what may forget counts, and checks whose they were.
+fn make_room(edit map: HeatMap, work: fn(edit HeatMap)) {
+  before = reads_of_files(map)
+  work(edit map)
+  after = reads_of_files(map)
+  for file in 0..6 {
+    nearly = before[file] * (1.0 - 1e-6)
+    if after[file] >= nearly { continue }
+    for other in 0..6 { expect after[other] == 0.0 or before[other] >= nearly }
+  }
+}
+
+// A join can change which of a file's tallies is the greater in a block. So where files have
+// passes, each tally stays in one run, and any count that's lost has been forgotten.
+test "no file loses a count while a less read one keeps any" (limit: Limit, loads: List<Load>) {
+  var map = HeatMap(Duration.from_seconds(Int.max_value()), limit, 0.01)
+  has_passes = each(false, true)
+  for load in loads {
+    match load {
+      :read(file, start, size, times) => for _ in 0..times {
+        if map.log.size == limit / 2 { make_room(edit map, full => full.settle()) }
+        map.read(file, if has_passes { jump(file, 2) } else { jump(start, size) })
+      }
+      :pass(file, times) => for _ in 0..times * Int(has_passes) {
+        if map.log.size == limit / 2 { make_room(edit map, full => full.settle()) }
+        map.read_in_pass(file, map.now.period, jump(0, 2))
+      }
+      :next_period => make_room(edit map, aging => aging.decay(12h))
+    }
+  }
+
+  make_room(edit map, full => full.settle())
+}
