@@ -26,6 +26,7 @@ None.
 12. A previous version that nobody reads takes no room on the fast device.
 13. One forward pass through one handle never promotes a file, however its reads overlap.
 14. An asset that I read straight through gets the same blocks promoted, in one read or in many.
+15. A file's counts are never forgotten to make room for those of a less read one.
 
 ## Other rules that a user would notice
 - The fast device adds no capacity. A promoted block keeps its place on the slow device.
@@ -66,7 +67,9 @@ None.
 - A move is judged when it begins. It's dropped, and what's left is judged again, if the day ends,
   if one of its files shrinks, is removed, replaces another or is replaced, or if a clean part that
   it displaces has been written.
-- With more files being read than there are records, the least read files' counts are forgotten.
+- When counts have to be forgotten, the least read file's go first, by the counts as they stand
+  then. A sequential read of a block counts for its share of a random one's time on the slow device.
+  Passes or other reads that add nothing to their file's heat are judged by their own counts.
 - Files have no holes: zeros take up blocks. A rename never replaces a file.
 - After a save, the file's last counted read is the old file's, and a previous version has none. A
   pass that was under way in the draft or the previous version has no say in whether anyone else's

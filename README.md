@@ -144,6 +144,10 @@ Files that grow at the same time take turns on the slow device, with no room hel
 That makes them slower to stream and dearer to promote. To avoid it, `resize` a file to its full
 size before you write it.
 
+With more busy files than half of `max_heat_records`, the least read are forgotten each time that
+many reads have been made, and at each migration. So a newly busy file only keeps its counts if it
+overtakes another between two of those times. Raise the limit if you have that many.
+
 A save compares block for block, so parts that shift within the file aren't followed. After bytes
 are inserted or deleted, what follows them counts as changed, and its heat stays where it was.
 

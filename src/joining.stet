@@ -7,6 +7,7 @@
 import sorted
 import ./blocks { Span }
 import ./runs { Heat, Run }
+import ./tallies { Stake }
 
 // Enough for pairs to grow into any length. What's left after these is only split more finely than
 // it has to be.
@@ -29,38 +30,78 @@ pub fn join_alike(edit runs: List<Run>, sequential_weight: F64) {
   }
 }
 
-// Shrinks a tidy list to a limit, by giving up the detail that says least. Runs of different files
-// are never joined, so a file's only run may be forgotten instead.
+// Shrinks a tidy list of records to a limit, by giving up the detail that says least. Runs of
+// different tallies are never joined, so a tally may be forgotten instead. Forgetting a file that
+// had one random read loses about as much as joining two lone reads does.
 pub fn shrink(edit runs: List<Run>, limit: Size, sequential_weight: F64) {
   claim runs.size <= min(limit, old runs.size)
 
+  if runs.size <= limit { return }
+
+  var stakes = tallies.stakes(runs, sequential_weight)
   var losses = List<F64?>.filled(runs.size, none), ranked = List<F64>()
   while runs.size > limit {
     ranked.clear()
     for at in 0..runs.size {
-      loss = losses[at] else loss_of_removing(runs, at, sequential_weight)
+      loss = losses[at]
+        else if is_alone(runs, at) {
+          stakes[runs[at].file].loss
+        } else {
+          loss_of_joining(runs, at, sequential_weight)
+        }
+
       losses[at] = loss
       ranked.push(loss)
     }
 
     // At least half of the losses are finite. Some joins get in each other's way, so this allows a
     // few more than are needed.
-    rank = min(runs.size - limit - 1 + runs.size / 16, (runs.size - 1) / 2)
+    excess = runs.size - limit
+    rank = min(excess - 1 + runs.size / 16, (runs.size - 1) / 2)
     sorted.select_nth(edit ranked, rank, (a, b) => a < b)
-    join_round(edit runs, edit losses, ranked[rank], limit)
+    count = count_to_forget(runs, losses, edit ranked[..rank + 1], excess)
+    if count > 0 {
+      forget(edit runs, edit stakes, count)
+      losses = List.filled(runs.size, none)
+    } else {
+      join_round(edit runs, edit losses, ranked[rank], limit)
+    }
   }
 }
 
-// Gets rid of runs whose loss is at most `tolerance`, until only `floor` runs are left. Each loss
-// stays beside its run, and becomes none if it has to be worked out again.
+// Returns how many of the `excess` least losses are those of forgetting a tally. A tie goes to a
+// join.
+fn count_to_forget(runs: [Run], losses: [F64?], edit least: [F64], excess: Size) -> Int {
+  rank = min(excess, least.size) - 1
+  sorted.select_nth(edit least, rank, (a, b) => a < b)
+  var alone = 0, joins = 0
+  for at in 0..runs.size {
+    if losses[at] is some(loss) and loss <= least[rank] {
+      if is_alone(runs, at) { alone += 1 } else { joins += 1 }
+    }
+  }
+
+  min(alone, excess - joins)
+}
+
+// Forgets the tallies that have least at stake. One of those may have several runs, but joining
+// them would lose less than half of its reads, and so was due anyway.
+fn forget(edit runs: List<Run>, edit stakes: Map<Int, Stake>, count: Size) {
+  var least = stakes.map((key, stake) => (stake.loss, stake.reads, key))
+  sorted.select_nth(edit least, count - 1, (a, b) => a < b)
+  for (_, _, key) in least[..count] { stakes.swap_remove(key) }
+  runs.retain(run => stakes.has(run.file))
+}
+
+// Joins runs whose loss is at most `tolerance`, until only `floor` runs are left. Each loss stays
+// beside its run, and becomes none if it has to be worked out again.
 fn join_round(edit runs: List<Run>, edit losses: List<F64?>, tolerance: F64, floor: Size) {
   var kept = 0, at = 0, has_yielded = false
   while at < runs.size {
-    is_cheap = kept + (runs.size - at) > floor and losses[at] is some(loss) and loss <= tolerance
-    if is_cheap and not has_next(runs, at) {
-      at += 1
-      continue
-    }
+    is_cheap = kept + (runs.size - at) > floor
+      and losses[at] is some(loss)
+      and loss <= tolerance
+      and has_next(runs, at)
 
     // A pair gives way to a closer one that overlaps it, but that one doesn't give way in turn.
     has_yielded = is_cheap
@@ -90,6 +131,10 @@ fn has_next(runs: [Run], at: Int) -> Bool {
   at + 1 < runs.size and runs[at + 1].file == runs[at].file
 }
 
+fn is_alone(runs: [Run], at: Int) -> Bool {
+  not has_next(runs, at) and (at == 0 or not has_next(runs, at - 1))
+}
+
 // The joined run covers any gap between the two, and has all of their reads.
 fn joined(first: Run, second: Run) -> Run {
   span = Span { start: first.span.start, end: second.span.end }
@@ -100,15 +145,6 @@ fn joined(first: Run, second: Run) -> Run {
     span,
     heat: Heat { random: total.random / size, sequential: total.sequential / size },
   }
-}
-
-// Forgetting a file that had one random read loses about as much as joining two lone reads does.
-fn loss_of_removing(runs: [Run], at: Int, sequential_weight: F64) -> F64 {
-  is_alone = not has_next(runs, at) and (at == 0 or not has_next(runs, at - 1))
-  if not is_alone { return loss_of_joining(runs, at, sequential_weight) }
-
-  total = runs[at].total()
-  total.random + total.sequential * sequential_weight
 }
 
 // How strongly the counts say that a run and the next are used differently. Above 1, it's more than

@@ -46,6 +46,39 @@ pub fn combine(records: [Run]) -> List<Run> {
   runs.greater(Tally.ordinary.runs(records), busiest)
 }
 
+// The reads in a tally, and those that forgetting it is taken to lose.
+pub data Stake { reads: F64, loss: F64 }
+
+// Returns the stake of each key in a tidy list of records. The loss is all of the file's reads, so
+// that no file gives up any to a less read one, unless the file's other tallies have as many.
+pub fn stakes(records: [Run], sequential_weight: F64) -> Map<Int, Stake> {
+  var found = Map<Int, Stake>()
+  for file in records.chunks_by(record => file_of(record)) {
+    if file[0].file == file[file.size - 1].file {
+      reads = weigh(file, sequential_weight)
+      found[file[0].file] = Stake { reads, loss: reads }
+      continue
+    }
+
+    in_all = weigh(combine(file), sequential_weight)
+    var needed = file.list(), own = file.chunks_by(record => record.file)
+    own.sort_by(tally => weigh(tally, sequential_weight))
+    for tally in own {
+      reads = weigh(tally, sequential_weight)
+      others = needed.filter(record => record.file != tally[0].file)
+      is_spare = weigh(combine(others), sequential_weight) >= in_all * (1.0 - 1e-12)
+      if is_spare { needed = others }
+      found[tally[0].file] = Stake { reads, loss: if is_spare { reads } else { in_all } }
+    }
+  }
+
+  found
+}
+
+fn weigh(records: [Run], sequential_weight: F64) -> F64 {
+  records.sum(record => record.total().random + record.total().sequential * sequential_weight)
+}
+
 // Sequential reads are compared block by block. But the same jump to a file's start is spread over
 // more blocks or fewer, by the size of the read, so a file takes all of its jumps from one side.
 fn busier(take left: List<Run>, take right: List<Run>) -> List<Run> {

@@ -11,7 +11,6 @@ fn add_files(edit volume: Volume, kind: Str, files: Size, reads: Int) {
 }
 
 test "files that were read twice don't displace those that were read 100 times" {
-  set_time_limit(120s)
   (busy, new, max_heat_records) = each((32, 1, 64), (16_384, 512, 32_768))
   var volume = Volume(Options { ..roomy, fast_blocks: busy, max_heat_records })
   add_files(edit volume, "busy", busy, 100)
@@ -20,6 +19,20 @@ test "files that were read twice don't displace those that were read 100 times" 
   add_files(edit volume, "new", new, 2)
   expect migrate(edit volume).copied_blocks == 0
 
+  // With 64 records, room is made after every 32 reads, when the new file is still the least read.
+  if max_heat_records == 64 { return }
+
   warm(edit volume, "new 0", 5, 6, 1000)
   expect migrate(edit volume).copied_blocks == 1 and promoted(volume, "new 0") == [(5, 6)]
+}
+
+test "files give up passes that their busiest period hides before any file is forgotten" {
+  var volume = Volume(Options { ..roomy, max_heat_records: 16 })
+  for i in 0..8 { add_file(edit volume, "{i}", 10) }
+  for passes in [4, 8] {
+    volume.advance(12h)
+    for name in volume.names() { warm(edit volume, name, 0, 10, passes) }
+  }
+
+  expect migrate(edit volume).copied_blocks == 80
 }
