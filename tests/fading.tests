@@ -1,7 +1,7 @@
 // Reads that have faded to almost nothing have no say.
 
 import hotextents { Options, Volume }
-import ./scenes { add_file, migrate, promoted, roomy, studio, warm }
+import ./scenes { add_file, block, migrate, promoted, roomy, studio, warm }
 
 const quarter = 90 * 24h
 
@@ -24,9 +24,56 @@ test "an old read in each file doesn't cost the busy blocks their records" {
   volume.advance(quarter)
   var files = names.map(name => volume.open(name))
   for _ in 0..20 {
-    for edit file in files { _ = volume.read(edit file, 500 * scenes.block, scenes.block) }
+    for edit file in files { _ = volume.read(edit file, 500 * block, block) }
   }
 
   expect migrate(edit volume).copied_blocks == 10_000
   expect names.all(name => promoted(volume, name) == [(500, 501)])
+}
+
+type Block = Int where 0 <= it < 40
+type Length = Int where 1 <= it <= 30
+type Few = Int where 1 <= it <= 6
+type Limit = Int where 2 <= it <= 40
+type Reads = List<(Block, Length, Few)>
+
+fn work(edit volume: Volume, reads: Reads) {
+  for (start, size, times) in reads { warm(edit volume, "scene", start, start + size, times) }
+}
+
+test "any old reads leave the heat, the records and the moves as they'd be without them" (
+  limit: Limit,
+  old_reads: Reads,
+  old_header: Length,
+  new_reads: Reads,
+) {
+  var quiet = studio(Options { ..roomy, max_heat_records: limit }), used = copy quiet
+  work(edit used, old_reads)
+
+  // This handle's pass is only counted once it breaks off.
+  var artist = used.open("scene"), twin = quiet.open("scene")
+  _ = used.read(edit artist, 0, old_header * block)
+
+  quiet.advance(quarter)
+  used.advance(quarter)
+  _ = quiet.read(edit twin, 90 * block, 1)
+  _ = used.read(edit artist, 90 * block, 1)
+  work(edit quiet, new_reads)
+  work(edit used, new_reads)
+
+  expect used.stats().heat_records == quiet.stats().heat_records
+  expect used.heat(artist) == quiet.heat(twin)
+  expect migrate(edit used) == migrate(edit quiet)
+}
+
+test "nor do they take a record inside a part that has been busy all along" (old_reads: Reads) {
+  var volume = studio()
+  work(edit volume, old_reads)
+  for _ in 0..90 {
+    volume.advance(24h)
+    warm(edit volume, "scene", 10, 30, times: 2)
+  }
+
+  _ = migrate(edit volume)
+  expect volume.stats().heat_records == 1 and promoted(volume) == [(10, 30)]
 }
