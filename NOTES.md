@@ -54,6 +54,8 @@ None.
 - A handle that breaks off a pass has those reads counted as ordinary ones. If the file has shrunk
   since it began, they're dropped instead. Otherwise, if a later pass over that file has already
   broken off, it stays a pass.
+- Counts that have faded below a millionth of a read are forgotten, with the splits that they made.
+  For a lone read of any size that takes 20 half-lives, which is 40 days by default.
 - Writes add no heat, and new blocks start on the slow device.
 - A run that has gone cold stays on the fast device until something needs its room.
 - A write to a promoted extent means that any part of it that's later displaced has to be copied

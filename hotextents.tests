@@ -106,8 +106,11 @@ fn Trial.apply(edit self, step: Step) {
     :migrate(blocks) => @migrate(blocks)
   }
 
+  // Once time has passed, each block may have had up to a millionth of a read forgotten, from its
+  // records and from each of the two passes that are left out.
+  tolerance = if @now == 0s { 1e-9 } else { 3e-6 * F64(max_blocks) }
   for scene in @scenes {
-    expect_counts(@volume.heat(scene.handles[0]), scene.ledger.shown())
+    expect_counts(@volume.heat(scene.handles[0]), scene.ledger.shown(), tolerance)
   }
 }
 
@@ -177,24 +180,25 @@ fn Trial.wait(edit self, elapsed: Duration) {
 }
 
 // Each run has just the reads of its blocks, and no read is outside the runs.
-fn expect_counts(runs: [Run], counts: [Count]) {
+fn expect_counts(runs: [Run], counts: [Count], tolerance: F64) {
   var next = 0
   for run in runs {
     expect next <= run.span.start
-    expect_near(Count {}, ledger.total(counts[next..run.span.start]))
+    expect_near(Count {}, ledger.total(counts[next..run.span.start]), tolerance)
     expect_near(
       Count { random: run.random, sequential: run.sequential },
       ledger.total(counts[run.span.start..run.span.end]),
+      tolerance,
     )
     next = run.span.end
   }
 
-  expect_near(Count {}, ledger.total(counts[next..]))
+  expect_near(Count {}, ledger.total(counts[next..]), tolerance)
 }
 
-fn expect_near(found: Count, expected: Count) {
-  expect (found.random - expected.random).abs() < 1e-9
-  expect (found.sequential - expected.sequential).abs() < 1e-9
+fn expect_near(found: Count, expected: Count, tolerance: F64) {
+  expect (found.random - expected.random).abs() < tolerance
+  expect (found.sequential - expected.sequential).abs() < tolerance
 }
 
 // `arrived` is for a block that the present call of `migrate` has promoted.

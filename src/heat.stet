@@ -7,15 +7,13 @@
 // A jump and the reads that share it have one record, which grows with each of them.
 
 import ./blocks { Span }
+import ./fading
 import ./joining
 import ./passes { Progress }
 import ./periods { Time }
 import ./runs { Heat, Run }
 import ./stream { Jump, Visit }
 import ./tallies { Tally }
-
-// A count below this for each block is forgotten, long before it could become a slow subnormal.
-const negligible = 1e-18
 
 // How far a jump's record may be from what's expected, as a fraction. A pass may have to take over
 // the record of one that began a little earlier or later, since the pass that's left out is
@@ -146,8 +144,9 @@ pub fn HeatMap.record_late(edit self, file: Int, progress: Progress) {
 }
 
 fn HeatMap.decayed(self, file: Int, progress: Progress) -> List<Run> {
-  factor = 1.0 / @growth(@now.since(progress.began))
-  progress.visits().map(visit => Run { file, span: visit.span, heat: visit.heat().times(factor) })
+  var all = progress.visits().map(visit => Run { file, span: visit.span, heat: visit.heat() })
+  fading.fade(edit all, 1.0 / @growth(@now.since(progress.began)))
+  all
 }
 
 fn HeatMap.growth(self, elapsed: Duration) -> F64 {
@@ -224,9 +223,7 @@ pub fn HeatMap.runs(self) -> List<Run> {
 pub fn HeatMap.runs_with(self, file: Int, passes: [Progress]) -> List<Run> {
   records = @fold(of_file(@settled, file), of_file(@log, file))
   var all = tallies.combine(records)
-  for pass in passes {
-    all = runs.add(all, @decayed(file, pass).filter(is_remembered))
-  }
+  for pass in passes { all = runs.add(all, @decayed(file, pass)) }
 
   joining.join_alike(edit all, @sequential_weight)
   all
@@ -259,10 +256,6 @@ fn HeatMap.records(self) -> List<Run> { @fold(@settled, @log) }
 // Returns a tidy list of records with their counts as they are now.
 fn HeatMap.fold(self, settled: [Run], log: [Run]) -> List<Run> {
   var all = runs.add(settled, runs.sum(log))
-  factor = 1.0 / @weight  // After an age the weight is infinite, and this is 0.
-  for edit run in all { run.heat = run.heat.times(factor) }
-  all.retain(is_remembered)
+  fading.fade(edit all, 1.0 / @weight)  // After an age the weight is infinite, and this is 0.
   all
 }
-
-fn is_remembered(run: Run) -> Bool { run.heat.random + run.heat.sequential >= negligible }

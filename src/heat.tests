@@ -93,6 +93,7 @@ type Step = read(FileId, Block, Length, Bool) | wait(Length) | forget(FileId, Bl
 // The model has a pair of counts for each block, and shrinks every one of them as time passes.
 test "it agrees with a count for each block" (steps: List<Step>) {
   var map = HeatMap(4h, 64, 0.01), random = [[0.0; 16]; 2], sequential = [[0.0; 16]; 2]
+  var tolerance = 1e-9
   for step in steps {
     match step {
       :read(file, start, size, is_jump) => {
@@ -104,6 +105,7 @@ test "it agrees with a count for each block" (steps: List<Step>) {
       }
       :wait(hours) => {
         map.decay(hours * 1h)
+        tolerance = 16.0 * 1e-6  // A millionth of a read may be forgotten in each block.
         for file in 0..2 {
           for edit count in random[file] { count *= F64(0.5).pow(F64(hours) / 4.0) }
           for edit count in sequential[file] { count *= F64(0.5).pow(F64(hours) / 4.0) }
@@ -122,8 +124,8 @@ test "it agrees with a count for each block" (steps: List<Step>) {
       for block in 0..16 {
         found = current.filter(run => run.file == file and run.span.start <= block < run.span.end)
         expect found.size <= 1
-        expect (found.sum(run => run.heat.random) - random[file][block]).abs() < 1e-9
-        expect (found.sum(run => run.heat.sequential) - sequential[file][block]).abs() < 1e-9
+        expect (found.sum(run => run.heat.random) - random[file][block]).abs() < tolerance
+        expect (found.sum(run => run.heat.sequential) - sequential[file][block]).abs() < tolerance
       }
     }
   }

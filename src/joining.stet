@@ -136,7 +136,7 @@ fn is_alone(runs: [Run], at: Int) -> Bool {
 }
 
 // The joined run covers any gap between the two, and has all of their reads.
-fn joined(first: Run, second: Run) -> Run {
+pub fn joined(first: Run, second: Run) -> Run {
   span = Span { start: first.span.start, end: second.span.end }
   total = first.total().plus(second.total())
   size = F64(span.size())

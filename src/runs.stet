@@ -15,7 +15,7 @@ pub fn Heat.plus(self, other: Heat) -> Heat {
   Heat { random: @random + other.random, sequential: @sequential + other.sequential }
 }
 
-pub fn Heat.reads(self) -> F64 { @random + @sequential }
+fn Heat.reads(self) -> F64 { @random + @sequential }
 
 // Rounding can leave a count slightly short of a read that's in it.
 fn Heat.minus(self, other: Heat) -> Heat {
@@ -25,8 +25,11 @@ fn Heat.minus(self, other: Heat) -> Heat {
   }
 }
 
-fn Heat.distance(self, other: Heat) -> F64 {
-  (@random - other.random).abs() + (@sequential - other.sequential).abs()
+pub fn Heat.difference(self, other: Heat) -> Heat {
+  Heat {
+    random: (@random - other.random).abs(),
+    sequential: (@sequential - other.sequential).abs(),
+  }
 }
 
 fn Heat.greater(self, other: Heat) -> Heat {
@@ -37,6 +40,9 @@ pub data Run { file: Int, span: Span, heat: Heat }
 
 // The reads of all of the run's blocks together.
 pub fn Run.total(self) -> Heat { @heat.times(F64(@span.size())) }
+
+// Estimates how many reads the run has had: its jumps, or the reads of one block if those are more.
+pub fn Run.reads(self) -> F64 { max(@total().random, @heat.reads()) }
 
 pub fn Run.front(self, size: Size) -> Run { Run { ..self, span: Span.of_size(@span.start, size) } }
 
@@ -50,8 +56,7 @@ pub fn Run.with_jumps(self, jumps: F64) -> Run {
 // those that carry on into it. A long read's jump is spread over its blocks, so it would count as
 // both, if not for the limit of the reads that the whole run has had.
 pub fn Run.reads_reaching(self, part: Span) -> F64 {
-  reads = max(@total().random, @heat.random + @heat.sequential)
-  min(@heat.random * F64(part.size()) + @heat.sequential, reads)
+  min(@heat.random * F64(part.size()) + @heat.sequential, @reads())
 }
 
 // Returns the part of the run that comes after a span, if there is one.
@@ -100,7 +105,7 @@ pub fn subtract(runs: [Run], read: Run) -> List<Run> {
     if run.span.start == read.span.end
         and edit left.last() is some(before)
         and before.span.end == run.span.start
-        and before.heat.distance(run.heat) < rounding {
+        and before.heat.difference(run.heat).reads() < rounding {
       before.span.end = run.span.end
     } else if run.heat.reads() >= rounding {
       left.push(run)

@@ -31,6 +31,17 @@ test "an old read in each file doesn't cost the busy blocks their records" {
   expect names.all(name => promoted(volume, name) == [(500, 501)])
 }
 
+test "a lone read of any size is remembered for 39 days, and not for 40" {
+  var volume = studio(), scene = volume.open("scene")
+  start = each(0, 100)
+  warm(edit volume, "scene", start, start + each(1, 19_000), times: 1)
+  volume.advance(39 * 24h)
+  expect volume.heat(scene).size == 1
+
+  volume.advance(24h)
+  expect volume.heat(scene).is_empty() and volume.stats().heat_records == 0
+}
+
 type Block = Int where 0 <= it < 40
 type Length = Int where 1 <= it <= 30
 type Few = Int where 1 <= it <= 6
@@ -66,7 +77,7 @@ test "any old reads leave the heat, the records and the moves as they'd be witho
   expect migrate(edit used) == migrate(edit quiet)
 }
 
-test "nor do they take a record inside a part that has been busy all along" (old_reads: Reads) {
+fn expect_one_record_after_a_busy_quarter(old_reads: Reads) {
   var volume = studio()
   work(edit volume, old_reads)
   for _ in 0..90 {
@@ -76,4 +87,12 @@ test "nor do they take a record inside a part that has been busy all along" (old
 
   _ = migrate(edit volume)
   expect volume.stats().heat_records == 1 and promoted(volume) == [(10, 30)]
+}
+
+test "nor do they take a record inside a part that has been busy all along" (old_reads: Reads) {
+  expect_one_record_after_a_busy_quarter(old_reads)
+}
+
+test "even if one of their edges fades before the other" {
+  expect_one_record_after_a_busy_quarter([(11, 2, 2), (11, 1, 4)])
 }
