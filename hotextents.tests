@@ -361,7 +361,18 @@ fn Trial.migrate(edit self, blocks: Size) {
     @scenes[id_of(move.incoming.name)].is_written[span.start..span.end].fill(false)
   }
 
-  if migration.copied_blocks < blocks { expect not @could_promote(survey, 0.0) }
+  if migration.copied_blocks >= blocks { return }
+  expect not @could_promote(survey, 0.0)
+
+  // Another call can only fill a gap that this one's moves have made.
+  var again = copy @volume
+  for move in again.migrate(1000).begun {
+    run = survey.blocks(move.incoming)[0].run
+    expect move.outgoing.is_empty()
+    expect survey.files[id_of(move.incoming.name)].any(
+      block => block.run == run and block.place is :arrived
+    )
+  }
 }
 
 // Says whether any part that saves more than `floor` for each block would clearly pay for its move,

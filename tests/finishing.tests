@@ -1,6 +1,7 @@
 // A migration that copies less than it may leaves nothing for another to move.
 
 import hotextents { Options, Volume }
+import random
 import ./scenes { add_file, mark, migrate, promoted, roomy, warm }
 
 test "one call displaces all the written parts that it can pay for" {
@@ -15,4 +16,61 @@ test "one call displaces all the written parts that it can pay for" {
   for (start, end) in parts { warm(edit volume, "new", start, end) }
   expect migrate(edit volume).copied_blocks == 30_000 and promoted(volume, "new") == parts
   expect migrate(edit volume).copied_blocks == 0
+}
+
+type Length = Int where 1 <= it <= 40
+type Few = Int where 1 <= it <= 12
+type Hours = Int where 0 <= it <= 400
+type Limit = Int where 1 <= it <= 400
+
+// Each part is a file's only one, so that no two are joined.
+data Part { size: Length, reads: Few, is_written: Bool }
+
+fn expect_finished(fast_blocks: Size, daily_blocks: Size, days: [(List<Part>, Hours)]) {
+  var volume = Volume(Options { ..roomy, fast_blocks, daily_blocks }), files = 0
+  for (parts, hours) in days {
+    for i, part in parts {
+      add_file(edit volume, "{files + i}", 50)
+      warm(edit volume, "{files + i}", 1, 1 + part.size, part.reads)
+    }
+
+    for move in migrate(edit volume).begun {
+      var price = move.incoming.cost
+      for part in move.outgoing { price += part.saving + part.cost }
+      expect move.incoming.saving > price
+    }
+
+    expect migrate(edit volume).begun.is_empty()
+
+    for i, part in parts {
+      if part.is_written { mark(edit volume, "{files + i}", [1]) }
+    }
+
+    files += parts.size
+    volume.advance(hours * 1h)
+  }
+}
+
+test "a second call moves nothing, whatever is on the fast device and whatever waits" (
+  fast_blocks: Limit,
+  daily_blocks: Limit?,
+  days: List<(List<Part>, Hours)>,
+) {
+  expect_finished(fast_blocks, daily_blocks else 40_000, days)
+}
+
+// Generated lists are mostly too short to fill the fast device with written parts.
+test "nor on a crowded volume" (fast_blocks: Limit, daily_blocks: Limit?, seed: u64) {
+  var rng = random.new(seed)
+  days = List.filled_by(5, _ => {
+    parts = List.filled_by(30, _ => Part {
+      size: rng.below(rng.below(40) + 1) + 1,
+      reads: rng.below(rng.below(12) + 1) + 1,
+      is_written: rng.below(4) > 0,
+    })
+
+    (parts, Hours(rng.below(400)))
+  })
+
+  expect_finished(fast_blocks, daily_blocks else 40_000, days)
 }
