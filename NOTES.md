@@ -63,6 +63,10 @@ None.
 - A run that can't pay for the cheapest blocks to give up, because those have to be copied back,
   tries the cheapest clean ones instead. It doesn't search the other written ones for a better deal,
   which can lose about one seek's time on a move.
+- What's left of a part that's being displaced goes next, for as long as moves can pay for it.
+- A call of `migrate` that copies less than it may leaves nothing that another would move at once,
+  apart from gaps that its own moves made. So it can displace what it has just promoted, for a better
+  part that couldn't pay to have a written one copied back.
 - A move's price allows one seek on each device for each part. It leaves out seeks between the gaps
   that it fills on the fast device, and those to carry on after other calls have come between.
 - A run that's larger than the room or the allowance is promoted from its front, as far as it fits.
@@ -88,4 +92,3 @@ None.
 - A gap that's larger than the free blocks or the allowance is filled from its front, for an even
   share of its seeks. But if it can pay to displace blocks without those seeks, it waits its turn as
   any other part does, and takes the free blocks in that move.
-- A gap that a call of `migrate` makes with the moves that it begins is found by the next call.

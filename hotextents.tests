@@ -213,6 +213,7 @@ data Block {
   seeks: F64 = 0.0,
   extra: F64 = 0.0,
   place: Place = :slow,
+  has_left: Bool = false,  // The present call of `migrate` has displaced it.
 }
 
 // The blocks of a part are next to each other, and have this in common.
@@ -309,7 +310,11 @@ fn Survey.blocks(self, part: Part) -> [Block] {
 }
 
 fn Survey.put(edit self, part: Part, place: Place) {
-  for edit block in @files[id_of(part.name)][part.span.start..part.span.end] { block.place = place }
+  for edit block in @files[id_of(part.name)][part.span.start..part.span.end] {
+    block.place = place
+    if place is :slow { block.has_left = true }
+  }
+
   if place is :arrived or part.cost > 0s { @allowance -= part.span.size() }
 }
 
@@ -344,7 +349,11 @@ fn Trial.migrate(edit self, blocks: Size) {
     @check_estimates(move, survey)
 
     saving = survey.blocks(move.incoming)[0].saving_in(move)
+
+    // A part only comes late if it had to wait for room, or has been displaced in this call.
     expect saving <= previous + slack
+      or survey.blocks(move.incoming).any(block => block.has_left)
+      or move.outgoing.any(part => survey.blocks(part)[0].place is not :clean)
     previous = saving
     expect not @could_promote(survey, saving + slack)
 

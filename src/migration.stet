@@ -71,7 +71,9 @@ pub fn Migrator.run(
   if copied == budget { return Progress { copied, begun } }
 
   heat_map.settle()
-  var planner = plan(heat_map.runs(), files, @costs)
+  all = heat_map.runs()
+  stretches = in_stretches(all, files, @costs)
+  var planner = plan(stretches, all, files, @costs), planned_after = 0
   while copied < budget {
     invariant are_sound(files, storage) and are_kept(files, storage, old files, old storage)
     invariant if is_cold {
@@ -82,7 +84,15 @@ pub fn Migrator.run(
         and identical(storage, old storage)
     }
 
-    move = planner.next(storage.fast_space.available, @allowance.left()) else break
+    move = planner.next(storage.fast_space.available, @allowance.left()) else {
+      if begun.size == planned_after or not planner.has_left_any { break }
+
+      // It ends with the plan that another call would make, less the gaps that its moves have made.
+      planner = plan(stretches, [], files, @costs)
+      planned_after = begun.size
+      continue
+    }
+
     @job = Job(move)
     begun.push(move)
     copied += @resume(edit storage, edit files, budget - copied)
@@ -155,12 +165,12 @@ fn demote(edit storage: Storage, edit files: Files, id: Int, span: Span) {
   proof one_file_changed(files, storage, old files, old storage, id)
 }
 
-fn plan(all: [Run], files: Files, costs: Costs) -> Planner {
-  claim if all.is_empty() { result.is_done() }
+// Looks for gaps in `whole`, which is the runs that the stretches were cut from.
+fn plan(stretches: [Run], whole: [Run], files: Files, costs: Costs) -> Planner {
+  claim if stretches.is_empty() and whole.is_empty() { result.is_done() }
 
-  stretches = in_stretches(all, files, costs)
   waiting = candidates(stretches, files)
-  with_seeks = gaps(all, waiting, files)
+  with_seeks = gaps(whole, waiting, files)
   Planner(costs, waiting, residents(stretches, files), with_seeks)
 }
 

@@ -1,6 +1,7 @@
 // Chooses what to move next: the run that saves most per block, in place of free blocks and then of
 // those that are cheapest to give up. It only proposes, and Move.approve decides.
 
+import sorted { SortedMap }
 import ./blocks { Span }
 import ./costs { Costs, Move, Piece, Reads, one_read }
 import ./runs { Run }
@@ -24,10 +25,15 @@ pub type Planner {
   // What each gap's first turn moved, by its file and start.
   filled: Map<(Int, Int), Span> = Map(),
 
-  // In each, the cheapest to give up is last.
-  clean: List<Resident>,
-  dirty: List<Resident>,
+  clean: Ranking = SortedMap(),
+  dirty: Ranking = SortedMap(),
+
+  // It has passed over or displaced something, which its later moves may have made room for.
+  pub readonly has_left_any: Bool = false,
 }
+
+// Residents from the cheapest to give up, by their price for each block and then a tie-breaker.
+type Ranking = SortedMap<(u64, Int), Resident>
 
 pub spec fn Planner.is_done(self) -> Bool { @turns.is_empty() }
 
@@ -41,7 +47,7 @@ pub fn could_pay(costs: Costs, run: Run) -> Bool {
 pub fn Planner.new(
   costs: Costs,
   candidates: [Run],
-  take residents: List<Resident>,
+  residents: [Resident],
   gaps: [Turn] = [],
 ) -> Planner {
   claim if candidates.is_empty() and gaps.is_empty() { result.is_done() }
@@ -49,15 +55,20 @@ pub fn Planner.new(
   var turns = candidates.map(run => Turn { run })
   turns.extend(gaps.filter(gap => saving(costs, gap.with_seeks()) > saving(costs, gap.run)))
   turns.retain(turn => could_pay(costs, turn.with_seeks()))
-  if turns.is_empty() { residents.clear() }
+  if turns.is_empty() { return Planner { costs, turns } }
 
   // Equals are taken from the front, so that a file's stretches are joined up on the fast device.
   turns.reverse()
   turns.sort_by(turn => per_block(saving(costs, turn.with_seeks()), turn.run.span))
-  residents.sort_by(resident => -price_per_block(costs, resident))
-  dirty = residents.filter(resident => resident.is_dirty)
-  residents.retain(resident => not resident.is_dirty)
-  Planner { costs, turns, clean: residents, dirty }
+  var planner = Planner { costs, turns }
+  for at, resident in residents { planner.rank(resident, -at) }
+  planner
+}
+
+fn Planner.rank(edit self, resident: Resident, tie: Int) {
+  key = (price_per_block(@costs, resident).bits(), tie)
+  edit ranking = if resident.is_dirty { @dirty } else { @clean }
+  _ = ranking.put(key, resident)
 }
 
 // Returns the best move that fits in `free` blocks plus those that it displaces, and that copies no
@@ -76,23 +87,30 @@ pub fn Planner.next(edit self, free: Size, allowance: Size) -> Move? {
     var candidate = turn.run
     if @filled.get(place) is some(span) { candidate = candidate.after(span) else continue }
 
-    move = @best_move(candidate, free, allowance) else continue
-    if candidate.after(move.incoming.span) is some(rest) { @turns.push(Turn { run: rest }) }
-    for piece in move.outgoing {
-      edit residents = if piece.cost > 0s { @dirty } else { @clean }
-      resident = residents.pop() else panic("each outgoing piece came from a resident")
-      if resident.run.after(piece.span) is some(rest) {
-        residents.push(Resident { ..resident, run: rest })
-      }
+    move = @best_move(candidate, free, allowance) else {
+      @has_left_any = true
+      continue
     }
 
+    if candidate.after(move.incoming.span) is some(rest) { @turns.push(Turn { run: rest }) }
+    for piece in move.outgoing { @displace(piece) }
     return move
   }
 
   none
 }
 
-fn Planner.fill(self, gap: Turn, free: Size, allowance: Size) -> Move? {
+// What's left of a resident keeps its rank, so that it's used up before another is begun.
+fn Planner.displace(edit self, piece: Piece) {
+  @has_left_any = true
+  edit ranking = if piece.cost > 0s { @dirty } else { @clean }
+  first = ranking.pop_first() else panic("each outgoing piece came from a resident")
+  if first.value.run.after(piece.span) is some(rest) {
+    _ = ranking.put(first.key, Resident { ..first.value, run: rest })
+  }
+}
+
+fn Planner.fill(edit self, gap: Turn, free: Size, allowance: Size) -> Move? {
   size = min(gap.run.span.size(), min(free, allowance))
   if size == 0 { return none }
 
@@ -106,14 +124,34 @@ fn Planner.fill(self, gap: Turn, free: Size, allowance: Size) -> Move? {
 
 // Copying a dirty resident home takes a seek, however little of it goes. A small run may not pay
 // for that, and mustn't then lose the clean blocks to one that saves less.
-fn Planner.best_move(self, candidate: Run, free: Size, allowance: Size) -> Move? {
-  @propose(candidate, free, allowance, @dirty) else @propose(candidate, free, allowance, [])
+fn Planner.best_move(edit self, candidate: Run, free: Size, allowance: Size) -> Move? {
+  // That seek makes what's left of a dirty resident dearer than its rank says. So it's ranked again
+  // as soon as it's in the way, or it would hide all the cheaper ones.
+  if @dirty.first() is some(first) and first.key.0 != price_per_block(@costs, first.value).bits() {
+    if @propose(candidate, free, allowance, @dirty) is some(move)
+        and move.outgoing.first() is some(piece)
+        and piece.cost > 0s
+        and (move.incoming.span == candidate.span or copies(move) + 2 > allowance) {
+      return move
+    }
+
+    left = @dirty.pop_first() else panic("it was just seen")
+    @rank(left.value, left.key.1)
+  }
+
+  @propose(candidate, free, allowance, @dirty)
+    else @propose(candidate, free, allowance, SortedMap())
 }
 
-fn Planner.propose(self, candidate: Run, free: Size, allowance: Size, dirty: [Resident]) -> Move? {
+fn copies(move: Move) -> Int {
+  move.incoming.span.size()
+    + move.outgoing.sum(piece => if piece.cost > 0s { piece.span.size() } else { 0 })
+}
+
+fn Planner.propose(self, candidate: Run, free: Size, allowance: Size, dirty: Ranking) -> Move? {
   var size = min(candidate.span.size(), min(free, allowance))
   var copies_left = allowance - size, displaced = List<Piece>()
-  var queue = Queue { clean: @clean, dirty }
+  var queue = Queue { clean: Line(@clean), dirty: Line(dirty) }
   while queue.take_cheapest(@costs) is some(resident) {
     copies_per_block = if resident.is_dirty { 2 } else { 1 }
     more = min(
@@ -139,16 +177,21 @@ fn Planner.propose(self, candidate: Run, free: Size, allowance: Size, dirty: [Re
 }
 
 // The residents that a proposal hasn't come to yet.
-type Queue { clean: [Resident], dirty: [Resident] }
+type Queue { clean: Line, dirty: Line }
+type Line { first: Resident?, rest: sorted.Iter<(u64, Int), Resident> }
+
+fn Line.new(ranking: Ranking) -> Line {
+  var rest = ranking.iter()
+  first = copy rest.next()?.value
+  Line { first, rest }
+}
 
 fn Queue.take_cheapest(edit self, costs: Costs) -> Resident? {
-  is_dirty = @dirty.last() is some(dirty)
-    and not (@clean.last() is some(clean)
+  is_dirty = @dirty.first is some(dirty)
+    and not (@clean.first is some(clean)
       and price_per_block(costs, clean) <= price_per_block(costs, dirty))
-  edit side = if is_dirty { @dirty } else { @clean }
-  cheapest = copy try side.last()
-  side = side[..side.size - 1]
-  cheapest
+  edit line = if is_dirty { @dirty } else { @clean }
+  replace(edit line.first, copy line.rest.next()?.value)
 }
 
 fn price_per_block(costs: Costs, resident: Resident) -> F64 {

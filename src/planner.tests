@@ -86,3 +86,11 @@ test "every move fits, and gives up only blocks that are read less" (
     expect room >= 0 and left >= 0
   }
 }
+
+test "a dirty run is used up before another is begun, unless what's left of it is in the way" {
+  residents = [dirty(file(1, 101, 0)), dirty(file(2, 101, 0))]
+  var planner = Planner(prices, List.filled_by(4, i => file(3 + i, 50, 10)), residents)
+  for (incoming, outgoing) in [(3, 2), (4, 2), (5, 1), (6, 1)] {
+    expect sizes(planner.next(0, 1000)) == [(incoming, 50), (outgoing, 50)]
+  }
+}
