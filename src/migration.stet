@@ -84,8 +84,16 @@ pub fn Migrator.run(
         and identical(storage, old storage)
     }
 
-    move = planner.next(storage.fast_space.available, @allowance.left()) else {
-      if begun.size == planned_after or not planner.has_left_any { break }
+    (free, left) = (storage.fast_space.available, @allowance.left())
+    var next = planner.next(free, left)
+
+    // Most calls need no second plan. If that has moves too, each may make room for another.
+    if next is none and 0 < planned_after < begun.size {
+      next = planner.retry(free, left, stretches)
+    }
+
+    move = next else {
+      if begun.size == planned_after or not planner.has_left_any() { break }
 
       // It ends with the plan that another call would make, less the gaps that its moves have made.
       planner = plan(stretches, [], files, @costs)

@@ -5,6 +5,7 @@ import sorted { SortedMap }
 import ./blocks { Span }
 import ./costs { Costs, Move, Piece, Reads, one_read }
 import ./runs { Run }
+import ./waiting { Waiting }
 
 // A run that's on the fast device, within one extent of each device.
 pub data Resident { run: Run, is_dirty: Bool }
@@ -28,8 +29,11 @@ pub type Planner {
   clean: Ranking = SortedMap(),
   dirty: Ranking = SortedMap(),
 
-  // It has passed over or displaced something, which its later moves may have made room for.
-  pub readonly has_left_any: Bool = false,
+  // What has been passed over or displaced, and what has been promoted, since the last retry.
+  left_out: List<Run> = [],
+  arrived: List<Run> = [],
+  waiting: Waiting = Waiting(),
+  arrivals: Int = 0,  // How many have been ranked as residents.
 }
 
 // Residents from the cheapest to give up, by their price for each block and then a tie-breaker.
@@ -88,23 +92,55 @@ pub fn Planner.next(edit self, free: Size, allowance: Size) -> Move? {
     if @filled.get(place) is some(span) { candidate = candidate.after(span) else continue }
 
     move = @best_move(candidate, free, allowance) else {
-      @has_left_any = true
+      @left_out.push(candidate)
       continue
     }
 
     if candidate.after(move.incoming.span) is some(rest) { @turns.push(Turn { run: rest }) }
-    for piece in move.outgoing { @displace(piece) }
+    @make(move, candidate)
     return move
   }
 
   none
 }
 
+// Says whether anything was passed over or displaced, which later moves may have made room for.
+pub fn Planner.has_left_any(self) -> Bool { not @left_out.is_empty() or not @waiting.is_empty() }
+
+// Once `next` has no more, returns the best move of what was passed over or displaced. That may
+// displace an earlier arrival. `stretches` is the tidy list that the candidates were cut from.
+pub fn Planner.retry(edit self, free: Size, allowance: Size, stretches: [Run]) -> Move? {
+  while @arrived.pop() is some(run) {
+    @arrivals += 1
+    @rank(Resident { run, is_dirty: false }, @arrivals)
+  }
+
+  while @left_out.pop() is some(run) {
+    [stretch] = runs.overlapping(stretches, run.file, run.span) else continue  // It has no heat.
+    @waiting.add(run, per_block(saving(@costs, run), run.span), stretch.span)
+  }
+
+  for candidate in @waiting.best_of_each_size() {
+    move = @best_move(candidate, free, allowance) else continue
+    @waiting.remove(candidate)
+    if candidate.after(move.incoming.span) is some(rest) { @left_out.push(rest) }
+    @make(move, candidate)
+    return move
+  }
+
+  none
+}
+
+fn Planner.make(edit self, move: Move, candidate: Run) {
+  @arrived.push(Run { ..candidate, span: move.incoming.span })
+  for piece in move.outgoing { @displace(piece) }
+}
+
 // What's left of a resident keeps its rank, so that it's used up before another is begun.
 fn Planner.displace(edit self, piece: Piece) {
-  @has_left_any = true
   edit ranking = if piece.cost > 0s { @dirty } else { @clean }
   first = ranking.pop_first() else panic("each outgoing piece came from a resident")
+  @left_out.push(Run { ..first.value.run, span: piece.span })
   if first.value.run.after(piece.span) is some(rest) {
     _ = ranking.put(first.key, Resident { ..first.value, run: rest })
   }
