@@ -510,6 +510,16 @@ pub fn Volume.read(edit self, edit handle: Handle, offset: Size, size: Size) -> 
     succeeds and @has_same_heat(old self) and @is_lone_pass(handle, offset + result.size)
   }
 
+  // Its next read can start anywhere later in the bytes that it has reached.
+  claim every next: Int {
+    if (old self).is_lone_pass(old handle, offset)
+        and succeeds
+        and offset < next
+        and (next <= offset + result.size or (old self).is_lone_pass(old handle, next)) {
+      @is_lone_pass(handle, next)
+    }
+  }
+
   claim every period: Int {
     if (old self).is_lone_pass(old handle, offset)
         and (old self).has_room_after(old handle, period)
@@ -545,6 +555,16 @@ pub fn Volume.read_into(edit self, edit handle: Handle, offset: Size, edit out: 
     succeeds and @has_same_heat(old self) and @is_lone_pass(handle, offset + result)
   }
 
+  // Its next read can start anywhere later in the bytes that it has reached.
+  claim every next: Int {
+    if (old self).is_lone_pass(old handle, offset)
+        and succeeds
+        and offset < next
+        and (next <= offset + result or (old self).is_lone_pass(old handle, next)) {
+      @is_lone_pass(handle, next)
+    }
+  }
+
   claim every period: Int {
     if (old self).is_lone_pass(old handle, offset)
         and (old self).has_room_after(old handle, period)
@@ -578,6 +598,15 @@ fn count_read(
   claim if is_lone_pass(old file, old handle, bytes.offset, old heat_map.now.period, block_size) {
     identical(heat_map, old heat_map)
       and is_lone_pass(file, handle, bytes.offset + bytes.size, heat_map.now.period, block_size)
+  }
+
+  claim every next: Int {
+    if is_lone_pass(old file, old handle, bytes.offset, old heat_map.now.period, block_size)
+        and bytes.offset < next
+        and (next <= bytes.end()
+          or is_lone_pass(old file, old handle, next, old heat_map.now.period, block_size)) {
+      is_lone_pass(file, handle, next, heat_map.now.period, block_size)
+    }
   }
 
   claim every period: Int {

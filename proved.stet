@@ -17,6 +17,32 @@ pub fn a_lone_pass_leaves_no_heat(edit volume: Volume, edit file: Handle, sizes:
 }
 
 pub type Length = Size where it > 0
+
+// After a read of `size` bytes, the next starts `step` bytes later, or where the furthest ended.
+pub data Overlap { size: Size, step: Length }
+
+// So does one whose reads overlap, or lie inside earlier ones.
+pub fn an_overlapping_pass_leaves_no_heat(
+  edit volume: Volume,
+  edit file: Handle,
+  reads: [Overlap],
+) {
+  claim if (old volume).is_lone_pass(old file, 0) { succeeds and volume.has_same_heat(old volume) }
+
+  var offset: Size = 0, furthest: Size = 0
+  for read in reads {
+    invariant offset <= furthest
+    invariant if (old volume).is_lone_pass(old file, 0) {
+      volume.has_same_heat(old volume) and every next: Int {
+        if offset <= next <= furthest { volume.is_lone_pass(file, next) }
+      }
+    }
+
+    furthest = max(furthest, offset + volume.read(edit file, offset, read.size).size)
+    offset += min(read.step, furthest - offset)
+  }
+}
+
 pub type Pause = Duration where it >= 0s
 
 // After each read time passes, and then migration may copy some blocks.
