@@ -1,7 +1,9 @@
 # Notes
 
 ## Open questions about the spec
-None.
+- Should a read that has faded away still be one that the next can carry on from? For now it is,
+  since the rule for carrying on has no time limit. So a read that lies inside its handle's last one
+  isn't counted, even 90 days later.
 
 ## Rules that must always hold
 1. I read back the bytes that I last wrote, even while that part of the file is being moved.

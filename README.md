@@ -127,7 +127,8 @@ a backup's too.
   begin 12 hours or more apart never add up. With the default timings, it takes four passes in a
   period to promote a large file, and three for a small one.
 - **Runs.** Records are split wherever a read starts or ends. Neighbors that differ by no more than
-  chance are treated as one run. When the records reach their limit, the most alike are joined.
+  chance are treated as one run. When the records reach their limit, the most alike are joined, or
+  the least read files are forgotten. Counts that fade below a millionth of a read are dropped.
 - **Saving.** A run saves the time that its counted reads would have saved on the fast device,
   leaving out one sequential read of each block.
 - **Stretches.** Where a run's blocks lie apart on the slow device, each stretch is judged by itself.
@@ -137,6 +138,7 @@ a backup's too.
   only counts toward filling free blocks, and never toward displacing any.
 - **Moving.** Runs are taken by saving per block. Each fills free blocks, and then displaces those
   that are cheapest to give up, if its saving exceeds theirs plus the time that the copying takes.
+  Those that found no room, or were displaced, are then tried again until none can move.
 
 ## Limits
 
@@ -147,6 +149,10 @@ size before you write it.
 With more busy files than half of `max_heat_records`, the least read are forgotten each time that
 many reads have been made, and at each migration. So a newly busy file only keeps its counts if it
 overtakes another between two of those times. Raise the limit if you have that many.
+
+Whether an asset's read is a jump is decided by its first piece. So if that piece goes over the bytes
+that were read just before, it's a jump, where one longer read would have carried on from them. At
+the limit on records, an asset's pieces can also be joined or forgotten before it's finished.
 
 A save compares block for block, so parts that shift within the file aren't followed. After bytes
 are inserted or deleted, what follows them counts as changed, and its heat stays where it was.
@@ -177,7 +183,11 @@ day the fast device serves 86% of the reads or more, where 90% is the best possi
 a read of 4 KiB took about 0.4 µs with its counting, or 2 µs from a gibibyte of written data, which
 is mostly the wait for memory. A `migrate` that has no move under way looks at all the records and
 files, which took 5 ms, or 12 ms with 300,000 files. It also looks at each stretch of the busy runs,
-which took up to 0.3 s for 262,000 of them. So call it when idle, and not after each read.
+which took up to 0.3 s for 262,000 of them. It looks again if it has made moves, and has displaced
+or passed over anything. So call it when idle, and not after each read.
+
+An asset's later piece costs no more than another read, unless the records have been sorted since
+its last one. It can then take some 20 µs, which only shows with thousands of assets half read.
 
 bench/scattered.stet grows and removes files in a million pieces, at a few microseconds for each.
 Showing a file's heat looks at every record, which takes 20 to 50 µs at the default limit, and so
@@ -185,7 +195,9 @@ does removing or shrinking a file that has had a counted read.
 
 bench/stretches.stet checks that a migration's time grows in step with the stretches that it moves,
 in whatever order. Promoting 240,000 stretches of one file, each by itself, took 0.15 s, and
-displacing them with as many others took 0.35 s. A random read of such a file took about 1.2 µs.
+displacing them with as many others took 0.45 s. A random read of such a file took about 1.2 µs.
+bench/written.stet checks the same of displacing written parts, which took 35 to 60 ms for 24,000
+new ones.
 
 bench/saves.stet times `replace`. It took 10 ms with 128 MiB promoted, and 0.2 s with a million
 one-byte blocks of which every third had changed. Filling those 350,000 gaps took 0.5 s. If either
@@ -230,16 +242,18 @@ inside their file and aren't on the fast device already.
 
 **Backups that use `open`**
 
-Here a pass is a new handle that reads from a file's first byte, with each read starting just where
-the last ended. Reads that overlap aren't covered, and can get a file promoted (REVIEWS.md).
+Here a pass is a new handle that reads from a file's first byte, with each read starting later than
+the last and skipping no byte. Its reads may overlap, or lie inside earlier ones. Passes that skip
+part of a block or begin further in are tested.
 
 - A pass leaves migration's counts exactly as they were, if the file remembers at most one other
   pass in that period. If a third comes later, this one may be counted then. That it still holds
   when other calls come between the pass's reads is tested.
 - On a volume with one file and no other reads or writes, passes that begin 12 hours or more apart
   never copy a block, whatever the options, the sizes of the reads and the pauses (proved.stet).
-  Backups that run at the same time, reuse a handle or meet a resize are tested. So is that they
-  leave an artist's moves as they were, apart from the cases under Limits.
+  That's for reads that each start where the last ended. Backups that run at the same time, reuse a
+  handle or meet a resize are tested. So is that they leave an artist's moves as they were, apart
+  from the cases under Limits.
 - Times that are 12 hours or more apart are in different periods. A pass's read of a block only
   counts if the file remembers a pass of the same period that reached that block. That a file
   remembers a period's passes correctly, when there's more than one, is tested.
@@ -249,14 +263,15 @@ the last ended. Reads that overlap aren't covered, and can get a file promoted (
 **Migration**
 - A move is approved exactly when its estimated saving exceeds the estimated loss plus the cost of
   moving. That only approved moves happen is tested. So are the estimates, but only under the limit
-  on heat records. At the limit, a busy part can lose its counts and be displaced (REVIEWS.md).
+  on heat records. At the limit, a busy part can be joined with its neighbors, and the least read
+  file can be forgotten and then displaced.
 - The blocks charged to a day never exceed the allowance. No call changes the allowance, and only a
   day's end renews it. That every block which migration copies is charged is tested against the
   devices' own counts. What `replace_keeping` copies back isn't charged, so a day's copying can add
   up to more than the allowance.
 - The heat records that are kept never exceed their limit, which no call changes. (A call that sorts
   or joins them briefly uses a few times as much memory. Each file also has about 200 bytes for its
-  passes, which the limit leaves out.)
+  passes, and 16 for each time it's cut to a larger size than before. The limit leaves those out.)
 
 ## What's only tested
 
@@ -265,11 +280,19 @@ the last ended. Reads that overlap aren't covered, and can get a file promoted (
   period, saves and gaps. Those loads stay under the limit on records, and a period of theirs only
   has three or more passes if they're whole and alike. Where runs are split and joined is tested by
   examples.
+- **Assets in pieces** get the same moves as in one read each, on drawn loads whose handles take
+  turns. Where the records are sorted between two pieces, their counts are compared instead
+  (tests/pieces.tests).
+- **Forgetting.** On drawn loads at the limit, no file loses a count while a less read one keeps any
+  (src/heat.tests). Reads from 90 days ago leave the heat, the records and the moves as they'd be
+  without them (tests/fading.tests).
 - **The price of a move** is compared with the time that the devices then spend, on drawn layouts of
   scattered files, with a fast device that takes no time to seek (tests/scattered.tests).
 - **The order of promotion** is judged by the same counts. A call's moves go from the most saved per
-  block to the least, the cheapest clean blocks leave first, and no part is passed over that could
-  have paid for free and clean blocks. Nor is a gap that pays, and fits in the free ones.
+  block to the least, apart from those that had to wait for room. The cheapest clean blocks leave
+  first, and no part is passed over that could have paid for free and clean blocks. Nor is a gap that
+  pays, and fits in the free ones. After a call that copies less than it may, another only fills gaps
+  that the first one made (also tests/finishing.tests).
 - **The whole volume** runs beside a list of bytes for each name, with open handles, backups,
   renames, saves and a small limit on records, and also with several tasks. The heat that
   `replace_keeping` gives a scene is compared with what `replace` gives it on a copy of the volume.

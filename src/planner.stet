@@ -26,6 +26,7 @@ pub type Planner {
   // What each gap's first turn moved, by its file and start.
   filled: Map<(Int, Int), Span> = Map(),
 
+  // What's on the fast device.
   clean: Ranking = SortedMap(),
   dirty: Ranking = SortedMap(),
 
@@ -36,7 +37,8 @@ pub type Planner {
   arrivals: Int = 0,  // How many have been ranked as residents.
 }
 
-// Residents from the cheapest to give up, by their price for each block and then a tie-breaker.
+// Residents from the cheapest to give up, by their price for each block and then a tie-breaker. A
+// price is never negative, so its bits are in the same order.
 type Ranking = SortedMap<(u64, Int), Resident>
 
 pub spec fn Planner.is_done(self) -> Bool { @turns.is_empty() }
@@ -179,6 +181,7 @@ fn Planner.best_move(edit self, candidate: Run, free: Size, allowance: Size) -> 
     else @propose(candidate, free, allowance, SortedMap())
 }
 
+// What a move takes from the allowance. Displacing one more dirty block would take two.
 fn copies(move: Move) -> Int {
   move.incoming.span.size()
     + move.outgoing.sum(piece => if piece.cost > 0s { piece.span.size() } else { 0 })
