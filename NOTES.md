@@ -67,8 +67,8 @@
   which can lose about one seek's time on a move.
 - What's left of a part that's being displaced goes next, for as long as moves can pay for it.
 - A call of `migrate` that copies less than it may leaves nothing that another would move at once,
-  apart from gaps that its own moves made. So it can displace what it has just promoted, for a better
-  part that couldn't pay to have a written one copied back.
+  apart from gaps that its own moves made. So it can displace what it has just promoted, for a
+  better part that couldn't pay to have a written one copied back.
 - A move's price allows one seek on each device for each part. It leaves out seeks between the gaps
   that it fills on the fast device, and those to carry on after other calls have come between.
 - A run that's larger than the room or the allowance is promoted from its front, as far as it fits.

@@ -131,8 +131,8 @@ a backup's too.
   the least read files are forgotten. Counts that fade below a millionth of a read are dropped.
 - **Saving.** A run saves the time that its counted reads would have saved on the fast device,
   leaving out one sequential read of each block.
-- **Stretches.** Where a run's blocks lie apart on the slow device, each stretch is judged by itself.
-  It costs a seek to copy, and saves one for each read that carries on into it.
+- **Stretches.** Where a run's blocks lie apart on the slow device, each stretch is judged by
+  itself. It costs a seek to copy, and saves one for each read that carries on into it.
 - **Gaps.** A part of a run that's on the slow device, beside promoted blocks of the same run, saves
   a seek for each read that reaches it, except the first. No seek counts twice. That extra saving
   only counts toward filling free blocks, and never toward displacing any.
@@ -150,9 +150,10 @@ With more busy files than half of `max_heat_records`, the least read are forgott
 many reads have been made, and at each migration. So a newly busy file only keeps its counts if it
 overtakes another between two of those times. Raise the limit if you have that many.
 
-Whether an asset's read is a jump is decided by its first piece. So if that piece goes over the bytes
-that were read just before, it's a jump, where one longer read would have carried on from them. At
-the limit on records, an asset's pieces can also be joined or forgotten before it's finished.
+Whether an asset's read is a jump is decided by its first piece. So if that piece goes over the
+bytes that were read just before, it's a jump, where one longer read would have carried on from
+them. At the limit on records, an asset's pieces can also be joined or forgotten before it's
+finished.
 
 A save compares block for block, so parts that shift within the file aren't followed. After bytes
 are inserted or deleted, what follows them counts as changed, and its heat stays where it was.
@@ -290,9 +291,9 @@ part of a block or begin further in are tested.
   scattered files, with a fast device that takes no time to seek (tests/scattered.tests).
 - **The order of promotion** is judged by the same counts. A call's moves go from the most saved per
   block to the least, apart from those that had to wait for room. The cheapest clean blocks leave
-  first, and no part is passed over that could have paid for free and clean blocks. Nor is a gap that
-  pays, and fits in the free ones. After a call that copies less than it may, another only fills gaps
-  that the first one made (also tests/finishing.tests).
+  first, and no part is passed over that could have paid for free and clean blocks. Nor is a gap
+  that pays, and fits in the free ones. After a call that copies less than it may, another only
+  fills gaps that the first one made (also tests/finishing.tests).
 - **The whole volume** runs beside a list of bytes for each name, with open handles, backups,
   renames, saves and a small limit on records, and also with several tasks. The heat that
   `replace_keeping` gives a scene is compared with what `replace` gives it on a copy of the volume.

@@ -75,6 +75,7 @@ pub fn Migrator.run(
   stretches = in_stretches(all, files, @costs)
   var planner = plan(stretches, all, files, @costs), planned_after = 0
   while copied < budget {
+    // No move changes any file's bytes.
     invariant are_sound(files, storage) and are_kept(files, storage, old files, old storage)
     invariant if is_cold {
       planner.is_done()
