@@ -1,7 +1,7 @@
 // Reads that have faded to almost nothing have no say.
 
-import hotextents { Options, Volume }
-import ./scenes { add_file, block, migrate, promoted, roomy, studio, warm }
+import hotextents { Options, Span, Volume }
+import ./scenes { add_file, block, expect_heat, migrate, promoted, roomy, studio, warm }
 
 const quarter = 90 * 24h
 
@@ -95,4 +95,15 @@ test "nor do they take a record inside a part that has been busy all along" (old
 
 test "even if one of their edges fades before the other" {
   expect_one_record_after_a_busy_quarter([(11, 2, 2), (11, 1, 4)])
+}
+
+test "a read can still carry on from one that has faded away" {
+  var volume = studio(), file = volume.open("scene")
+  _ = volume.read(edit file, 100 * block, 100 * block)
+  volume.advance(quarter)
+  _ = volume.read(edit file, 150 * block, block)
+  expect volume.heat(file).is_empty()
+
+  _ = volume.read(edit file, 150 * block, block)
+  expect_heat(volume, Span { start: 150, end: 151 }, 1.0, 0.0)
 }

@@ -1,8 +1,8 @@
 // A migration that copies less than it may leaves nothing for another to move.
 
-import hotextents { Options, Volume }
+import hotextents { Options, Span, Volume }
 import random
-import ./scenes { add_file, mark, migrate, promoted, roomy, warm }
+import ./scenes { add_file, first_byte, mark, migrate, promoted, roomy, warm }
 
 test "one call displaces all the written parts that it can pay for" {
   var volume = Volume(Options { ..roomy, fast_blocks: 15_050 })
@@ -16,6 +16,41 @@ test "one call displaces all the written parts that it can pay for" {
   for (start, end) in parts { warm(edit volume, "new", start, end) }
   expect migrate(edit volume).copied_blocks == 30_000 and promoted(volume, "new") == parts
   expect migrate(edit volume).copied_blocks == 0
+}
+
+test "a small part that can't pay for a copy back displaces what a larger one has just promoted" {
+  var volume = Volume(Options { ..roomy, fast_blocks: 100 })
+  for name in ["old", "small", "large"] { add_file(edit volume, name) }
+  warm(edit volume, "old", 100, 200)
+  _ = migrate(edit volume)
+  mark(edit volume, "old", [100])
+  volume.advance(30 * 24h)
+
+  warm(edit volume, "small", 100, 103, times: 2)
+  warm(edit volume, "large", 100, 120, times: 3)
+  migration = migrate(edit volume)
+  expect migration.copied_blocks == 43
+  expect migration.begun.map(move => move.incoming.name) == ["large", "small"]
+  expect migration.begun.map(move => move.outgoing.map(part => part.name)) == [["old"], ["large"]]
+  expect promoted(volume, "old") == [(120, 200)]
+  expect promoted(volume, "small") == [(100, 103)] and promoted(volume, "large") == [(103, 120)]
+  expect migrate(edit volume).copied_blocks == 0 and first_byte(edit volume, 100, "old") == 7
+}
+
+test "a move that's under way when the day ends is dropped, and the rest is a new one" {
+  var volume = Volume(roomy)
+  add_file(edit volume, "scene")
+  volume.advance(24h - 1s)
+  warm(edit volume, "scene", 100, 200)
+  expect volume.migrate(40).copied_blocks == 40 and volume.stats().is_moving
+
+  volume.advance(1s)
+  expect not volume.stats().is_moving and volume.stats().copied_today == 0
+  expect promoted(volume) == [(100, 140)]
+
+  migration = migrate(edit volume)
+  expect migration.copied_blocks == 60
+  expect migration.begun.map(move => move.incoming.span) == [Span { start: 140, end: 200 }]
 }
 
 type Length = Int where 1 <= it <= 40

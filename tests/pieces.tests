@@ -1,7 +1,10 @@
 // An asset that's read straight through gets the same blocks promoted, in one read or in many.
 
 import hotextents { Handle, Options, Span, Volume }
-import ./scenes { add_file, block, expect_heat, migrate, promoted, read_whole, roomy, studio, warm }
+import ./scenes {
+  add_file, block, expect_heat, expect_total_heat, migrate, promoted, read_whole, roomy, studio,
+  warm,
+}
 
 const assets = List.filled_by(1000, i => (100 * (i + 1), 100 * (i + 1) + 10))
 
@@ -67,6 +70,17 @@ test "pieces count as one read for a minute, migration or no migration" {
   _ = volume.read(edit file, 110 * block, block)
   _ = migrate(edit volume)
   expect volume.stats().heat_records == 2
+}
+
+test "reading the same block again is a jump, but a longer read from there carries on" {
+  (spans, jumps) =
+    each(([(100, 101), (100, 101), (101, 110)].list(), 2.0), ([(100, 101), (100, 110)].list(), 1.0))
+  var volume = studio(), file = volume.open("scene")
+  for (start, end) in spans {
+    _ = volume.read(edit file, start * block, (end - start) * block)
+  }
+
+  expect_total_heat(volume, jumps, 9.0)
 }
 
 test "copies of a handle that all carry on have one jump between them" {

@@ -1,9 +1,9 @@
 // A draft is saved over a scene.
 
-import hotextents { Options, Span }
+import hotextents { Options, Span, Volume }
 import ./scenes {
-  add_file, block, expect_heat, first_byte, mark, mebibyte, migrate, promoted, read_whole, roomy,
-  save, scene_size, stream, studio, studio_in_a_move, warm,
+  add_file, block, expect_heat, expect_total_heat, first_byte, mark, mebibyte, migrate, promoted,
+  read_whole, roomy, save, scene_size, stream, studio, studio_in_a_move, warm,
 }
 
 test "on a full volume, the draft's handles follow it and the old scene's find nothing" {
@@ -84,6 +84,27 @@ test "a draft's pass that breaks off isn't counted, and the old scene's unfinish
   _ = volume.read(edit reader, 1, 1)
   expect_heat(volume, Span { start: 0, end: 1 }, 2.0, 0.0)
   expect volume.stats().heat_records == 1
+}
+
+test "the draft's handle carries on from its own last read, beside the old scene's heat" {
+  var volume = studio(), reader = volume.open("draft")
+  warm(edit volume, "scene", 500, 501, times: 1)
+  _ = volume.read(edit reader, 100 * block, block)
+  save(edit volume)
+  _ = volume.read(edit reader, 101 * block, 9 * block)
+  expect_total_heat(volume, 1.0, 9.0)
+}
+
+test "a longer read from the first byte carries on the draft's pass, unless a period has ended" {
+  (pause, passes) = each((0h, 2.0), (12h, 3.0))
+  var volume = Volume(roomy)
+  for name in ["scene", "draft"] { add_file(edit volume, name, 100) }
+  var reader = volume.open("draft")
+  _ = volume.read(edit reader, 0, 16)
+  save(edit volume)
+  volume.advance(pause)
+  for _ in 0..3 { _ = volume.read(edit reader, 0, 100 * block) }
+  expect_total_heat(volume, passes, 99.0 * passes)
 }
 
 test "nightly backups through open don't add up across saves" {

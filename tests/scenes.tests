@@ -69,3 +69,10 @@ pub fn studio_in_a_move() -> Volume {
 
   volume
 }
+
+// Checks what the counts of all of the scene's runs add up to.
+pub fn expect_total_heat(volume: Volume, random: F64, sequential: F64) {
+  heat = volume.heat(volume.open("scene"))
+  expect heat.sum(run => run.random).is_near(random, 1e-9)
+  expect heat.sum(run => run.sequential).is_near(sequential, 1e-9)
+}
