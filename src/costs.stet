@@ -42,8 +42,8 @@ pub fn Costs.transfer_cost(self, blocks: Size) -> Duration {
 }
 
 // Blocks of a file, with what they save while they're on the fast device and what it costs to move
-// them on or off it.
-pub data Piece { file: Int, span: Span, saving: Duration, cost: Duration }
+// them on or off it. A dirty piece has been written there, so it has to be copied back to leave.
+pub data Piece { file: Int, span: Span, saving: Duration, cost: Duration, is_dirty: Bool = false }
   where saving >= 0s and cost >= 0s
 
 // A promotion, with the pieces that have to leave to make room for it. Nothing is moved without

@@ -143,7 +143,7 @@ fn Migrator.resume(edit self, edit storage: Storage, edit files: Files, budget: 
       span = Span.of_size(piece.span.start, size)
       if files[piece.file].layout.promoted.within(span).any(extent => extent.is_dirty) {
         // It was priced as clean and has been written since, so the move may no longer pay.
-        if piece.cost == 0s { break }
+        if not piece.is_dirty { break }
         @allowance.spend(size)
         copied += size
       }

@@ -140,7 +140,7 @@ fn Planner.make(edit self, move: Move, candidate: Run) {
 
 // What's left of a resident keeps its rank, so that it's used up before another is begun.
 fn Planner.displace(edit self, piece: Piece) {
-  edit ranking = if piece.cost > 0s { @dirty } else { @clean }
+  edit ranking = if piece.is_dirty { @dirty } else { @clean }
   first = ranking.pop_first() else panic("each outgoing piece came from a resident")
   @left_out.push(Run { ..first.value.run, span: piece.span })
   if first.value.run.after(piece.span) is some(rest) {
@@ -168,7 +168,7 @@ fn Planner.best_move(edit self, candidate: Run, free: Size, allowance: Size) -> 
   if @dirty.first() is some(first) and first.key.0 != price_per_block(@costs, first.value).bits() {
     if @propose(candidate, free, allowance, @dirty) is some(move)
         and move.outgoing.first() is some(piece)
-        and piece.cost > 0s
+        and piece.is_dirty
         and (move.incoming.span == candidate.span or copies(move) + 2 > allowance) {
       return move
     }
@@ -184,7 +184,7 @@ fn Planner.best_move(edit self, candidate: Run, free: Size, allowance: Size) -> 
 // What a move takes from the allowance. Displacing one more dirty block would take two.
 fn copies(move: Move) -> Int {
   move.incoming.span.size()
-    + move.outgoing.sum(piece => if piece.cost > 0s { piece.span.size() } else { 0 })
+    + move.outgoing.sum(piece => if piece.is_dirty { piece.span.size() } else { 0 })
 }
 
 fn Planner.propose(self, candidate: Run, free: Size, allowance: Size, dirty: Ranking) -> Move? {
@@ -250,7 +250,7 @@ fn incoming(costs: Costs, run: Run) -> Piece {
 // A clean run's home is up to date, so it leaves without being copied.
 fn outgoing(costs: Costs, resident: Resident) -> Piece {
   piece = incoming(costs, resident.run)
-  if resident.is_dirty { piece } else { Piece { ..piece, cost: 0s } }
+  if resident.is_dirty { Piece { ..piece, is_dirty: true } } else { Piece { ..piece, cost: 0s } }
 }
 
 fn saving(costs: Costs, run: Run) -> Duration {
