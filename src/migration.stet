@@ -6,9 +6,11 @@
 import ./allowance { Allowance }
 import ./blocks { Span }
 import ./costs { Costs, Move, Piece }
+import ./estimates { could_pay }
 import ./files { Files, are_kept, are_sound, one_file_changed }
 import ./heat { HeatMap }
-import ./planner { Planner, Resident, Turn, could_pay }
+import ./planner { Planner, Turn }
+import ./residents { Resident }
 import ./runs { Run }
 import ./storage { Storage }
 

@@ -1,3 +1,4 @@
+import ./costs { Piece }
 import ./device { Timing }
 import ./runs { Heat }
 
