@@ -1,128 +1,156 @@
 // Chooses what to move next: the run that saves most per block, in place of free blocks and then of
 // those that are cheapest to give up. It only proposes, and Move.approve decides.
+//
+// Planning goes through these stages, and ends with the first that can't have made room for a run
+// that's still left out. Another call of `migrate` would then find nothing to move but new gaps.
+//
+//   first sweep -> later sweep -> retries -> later sweep -> retries -> ...
+//
+// Only the first sweep looks for gaps, and most calls need no other. If a later sweep has moves
+// too, each move may make room for the next. Retries follow such a chain without a new sweep for
+// each.
 
 import ./blocks { Span }
 import ./costs { Costs, Move }
-import ./estimates { could_pay, incoming, merit, saving }
-import ./residents { Resident, Residents }
+import ./estimates { could_pay }
+import ./files { Files }
+import ./residents { Resident }
+import ./retries { Retries }
 import ./runs { Run }
-import ./waiting { Waiting }
+import ./sweep { Sweep, Turn }
 
-// A candidate's chance to move. A gap has two: one with the extra seeks that it saves, in which it
-// can only fill free blocks, and a later one without them.
-pub data Turn { run: Run, seeks: F64 = 0.0 }
-
-fn Turn.with_seeks(self) -> Run {
-  if @seeks > 0.0 { @run.with_jumps(@seeks) } else { @run }
-}
+type Stage = first_sweep(Sweep) | later_sweep(Sweep) | retries(Retries) | done
 
 // It's only good while the heat and the files stay as they were, apart from the moves it returns.
-pub type Planner {
-  costs: Costs,
-  turns: List<Turn>,  // The best is last.
+pub type Planner { costs: Costs, stretches: List<Run>, stage: Stage }
 
-  // What each gap's first turn moved, by its file and start.
-  filled: Map<(Int, Int), Span> = Map(),
-
-  residents: Residents,
-
-  // What has been passed over or displaced, and what has been promoted, since the last retry.
-  left_out: List<Run> = [],
-  arrived: List<Run> = [],
-  waiting: Waiting = Waiting(),
+// It has no move to make.
+pub spec fn Planner.is_idle(self) -> Bool {
+  @stage is :done or (@stage is :first_sweep(sweep) and sweep.is_idle())
 }
 
-pub spec fn Planner.is_done(self) -> Bool { @turns.is_empty() }
+// `all` is a tidy list of the volume's runs.
+pub fn Planner.new(costs: Costs, all: [Run], files: Files) -> Planner {
+  claim if all.is_empty() { result.is_idle() }
 
-// `candidates` are runs on the slow device. Each that could pay is within one extent. `gaps` are
-// the first turns of those that have two.
-pub fn Planner.new(
-  costs: Costs,
-  candidates: [Run],
-  residents: [Resident],
-  gaps: [Turn] = [],
-) -> Planner {
-  claim if candidates.is_empty() and gaps.is_empty() { result.is_done() }
-
-  var turns = candidates.map(run => Turn { run })
-  turns.extend(gaps.filter(gap => saving(costs, gap.with_seeks()) > saving(costs, gap.run)))
-  turns.retain(turn => could_pay(costs, turn.with_seeks()))
-  if turns.is_empty() {
-    return Planner { costs, turns, residents: Residents(costs, []) }
-  }
-
-  // Equals are taken from the front, so that a file's stretches are joined up on the fast device.
-  turns.reverse()
-  turns.sort_by(turn => merit(costs, turn.with_seeks()))
-  Planner { costs, turns, residents: Residents(costs, residents) }
+  stretches = in_stretches(all, files, costs)
+  candidates = on_slow_device(stretches, files)
+  sweep = Sweep(costs, candidates, on_fast_device(stretches, files), gaps(all, candidates, files))
+  Planner { costs, stretches, stage: :first_sweep(sweep) }
 }
 
-// Returns the best move that fits in `free` blocks plus those that it displaces, and that copies no
-// more than `allowance` blocks. A run that's too large is moved in part.
-pub fn Planner.next(edit self, free: Size, allowance: Size) -> Move? {
-  claim if (old self).is_done() { result is none }
+// Returns the next move that fits in `free` blocks plus those that it displaces, and that copies no
+// more than `allowance` blocks. Each has to be carried out before the next is asked for.
+pub fn Planner.next(edit self, files: Files, free: Size, allowance: Size) -> Move? {
+  claim if (old self).is_idle() { result is none }
 
-  while @turns.pop() is some(turn) {
-    place = (turn.run.file, Int(turn.run.span.start))
-    if turn.seeks > 0.0 {
-      move = @fill(turn, free, allowance) else continue
-      @filled[place] = move.incoming.span
-      return move
+  loop {
+    move = match edit @stage {
+      :first_sweep(sweep) | :later_sweep(sweep) => sweep.next(free, allowance)
+      :retries(retries) => retries.next(free, allowance, @stretches)
+      :done => return none
     }
 
-    var candidate = turn.run
-    if @filled.get(place) is some(span) { candidate = candidate.after(span) else continue }
+    if move is not none { return move }
 
-    move = @residents.find_room(candidate, free, allowance) else {
-      @left_out.push(candidate)
+    ended = replace(edit @stage, :done)
+    @stage = @stage_after(ended, files)
+  }
+}
+
+fn Planner.stage_after(self, take ended: Stage, files: Files) -> Stage {
+  match take ended {
+    :first_sweep(sweep) if sweep.may_have_made_room() => :later_sweep(@sweep_again(files))
+    :later_sweep(sweep) if sweep.may_have_made_room() => :retries(sweep.into_retries(@stretches))
+    :retries(retries) if retries.has_any_waiting() => :later_sweep(@sweep_again(files))
+    else => :done
+  }
+}
+
+fn Planner.sweep_again(self, files: Files) -> Sweep {
+  Sweep(@costs, on_slow_device(@stretches, files), on_fast_device(@stretches, files))
+}
+
+// Cuts the runs wherever their blocks lie apart on the slow device, so that each stretch has to pay
+// for the seek to copy it. In return it saves the seek of each read that carries on into it, except
+// for the first, as ever.
+fn in_stretches(all: [Run], files: Files, costs: Costs) -> List<Run> {
+  claim if all.is_empty() { result.is_empty() }
+
+  var found = List<Run>()
+  for run in all {
+    // Stray reads leave faint runs over whole files, and no stretch of those could pay either.
+    if run.heat.sequential <= 1.0 and not could_pay(costs, run) {
+      found.push(run)
       continue
     }
 
-    if candidate.after(move.incoming.span) is some(rest) { @turns.push(Turn { run: rest }) }
-    @make(move, candidate)
-    return move
+    for extent in files[run.file].layout.home.overlapping(run.span) {
+      span = run.span.overlap(extent.span) else panic("it was found by its overlap")
+      var arrivals = 0.0
+      if span.start == extent.span.start
+          and found.last() is some(before)
+          and (before.file, before.span.end) == (run.file, span.start) {
+        arrivals = min(run.heat.sequential, before.heat.random + before.heat.sequential)
+      }
+
+      found.push(Run { ..run, span }.with_jumps(max(arrivals - 1.0, 0.0)))
+    }
   }
 
-  none
+  found
 }
 
-// Says whether anything was passed over or displaced, which later moves may have made room for.
-pub fn Planner.has_left_any(self) -> Bool { not @left_out.is_empty() or not @waiting.is_empty() }
+// Returns the parts of the runs that are on the slow device.
+fn on_slow_device(all: [Run], files: Files) -> List<Run> {
+  var found = List<Run>()
+  for run in all {
+    var start = run.span.start
+    for extent in files[run.file].layout.promoted.within(run.span) {
+      if start < extent.span.start {
+        found.push(Run { ..run, span: Span { start, end: extent.span.start } })
+      }
 
-// Once `next` has no more, returns the best move of what was passed over or displaced. That may
-// displace an earlier arrival. `stretches` is the tidy list that the candidates were cut from.
-pub fn Planner.retry(edit self, free: Size, allowance: Size, stretches: [Run]) -> Move? {
-  while @arrived.pop() is some(run) { @residents.add(run) }
+      start = extent.span.end
+    }
 
-  while @left_out.pop() is some(run) {
-    [stretch] = runs.overlapping(stretches, run.file, run.span) else continue  // It has no heat.
-    @waiting.add(run, merit(@costs, run), stretch.span)
+    if start < run.span.end {
+      found.push(Run { ..run, span: Span { start, end: run.span.end } })
+    }
   }
 
-  for candidate in @waiting.best_of_each_size() {
-    move = @residents.find_room(candidate, free, allowance) else continue
-    @waiting.remove(candidate)
-    if candidate.after(move.incoming.span) is some(rest) { @left_out.push(rest) }
-    @make(move, candidate)
-    return move
-  }
-
-  none
+  found
 }
 
-fn Planner.make(edit self, move: Move, candidate: Run) {
-  @arrived.push(Run { ..candidate, span: move.incoming.span })
-  for piece in move.outgoing { @left_out.push(@residents.displace(piece)) }
-}
+// Returns the candidates whose runs are partly promoted. Each saves a seek for every read that
+// reaches it but the first, and may already count some of those as jumps.
+fn gaps(all: [Run], candidates: [Run], files: Files) -> List<Turn> {
+  var found = List<Turn>()
+  for run in all {
+    promoted = files[run.file].layout.promoted.at_or_after(run.span.start) else continue
+    if promoted.span.start >= run.span.end { continue }
 
-fn Planner.fill(edit self, gap: Turn, free: Size, allowance: Size) -> Move? {
-  size = min(gap.run.span.size(), min(free, allowance))
-  if size == 0 { return none }
-
-  // If it can displace blocks too, it does both in one move, as the rest might not pay by itself.
-  if @residents.find_room(gap.run, free, allowance) is some(move) and not move.outgoing.is_empty() {
-    return none
+    for part in runs.overlapping(candidates, run.file, run.span) {
+      seeks = run.reads_reaching(part.span) - 1.0 - part.total().random
+      if seeks > 0.0 { found.push(Turn { run: part, seeks }) }
+    }
   }
 
-  Move.approve(incoming(@costs, gap.with_seeks().front(size)), [])
+  found
+}
+
+// Returns everything that's on the fast device, including what has no heat any more.
+fn on_fast_device(all: [Run], files: Files) -> List<Resident> {
+  var found = List<Resident>()
+  for id, file in files {
+    for extent in file.layout.promoted.extents() {
+      for stretch in file.layout.home.within(extent.span) {
+        for run in runs.covering(all, id, stretch.span) {
+          found.push(Resident { run, is_dirty: extent.is_dirty })
+        }
+      }
+    }
+  }
+
+  found
 }

@@ -38,6 +38,9 @@ fn Heat.greater(self, other: Heat) -> Heat {
 
 pub data Run { file: Int, span: Span, heat: Heat }
 
+// Where the run starts. A tidy list is in this order.
+pub fn Run.place(self) -> (Int, Int) { (@file, @span.start) }
+
 // The reads of all of the run's blocks together.
 pub fn Run.total(self) -> Heat { @heat.times(F64(@span.size())) }
 

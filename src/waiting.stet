@@ -13,9 +13,7 @@ data Entry { run: Run, merit: F64 }
 type Place = (Int, Int)
 type Rank = (Int, u64, Place)
 
-fn place(run: Run) -> Place { (run.file, run.span.start) }
-
-fn Entry.rank(self) -> Rank { (@run.span.size(), ~@merit.bits(), place(@run)) }
+fn Entry.rank(self) -> Rank { (@run.span.size(), ~@merit.bits(), @run.place()) }
 
 pub type Waiting {
   by_place: SortedMap<Place, Entry> = SortedMap(),
@@ -29,7 +27,7 @@ pub fn Waiting.is_empty(self) -> Bool { @by_place.is_empty() }
 // Adds a run, as one with any that it touches inside `stretch`.
 pub fn Waiting.add(edit self, run: Run, merit: F64, stretch: Span) {
   var span = run.span
-  var earlier = @by_place.iter().less_than(place(run)).descending()
+  var earlier = @by_place.iter().less_than(run.place()).descending()
   if span.start > stretch.start
       and copy earlier.next()?.value.run is some(before)
       and (before.file, before.span.end) == (run.file, span.start) {
@@ -43,12 +41,12 @@ pub fn Waiting.add(edit self, run: Run, merit: F64, stretch: Span) {
   }
 
   entry = Entry { run: Run { ..run, span }, merit }
-  _ = @by_place.put(place(entry.run), entry)
+  _ = @by_place.put(entry.run.place(), entry)
   _ = @by_size.put(entry.rank(), entry)
 }
 
 pub fn Waiting.remove(edit self, run: Run) {
-  entry = @by_place.remove(place(run)) else panic("only a waiting run is removed")
+  entry = @by_place.remove(run.place()) else panic("only a waiting run is removed")
   _ = @by_size.remove(entry.rank())
 }
 

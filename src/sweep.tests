@@ -29,54 +29,54 @@ fn sizes(move: Move?) -> List<(Int, Int)> {
 }
 
 test "the most saved per block goes first, and not the most saved in all" {
-  var planner = Planner(prices, [file(1, 100, 200), file(2, 10, 50), file(3, 20, 60)], [])
-  expect sizes(planner.next(50, 1000)) == [(2, 10)]
-  expect sizes(planner.next(40, 1000)) == [(3, 20)]
-  expect sizes(planner.next(20, 1000)) == [(1, 20)]
-  expect planner.next(0, 1000) is none
+  var sweep = Sweep(prices, [file(1, 100, 200), file(2, 10, 50), file(3, 20, 60)], [])
+  expect sizes(sweep.next(50, 1000)) == [(2, 10)]
+  expect sizes(sweep.next(40, 1000)) == [(3, 20)]
+  expect sizes(sweep.next(20, 1000)) == [(1, 20)]
+  expect sweep.next(0, 1000) is none
 }
 
 test "a run has to beat the loss and the cost, which is higher for a dirty resident" {
   // 100 blocks cost 20 ms to move, and the resident saves 100 ms.
   for (resident, needed) in [(clean(file(1, 100, 10)), 13), (dirty(file(1, 100, 10)), 15)] {
-    var short = Planner(prices, [file(2, 100, needed - 1)], [resident])
+    var short = Sweep(prices, [file(2, 100, needed - 1)], [resident])
     expect short.next(0, 1000) is none
-    var enough = Planner(prices, [file(2, 100, needed)], [resident])
+    var enough = Sweep(prices, [file(2, 100, needed)], [resident])
     expect sizes(enough.next(0, 1000)) == [(2, 100), (1, 100)]
   }
 }
 
 test "free blocks go first, then idle ones, and their gain never pushes out a busier run" {
   residents = [clean(file(1, 5, 10)), clean(file(2, 30, 0)), clean(file(3, 20, 2))]
-  var planner = Planner(prices, [file(4, 100, 100)], residents)
-  expect sizes(planner.next(40, 1000)) == [(4, 90), (2, 30), (3, 20)]
-  expect planner.next(0, 1000) is none
+  var sweep = Sweep(prices, [file(4, 100, 100)], residents)
+  expect sizes(sweep.next(40, 1000)) == [(4, 90), (2, 30), (3, 20)]
+  expect sweep.next(0, 1000) is none
 }
 
 test "a move is cut to the allowance, which copying a dirty run home counts toward" {
-  var planner = Planner(prices, [file(1, 100, 500)], [dirty(file(2, 100, 0))])
-  expect sizes(planner.next(10, 31)) == [(1, 20), (2, 10)]
-  expect planner.next(0, 20)?.outgoing.first()?.span == Span { start: 10, end: 20 }
-  expect planner.next(0, 1) is none
+  var sweep = Sweep(prices, [file(1, 100, 500)], [dirty(file(2, 100, 0))])
+  expect sizes(sweep.next(10, 31)) == [(1, 20), (2, 10)]
+  expect sweep.next(0, 20)?.outgoing.first()?.span == Span { start: 10, end: 20 }
+  expect sweep.next(0, 1) is none
 }
 
 type Length = Int where 1 <= it <= 30
 type Few = Int where 0 <= it <= 60
 
 test "every move fits, and gives up only blocks that are read less" (
-  waiting: List<(Length, Few)>,
+  wanted: List<(Length, Few)>,
   present: List<(Length, Few, Bool)>,
   free: Few,
   allowance: Few,
 ) {
-  candidates = List.filled_by(waiting.size, i => file(i, waiting[i].0, waiting[i].1))
+  candidates = List.filled_by(wanted.size, i => file(i, wanted[i].0, wanted[i].1))
   residents = List.filled_by(present.size, i => Resident {
     run: file(i, present[i].0, present[i].1),
     is_dirty: present[i].2,
   })
 
-  var planner = Planner(prices, candidates, residents), room: Int = free, left: Int = allowance
-  while planner.next(room, left) is some(move) {
+  var sweep = Sweep(prices, candidates, residents), room: Int = free, left: Int = allowance
+  while sweep.next(room, left) is some(move) {
     room += move.outgoing.sum(piece => piece.span.size()) - move.incoming.span.size()
     left -= move.incoming.span.size()
     for piece in move.outgoing {
@@ -90,8 +90,8 @@ test "every move fits, and gives up only blocks that are read less" (
 
 test "a dirty run is used up before another is begun, unless what's left of it is in the way" {
   residents = [dirty(file(1, 101, 0)), dirty(file(2, 101, 0))]
-  var planner = Planner(prices, List.filled_by(4, i => file(3 + i, 50, 10)), residents)
+  var sweep = Sweep(prices, List.filled_by(4, i => file(3 + i, 50, 10)), residents)
   for (incoming, outgoing) in [(3, 2), (4, 2), (5, 1), (6, 1)] {
-    expect sizes(planner.next(0, 1000)) == [(incoming, 50), (outgoing, 50)]
+    expect sizes(sweep.next(0, 1000)) == [(incoming, 50), (outgoing, 50)]
   }
 }
