@@ -10,10 +10,10 @@ import ./src/costs { Costs, Piece }
 import ./src/device { Device }
 import ./src/files { File, Files, are_sound, is_kept, one_file_changed }
 import ./src/heat { HeatMap }
+import ./src/history { History, Trail }
 import ./src/migration { Migrator }
-import ./src/passes { Pass }
 import ./src/storage { Storage }
-import ./src/stream { ByteRange, Jump, Series }
+import ./src/stream { ByteRange }
 
 pub type BlockSize = blocks.BlockSize
 
@@ -56,8 +56,7 @@ Error is Shown {
 pub type Handle {
   file: Int,
   is_counted: Bool = true,  // A backup's reads aren't.
-  series: Series? = none,
-  pass: Pass? = none,
+  trail: Trail = Trail(),
 }
 
 pub type Volume {
@@ -150,7 +149,7 @@ pub fn Volume.create(edit self, name: Str) -> Handle fails Error {
   id = @next_id
   @next_id += 1
   @ids[name] = id
-  @files[id] = File { name }
+  @files[id] = File { name, history: History(id) }
   Handle { file: id }
 }
 
@@ -360,17 +359,8 @@ fn hand_over_heat(
 
   claim heat_map.now == old heat_map.now and heat_map.max_records == old heat_map.max_records
 
-  (last_read, passes) = (files[from].last_read, files[from].passes)
-  files[from].last_read = none
-  files[from].passes.drop_all()
-  files[from].cuts.add(0)
-
-  edit file = files[to]
-  if file.last_read is not none { heat_map.forget(to, 0) }
-  if last_read is not none { heat_map.hand_over(from, to, block_count) }
-  file.last_read = last_read
-  file.passes.take_over(passes, block_count)
-  file.cuts.add(0)
+  legacy = files[from].history.give_up()
+  files[to].history.take_over(edit heat_map, legacy, block_count)
 }
 
 // Takes all of a file's promoted blocks, and gives another those that are the same in both.
@@ -445,10 +435,7 @@ pub fn Volume.resize(edit self, handle: Handle, size: Size) fails Error {
   if not @storage.has_room(file.layout, size) { fail :no_space }
 
   if size < file.layout.size and not file.is_idle() {
-    blocks_left = size.ceil_div(@storage.block_size)
-    @heat_map.forget(handle.file, blocks_left)
-    file.passes.forget(blocks_left)
-    file.cuts.add(blocks_left)
+    file.history.cut(edit @heat_map, size.ceil_div(@storage.block_size))
     @migrator.leave_alone(handle.file)
   }
 
@@ -580,88 +567,17 @@ pub fn Volume.read_into(edit self, edit handle: Handle, offset: Size, edit out: 
   @storage.read(file.layout, offset, edit out[..size])
   if handle.is_counted {
     bytes = ByteRange { offset, size }
-    count_read(edit @heat_map, edit file, edit handle, bytes, @storage.block_size)
+    file.history.count_read(
+      edit @heat_map,
+      edit handle.trail,
+      bytes,
+      file.layout.size,
+      @storage.block_size,
+    )
   }
 
   proof one_file_changed(@files, @storage, old @files, old @storage, handle.file)
   size
-}
-
-fn count_read(
-  edit heat_map: HeatMap,
-  edit file: File,
-  edit handle: Handle,
-  bytes: ByteRange,
-  block_size: BlockSize,
-) {
-  claim identical(file.layout, old file.layout) and handle.file == old handle.file
-  claim if is_lone_pass(old file, old handle, bytes.offset, old heat_map.now.period, block_size) {
-    identical(heat_map, old heat_map)
-      and is_lone_pass(file, handle, bytes.offset + bytes.size, heat_map.now.period, block_size)
-  }
-
-  claim every next: Int {
-    if is_lone_pass(old file, old handle, bytes.offset, old heat_map.now.period, block_size)
-        and bytes.offset < next
-        and (next <= bytes.end()
-          or is_lone_pass(old file, old handle, next, old heat_map.now.period, block_size)) {
-      is_lone_pass(file, handle, next, heat_map.now.period, block_size)
-    }
-  }
-
-  claim every period: Int {
-    if is_lone_pass(old file, old handle, bytes.offset, old heat_map.now.period, block_size)
-        and has_room_after(old file, old handle, period)
-        and (bytes.offset > 0 or heat_map.now.period <= period) {
-      has_room_after(file, handle, period)
-    }
-  }
-
-  if handle.pass is some(pass)
-      and handle.series is some(series)
-      and not pass.includes(bytes, series, heat_map.now, block_size) {
-    if not pass.is_succeeded_by(bytes, heat_map.now)
-        and file.passes.break_off(pass, series.reached) {
-      heat_map.record_late(handle.file, pass.progress)
-    }
-
-    handle.pass = none
-  }
-
-  // A pass begins with a jump, whatever was read before it. Otherwise the handle's own reads come
-  // first, so that other readers can't break up its series.
-  var series = Series(bytes), reached: Int? = none
-  if bytes.offset == 0 and handle.pass is none {
-    handle.pass = file.passes.begin(heat_map.now, file.layout.size)
-  } else if handle.series is some(own) and own.includes(bytes, block_size) {
-    series = own.after(bytes)
-    reached = own.reached
-  } else if file.last_read is some(last) and bytes.continues(last, block_size) {
-    reached = last.end()
-  }
-
-  handle.series = series
-  if handle.pass is some(pass) and file.passes.has_dropped(pass) { return }
-
-  file.last_read = bytes
-  visit = bytes.visit(reached, block_size) else return
-  if visit.is_jump {
-    series.jump = Jump { start: visit.span.start, made: heat_map.now, cuts: file.cuts.count() }
-  } else if series.jump is some(jump) {
-    series.jump = jump.shared_with(visit, heat_map.now, file.cuts)
-  }
-
-  if edit handle.pass is some(pass) {
-    counted = file.passes.advance(edit pass, visit, shares_jump: series.jump is not none)
-    if counted.held_back is some(earlier) { heat_map.record_held_back(handle.file, earlier) }
-    if counted.visit is some(part) {
-      heat_map.record_pass(handle.file, pass.progress.began.period, part, edit series.jump)
-    }
-  } else {
-    heat_map.record(handle.file, visit, edit series.jump)
-  }
-
-  handle.series = series
 }
 
 // Blocks of a file that are used alike, with decaying counts of the block reads in all of them. A
@@ -672,7 +588,7 @@ pub data Run { span: Span, random: F64, sequential: F64 }
 // counts include the latest period's passes that migration leaves out.
 pub fn Volume.heat(self, handle: Handle) -> List<Run> fails Error {
   file = @files.get(handle.file) else fail :not_found
-  @heat_map.runs_with(handle.file, file.passes.uncounted()).map(run => {
+  @heat_map.runs_with(handle.file, file.history.passes.uncounted()).map(run => {
     Run { span: run.span, random: run.total().random, sequential: run.total().sequential }
   })
 }

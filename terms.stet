@@ -7,7 +7,7 @@ pub spec fn Handle.is_for_the_file_of(self, other: Handle) -> Bool { @file == ot
 pub spec fn Handle.is_for_backup(self) -> Bool { not @is_counted }
 
 // It's as `create` or `open` returned it.
-pub spec fn Handle.is_new(self) -> Bool { @is_counted and @series is none and @pass is none }
+pub spec fn Handle.is_new(self) -> Bool { @is_counted and @trail.is_new() }
 
 pub spec fn Volume.has(self, handle: Handle) -> Bool { @files.has(handle.file) }
 
@@ -67,33 +67,12 @@ pub spec fn Volume.fits(self, handle: Handle, size: Int) -> Bool {
 pub spec fn Volume.is_lone_pass(self, handle: Handle, offset: Int) -> Bool {
   handle.is_counted
     and @files.get(handle.file) is some(file)
-    and is_lone_pass(file, handle, offset, @heat_map.now.period, @storage.block_size)
-}
-
-spec fn is_lone_pass(
-  file: File,
-  handle: Handle,
-  offset: Int,
-  period: Size,
-  block_size: BlockSize,
-) -> Bool {
-  match handle.pass {
-    none => offset == 0 and file.passes.has_room(period)
-    some(pass) => handle.series is some(series)
-      and series.last.offset < offset <= series.reached
-      and file.passes.holds_back(pass, series.reached.ceil_div(block_size))
-  }
+    and file.history.is_lone_pass(handle.trail, offset, @heat_map.now.period, @storage.block_size)
 }
 
 // Nothing that the file or the handle has begun can crowd a pass in a period after this one.
 pub spec fn Volume.has_room_after(self, handle: Handle, period: Int) -> Bool {
-  @files.get(handle.file) is some(file) and has_room_after(file, handle, period)
-}
-
-spec fn has_room_after(file: File, handle: Handle, period: Int) -> Bool {
-  file.passes.has_room_after(period)
-    and (handle.pass is none
-      or (handle.pass is some(pass) and pass.progress.began.period <= period))
+  @files.get(handle.file) is some(file) and file.history.has_room_after(handle.trail, period)
 }
 
 // The time since the volume was made, in microseconds, in whole days and in periods of 12 hours.

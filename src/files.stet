@@ -1,22 +1,13 @@
 // What the volume keeps for each file.
 
-import ./cuts { Cuts }
-import ./passes { Passes }
+import ./history { History }
 import ./storage { Layout, Storage, other_file_is_spared }
-import ./stream { ByteRange }
 
-pub data File {
-  name: Text,
-  layout: Layout = Layout(),
-  last_read: ByteRange? = none,
-  passes: Passes = Passes(),
-  // A save counts as a cut to nothing, since the file's own reads are dropped.
-  cuts: Cuts = Cuts(),
-}
+pub data File { name: Text, layout: Layout = Layout(), history: History }
 
 // An idle file has no heat, and is in no move. A saved draft can have promoted blocks without a
 // counted read.
-pub fn File.is_idle(self) -> Bool { @last_read is none and @layout.promoted.last() is none }
+pub fn File.is_idle(self) -> Bool { not @history.has_reads() and @layout.promoted.last() is none }
 
 // The files by their ids.
 pub type Files = Map<Int, File>

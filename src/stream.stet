@@ -33,7 +33,7 @@ pub fn Jump.shared_with(self, visit: Visit, now: Time, cuts: Cuts) -> Jump? {
 
 // Reads through one handle that each carry on from the one before. `reached` is where the furthest
 // of them ended.
-pub data Series { last: ByteRange, reached: Int, jump: Jump? = none }
+pub data Series { last: ByteRange, reached: Int }
 
 pub fn Series.new(first: ByteRange) -> Series { Series { last: first, reached: first.end() } }
 
@@ -51,7 +51,7 @@ pub fn Series.includes(self, bytes: ByteRange, block_size: BlockSize) -> Bool {
 }
 
 pub fn Series.after(self, bytes: ByteRange) -> Series {
-  Series { ..self, last: bytes, reached: max(@reached, bytes.end()) }
+  Series { last: bytes, reached: max(@reached, bytes.end()) }
 }
 
 // Says whether a read carries on from a file's last one, as a pass that reopens the file does. That
