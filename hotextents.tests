@@ -241,7 +241,7 @@ fn Trial.survey(self, budget: Size) -> Survey {
   var files = List.filled(2, List.filled(max_blocks, Block {}))
   var averages = List.filled(2, List.filled(max_blocks, Count {}))
   for index, run in heat_map.runs() {
-    id = id_of(@volume.files[run.file].name)
+    id = id_of(@volume.files[run.owner].name)
     reads = ledger.total(counts[id][run.span.start..run.span.end])
     size = F64(run.span.size())
     saving = reads.random * per_random + max(reads.sequential - size, 0.0) * per_sequential

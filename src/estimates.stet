@@ -11,7 +11,7 @@ pub fn could_pay(costs: Costs, run: Run) -> Bool {
 
 pub fn incoming(costs: Costs, run: Run) -> Piece {
   Piece {
-    file: run.file,
+    file: run.owner,
     span: run.span,
     saving: saving(costs, run),
     cost: costs.move_cost(run.span.size()),

@@ -1,19 +1,19 @@
 // Lets counts decay, and removes all trace of reads that have faded to almost nothing.
 
 import ./joining
-import ./runs { Run }
+import ./runs { RunOf }
 
 // A lone read of any size fades below this in 20 half-lives. Estimates have no smaller unit.
 const faded = 1e-6
 
 // Multiplies the counts in a tidy list by a factor. It drops the runs that have faded, and the
 // splits that faded reads have left in busier ones.
-pub fn fade(edit runs: List<Run>, factor: F64) {
+pub fn fade<Owner: Ordered + Plain>(edit runs: List<RunOf<Owner>>, factor: F64) {
   claim runs.size <= old runs.size
 
   var kept = 0, has_joined = false
   for at in 0..runs.size {
-    var run = Run { ..runs[at], heat: runs[at].heat.times(factor) }
+    var run = RunOf { ..runs[at], heat: runs[at].heat.times(factor) }
     if run.reads() < faded { continue }
 
     // Neighbors that were this alike all along stay split, unless a faded read was in both.
@@ -34,9 +34,9 @@ pub fn fade(edit runs: List<Run>, factor: F64) {
 }
 
 // Returns how many reads set two runs apart, or none if they don't touch.
-fn difference(first: Run, second: Run) -> F64? {
-  if (first.file, first.span.end) != (second.file, second.span.start) { return none }
+fn difference<Owner: Ordered + Plain>(first: RunOf<Owner>, second: RunOf<Owner>) -> F64? {
+  if (first.owner, first.span.end) != (second.owner, second.span.start) { return none }
 
   shorter = if first.span.size() < second.span.size() { first } else { second }
-  Run { ..shorter, heat: first.heat.difference(second.heat) }.reads()
+  RunOf { ..shorter, heat: first.heat.difference(second.heat) }.reads()
 }

@@ -13,7 +13,7 @@ import ./passes { Progress }
 import ./periods { Time }
 import ./runs { Heat, Run }
 import ./stream { Jump, Visit }
-import ./tallies { Tally }
+import ./tallies { Record, Tally, TallyKey }
 
 // How far a jump's record may be from what's expected, as a fraction. A pass may have to take over
 // the record of one that began a little earlier or later, since the pass that's left out is
@@ -30,9 +30,8 @@ pub type HeatMap {
   sequential_weight: F64,
   pub readonly now: Time = Time {},
 
-  // A record's `file` is a Tally's key, so that records of different tallies are never joined.
-  settled: List<Run> = [],  // This is tidy.
-  log: List<Run> = [],
+  settled: List<Record> = [],  // This is tidy.
+  log: List<Record> = [],
 
   // Rather than shrink every count as time passes, we make new reads weigh more. The true counts
   // are the stored ones divided by this.
@@ -69,7 +68,7 @@ pub fn HeatMap.record_pass(edit self, file: Int, period: Int, visit: Visit, edit
   }
 }
 
-fn HeatMap.count(edit self, key: Int, visit: Visit, edit jump: Jump?, tolerance: F64) {
+fn HeatMap.count(edit self, key: TallyKey, visit: Visit, edit jump: Jump?, tolerance: F64) {
   if not visit.is_jump and edit jump is some(shared) {
     if @spread(key, edit shared, visit.span, tolerance) { return }
     jump = none
@@ -81,13 +80,13 @@ fn HeatMap.count(edit self, key: Int, visit: Visit, edit jump: Jump?, tolerance:
 
 // Turns a jump's read into a longer one that has these blocks too. Returns false if the first is no
 // longer counted as it was, because it's been joined, or a copy of the handle got there first.
-fn HeatMap.spread(edit self, key: Int, edit jump: Jump, more: Span, tolerance: F64) -> Bool {
+fn HeatMap.spread(edit self, key: TallyKey, edit jump: Jump, more: Span, tolerance: F64) -> Bool {
   age = @growth(@now.since(jump.made))
   shorter = Visit { span: Span { start: jump.start, end: more.start }, is_jump: true }
   longer = Visit { span: Span { start: jump.start, end: more.end }, is_jump: true }
-  counted = Run { file: key, span: shorter.span, heat: shorter.heat().times(@weight / age) }
+  counted = Record { owner: key, span: shorter.span, heat: shorter.heat().times(@weight / age) }
   if @find(counted, jump.slot, tolerance) is some(slot) {
-    @log[slot] = Run { file: key, span: longer.span, heat: longer.heat().times(@weight / age) }
+    @log[slot] = Record { owner: key, span: longer.span, heat: longer.heat().times(@weight / age) }
     jump.slot = slot
     return true
   }
@@ -99,25 +98,25 @@ fn HeatMap.spread(edit self, key: Int, edit jump: Jump, more: Span, tolerance: F
   true
 }
 
-fn HeatMap.find(self, jump: Run, likely: Size, tolerance: F64) -> Int? {
+fn HeatMap.find(self, jump: Record, likely: Size, tolerance: F64) -> Int? {
   if @log.get(likely) is some(record) and is_same_jump(record, jump, tolerance) { return likely }
   @log.find_last_where(record => is_same_jump(record, jump, tolerance))
 }
 
-fn is_same_jump(record: Run, jump: Run, tolerance: F64) -> Bool {
+fn is_same_jump(record: Record, jump: Record, tolerance: F64) -> Bool {
   record.span == jump.span
-    and record.file == jump.file
+    and record.owner == jump.owner
     and (record.heat.random - jump.heat.random).abs() < jump.heat.random * tolerance
 }
 
 // Takes a jump's read out of the sorted records, if they have it and there's room for what's left.
-fn HeatMap.take_back(edit self, jump: Run, tolerance: F64) -> Bool {
+fn HeatMap.take_back(edit self, jump: Record, tolerance: F64) -> Bool {
   least = jump.heat.random * (1.0 - tolerance)
-  if runs.covering(@settled, jump.file, jump.span).any(run => run.heat.random <= least) {
+  if runs.covering(@settled, jump.owner, jump.span).any(record => record.heat.random <= least) {
     return false
   }
 
-  (first, last) = runs.bounds(@settled, jump.file, Span { ..jump.span, end: jump.span.end + 1 })
+  (first, last) = runs.bounds(@settled, jump.owner, Span { ..jump.span, end: jump.span.end + 1 })
   left = runs.subtract(@settled[first..last], jump)
   if @settled.size - (last - first) + left.size > @max_records / 2 { return false }
 
@@ -144,7 +143,8 @@ pub fn HeatMap.record_late(edit self, file: Int, progress: Progress) {
 }
 
 fn HeatMap.decayed(self, file: Int, progress: Progress) -> List<Run> {
-  var all = progress.visits().map(visit => Run { file, span: visit.span, heat: visit.heat() })
+  var all =
+    progress.visits().map(visit => Run { owner: file, span: visit.span, heat: visit.heat() })
   fading.fade(edit all, 1.0 / @growth(@now.since(progress.began)))
   all
 }
@@ -153,7 +153,7 @@ fn HeatMap.growth(self, elapsed: Duration) -> F64 {
   (elapsed.float_seconds() / @half_life.float_seconds()).exp2()
 }
 
-fn HeatMap.append(edit self, key: Int, span: Span, counts: Heat) {
+fn HeatMap.append(edit self, key: TallyKey, span: Span, counts: Heat) {
   if @log.size >= @max_records / 2 { @settle() }
 
   heat = counts.times(@weight)
@@ -162,13 +162,13 @@ fn HeatMap.append(edit self, key: Int, span: Span, counts: Heat) {
   if heat.random == 0.0
       and edit @log.last() is some(last)
       and last.span.end == span.start
-      and last.file == key
+      and last.owner == key
       and last.heat == heat {
     last.span.end = span.end
     return
   }
 
-  @log.push(Run { file: key, span, heat })
+  @log.push(Record { owner: key, span, heat })
 }
 
 pub fn HeatMap.decay(edit self, elapsed: Duration) {
@@ -194,10 +194,10 @@ pub fn HeatMap.forget(edit self, file: Int, start: Size) {
   cut_off(edit @log, file, start)
 }
 
-fn cut_off(edit records: List<Run>, file: Int, start: Size) {
-  records.retain(run => tallies.file_of(run) != file or run.span.start < start)
-  for edit run in records {
-    if tallies.file_of(run) == file and run.span.end > start { run.span.end = start }
+fn cut_off(edit records: List<Record>, file: Int, start: Size) {
+  records.retain(record => record.owner.file() != file or record.span.start < start)
+  for edit record in records {
+    if record.owner.file() == file and record.span.end > start { record.span.end = start }
   }
 }
 
@@ -206,7 +206,7 @@ pub fn HeatMap.hand_over(edit self, from: Int, to: Int, end: Size) {
   @forget(from, end)
   tallies.hand_over(edit @settled, from, to)
   tallies.hand_over(edit @log, from, to)
-  @settled.sort_by_int(record => record.file)  // It's stable, so the blocks stay in order.
+  @settled.sort_by_int(record => Int(record.owner))  // It's stable, so the blocks stay in order.
 }
 
 // Returns a tidy list of runs with their counts as they are now, split only where their use
@@ -229,8 +229,8 @@ pub fn HeatMap.runs_with(self, file: Int, passes: [Progress]) -> List<Run> {
   all
 }
 
-fn of_file(records: [Run], file: Int) -> List<Run> {
-  records.filter(record => tallies.file_of(record) == file)
+fn of_file(records: [Record], file: Int) -> List<Record> {
+  records.filter(record => record.owner.file() == file)
 }
 
 // Folds the log into the sorted records.
@@ -241,7 +241,7 @@ pub fn HeatMap.settle(edit self) {
   @keep(@records())
 }
 
-fn HeatMap.keep(edit self, take all: List<Run>) {
+fn HeatMap.keep(edit self, take all: List<Record>) {
   joining.shrink(edit all, @max_records / 2, @sequential_weight)
   all.shrink_to_fit()
   @settled = all
@@ -251,10 +251,10 @@ fn HeatMap.keep(edit self, take all: List<Run>) {
 
 fn HeatMap.current(self) -> List<Run> { tallies.combine(@records()) }
 
-fn HeatMap.records(self) -> List<Run> { @fold(@settled, @log) }
+fn HeatMap.records(self) -> List<Record> { @fold(@settled, @log) }
 
 // Returns a tidy list of records with their counts as they are now.
-fn HeatMap.fold(self, settled: [Run], log: [Run]) -> List<Run> {
+fn HeatMap.fold(self, settled: [Record], log: [Record]) -> List<Record> {
   var all = runs.add(settled, runs.sum(log))
   fading.fade(edit all, 1.0 / @weight)  // After an age the weight is infinite, and this is 0.
   all

@@ -122,7 +122,7 @@ test "it agrees with a count for each block" (steps: List<Step>) {
     current = map.current()
     for file in 0..2 {
       for block in 0..16 {
-        found = current.filter(run => run.file == file and run.span.start <= block < run.span.end)
+        found = current.filter(run => run.owner == file and run.span.start <= block < run.span.end)
         expect found.size <= 1
         expect (found.sum(run => run.heat.random) - random[file][block]).abs() < tolerance
         expect (found.sum(run => run.heat.sequential) - sequential[file][block]).abs() < tolerance
@@ -140,7 +140,7 @@ type Load = read(Crowded, Block, Length, Times) | pass(Crowded, Times) | next_pe
 fn reads_of_files(map: HeatMap) -> [F64; 6] {
   var reads = [0.0; 6]
   for run in map.current() {
-    reads[run.file] += run.total().random + run.total().sequential * 0.01
+    reads[run.owner] += run.total().random + run.total().sequential * 0.01
   }
 
   reads

@@ -6,8 +6,8 @@
 
 import sorted
 import ./blocks { Span }
-import ./runs { Heat, Run }
-import ./tallies { Stake }
+import ./runs { Heat, Run, RunOf }
+import ./tallies { Record, Stake, TallyKey }
 
 // Enough for pairs to grow into any length. What's left after these is only split more finely than
 // it has to be.
@@ -33,21 +33,21 @@ pub fn join_alike(edit runs: List<Run>, sequential_weight: F64) {
 // Shrinks a tidy list of records to a limit, by giving up the detail that says least. Runs of
 // different tallies are never joined, so a tally may be forgotten instead. Forgetting a file that
 // had one random read loses about as much as joining two lone reads does.
-pub fn shrink(edit runs: List<Run>, limit: Size, sequential_weight: F64) {
-  claim runs.size <= min(limit, old runs.size)
+pub fn shrink(edit records: List<Record>, limit: Size, sequential_weight: F64) {
+  claim records.size <= min(limit, old records.size)
 
-  if runs.size <= limit { return }
+  if records.size <= limit { return }
 
-  var stakes = tallies.stakes(runs, sequential_weight)
-  var losses = List<F64?>.filled(runs.size, none), ranked = List<F64>()
-  while runs.size > limit {
+  var stakes = tallies.stakes(records, sequential_weight)
+  var losses = List<F64?>.filled(records.size, none), ranked = List<F64>()
+  while records.size > limit {
     ranked.clear()
-    for at in 0..runs.size {
+    for at in 0..records.size {
       loss = losses[at]
-        else if is_alone(runs, at) {
-          stakes[runs[at].file].loss
+        else if is_alone(records, at) {
+          stakes[records[at].owner].loss
         } else {
-          loss_of_joining(runs, at, sequential_weight)
+          loss_of_joining(records, at, sequential_weight)
         }
 
       losses[at] = loss
@@ -56,28 +56,28 @@ pub fn shrink(edit runs: List<Run>, limit: Size, sequential_weight: F64) {
 
     // At least half of the losses are finite. Some joins get in each other's way, so this allows a
     // few more than are needed.
-    excess = runs.size - limit
-    rank = min(excess - 1 + runs.size / 16, (runs.size - 1) / 2)
+    excess = records.size - limit
+    rank = min(excess - 1 + records.size / 16, (records.size - 1) / 2)
     sorted.select_nth(edit ranked, rank, (a, b) => a < b)
-    count = count_to_forget(runs, losses, edit ranked[..rank + 1], excess)
+    count = count_to_forget(records, losses, edit ranked[..rank + 1], excess)
     if count > 0 {
-      forget(edit runs, edit stakes, count)
-      losses = List.filled(runs.size, none)
+      forget(edit records, edit stakes, count)
+      losses = List.filled(records.size, none)
     } else {
-      join_round(edit runs, edit losses, ranked[rank], limit)
+      join_round(edit records, edit losses, ranked[rank], limit)
     }
   }
 }
 
 // Returns how many of the `excess` least losses are those of forgetting a tally. A tie goes to a
 // join.
-fn count_to_forget(runs: [Run], losses: [F64?], edit least: [F64], excess: Size) -> Int {
+fn count_to_forget(records: [Record], losses: [F64?], edit least: [F64], excess: Size) -> Int {
   rank = min(excess, least.size) - 1
   sorted.select_nth(edit least, rank, (a, b) => a < b)
   var alone = 0, joins = 0
-  for at in 0..runs.size {
+  for at in 0..records.size {
     if losses[at] is some(loss) and loss <= least[rank] {
-      if is_alone(runs, at) { alone += 1 } else { joins += 1 }
+      if is_alone(records, at) { alone += 1 } else { joins += 1 }
     }
   }
 
@@ -86,16 +86,21 @@ fn count_to_forget(runs: [Run], losses: [F64?], edit least: [F64], excess: Size)
 
 // Forgets the tallies that have least at stake. One of those may have several runs, but joining
 // them would lose less than half of its reads, and so was due anyway.
-fn forget(edit runs: List<Run>, edit stakes: Map<Int, Stake>, count: Size) {
+fn forget(edit records: List<Record>, edit stakes: Map<TallyKey, Stake>, count: Size) {
   var least = stakes.map((key, stake) => (stake.loss, stake.reads, key))
   sorted.select_nth(edit least, count - 1, (a, b) => a < b)
   for (_, _, key) in least[..count] { stakes.swap_remove(key) }
-  runs.retain(run => stakes.has(run.file))
+  records.retain(record => stakes.has(record.owner))
 }
 
 // Joins runs whose loss is at most `tolerance`, until only `floor` runs are left. Each loss stays
 // beside its run, and becomes none if it has to be worked out again.
-fn join_round(edit runs: List<Run>, edit losses: List<F64?>, tolerance: F64, floor: Size) {
+fn join_round<Owner: Ordered + Plain>(
+  edit runs: List<RunOf<Owner>>,
+  edit losses: List<F64?>,
+  tolerance: F64,
+  floor: Size,
+) {
   var kept = 0, at = 0, has_yielded = false
   while at < runs.size {
     is_cheap = kept + (runs.size - at) > floor
@@ -127,21 +132,21 @@ fn join_round(edit runs: List<Run>, edit losses: List<F64?>, tolerance: F64, flo
   losses.truncate(kept)
 }
 
-fn has_next(runs: [Run], at: Int) -> Bool {
-  at + 1 < runs.size and runs[at + 1].file == runs[at].file
+fn has_next<Owner: Ordered + Plain>(runs: [RunOf<Owner>], at: Int) -> Bool {
+  at + 1 < runs.size and runs[at + 1].owner == runs[at].owner
 }
 
-fn is_alone(runs: [Run], at: Int) -> Bool {
-  not has_next(runs, at) and (at == 0 or not has_next(runs, at - 1))
+fn is_alone(records: [Record], at: Int) -> Bool {
+  not has_next(records, at) and (at == 0 or not has_next(records, at - 1))
 }
 
 // The joined run covers any gap between the two, and has all of their reads.
-pub fn joined(first: Run, second: Run) -> Run {
+pub fn joined<Owner: Ordered + Plain>(first: RunOf<Owner>, second: RunOf<Owner>) -> RunOf<Owner> {
   span = Span { start: first.span.start, end: second.span.end }
   total = first.total().plus(second.total())
   size = F64(span.size())
-  Run {
-    file: first.file,
+  RunOf {
+    owner: first.owner,
     span,
     heat: Heat { random: total.random / size, sequential: total.sequential / size },
   }
@@ -153,7 +158,11 @@ pub fn joined(first: Run, second: Run) -> Run {
 // It's the log of how much likelier the counts are at two rates than at one, if reads arrive by a
 // Poisson process. That's divided by the log of the number of ways to place two boundaries, since a
 // long run is bound to have some clumps.
-fn loss_of_joining(runs: [Run], at: Int, sequential_weight: F64) -> F64 {
+fn loss_of_joining<Owner: Ordered + Plain>(
+  runs: [RunOf<Owner>],
+  at: Int,
+  sequential_weight: F64,
+) -> F64 {
   if not has_next(runs, at) { return F64.infinity() }
 
   both = joined(runs[at], runs[at + 1])

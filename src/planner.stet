@@ -85,12 +85,12 @@ fn in_stretches(all: [Run], files: Files, costs: Costs) -> List<Run> {
       continue
     }
 
-    for extent in files[run.file].layout.home.overlapping(run.span) {
+    for extent in files[run.owner].layout.home.overlapping(run.span) {
       span = run.span.overlap(extent.span) else panic("it was found by its overlap")
       var arrivals = 0.0
       if span.start == extent.span.start
           and found.last() is some(before)
-          and (before.file, before.span.end) == (run.file, span.start) {
+          and (before.owner, before.span.end) == (run.owner, span.start) {
         arrivals = min(run.heat.sequential, before.heat.random + before.heat.sequential)
       }
 
@@ -106,7 +106,7 @@ fn on_slow_device(all: [Run], files: Files) -> List<Run> {
   var found = List<Run>()
   for run in all {
     var start = run.span.start
-    for extent in files[run.file].layout.promoted.within(run.span) {
+    for extent in files[run.owner].layout.promoted.within(run.span) {
       if start < extent.span.start {
         found.push(Run { ..run, span: Span { start, end: extent.span.start } })
       }
@@ -127,10 +127,10 @@ fn on_slow_device(all: [Run], files: Files) -> List<Run> {
 fn gaps(all: [Run], candidates: [Run], files: Files) -> List<Turn> {
   var found = List<Turn>()
   for run in all {
-    promoted = files[run.file].layout.promoted.at_or_after(run.span.start) else continue
+    promoted = files[run.owner].layout.promoted.at_or_after(run.span.start) else continue
     if promoted.span.start >= run.span.end { continue }
 
-    for part in runs.overlapping(candidates, run.file, run.span) {
+    for part in runs.overlapping(candidates, run.owner, run.span) {
       seeks = run.reads_reaching(part.span) - 1.0 - part.total().random
       if seeks > 0.0 { found.push(Turn { run: part, seeks }) }
     }

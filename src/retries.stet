@@ -45,7 +45,7 @@ pub fn Retries.next(edit self, free: Size, allowance: Size, stretches: [Run]) ->
 
 fn Retries.wait(edit self, left_out: [Run], stretches: [Run]) {
   for run in reverse left_out {
-    [stretch] = runs.overlapping(stretches, run.file, run.span) else continue  // It has no heat.
+    [stretch] = runs.overlapping(stretches, run.owner, run.span) else continue  // It has no heat.
     @waiting.add(run, merit(@costs, run), stretch.span)
   }
 }

@@ -1,4 +1,4 @@
-// Runs of blocks with their counts of reads. A list of runs is *tidy* if it's in order of file and
+// Runs of blocks with their counts of reads. A list of runs is *tidy* if it's in order of owner and
 // block, and no two overlap. Blocks that aren't in any run have no reads.
 
 import ./blocks { Span }
@@ -36,57 +36,80 @@ fn Heat.greater(self, other: Heat) -> Heat {
   Heat { random: max(@random, other.random), sequential: max(@sequential, other.sequential) }
 }
 
-pub data Run { file: Int, span: Span, heat: Heat }
+// The type of its owner says what kind of list a run belongs in, so that the two can't be mixed up.
+// A Run is owned by a file's id, and a Record (tallies.stet) by the key of one of a file's tallies.
+pub data RunOf<Owner: Ordered + Plain> { owner: Owner, span: Span, heat: Heat }
+
+pub type Run = RunOf<Int>
 
 // Where the run starts. A tidy list is in this order.
-pub fn Run.place(self) -> (Int, Int) { (@file, @span.start) }
+pub fn RunOf.place(self) -> (Owner, Int) { (@owner, @span.start) }
 
 // The reads of all of the run's blocks together.
-pub fn Run.total(self) -> Heat { @heat.times(F64(@span.size())) }
+pub fn RunOf.total(self) -> Heat { @heat.times(F64(@span.size())) }
 
 // Estimates how many reads the run has had: its jumps, or the reads of one block if those are more.
-pub fn Run.reads(self) -> F64 { max(@total().random, @heat.reads()) }
+pub fn RunOf.reads(self) -> F64 { max(@total().random, @heat.reads()) }
 
-pub fn Run.front(self, size: Size) -> Run { Run { ..self, span: Span.of_size(@span.start, size) } }
+pub fn RunOf.front(self, size: Size) -> RunOf<Owner> {
+  RunOf { ..self, span: Span.of_size(@span.start, size) }
+}
 
 // Counts this many of the run's sequential reads as random ones.
-pub fn Run.with_jumps(self, jumps: F64) -> Run {
+pub fn RunOf.with_jumps(self, jumps: F64) -> RunOf<Owner> {
   share = jumps / F64(@span.size())
-  Run { ..self, heat: Heat { random: @heat.random + share, sequential: @heat.sequential - share } }
+  RunOf {
+    ..self,
+    heat: Heat { random: @heat.random + share, sequential: @heat.sequential - share },
+  }
 }
 
 // Estimates how many of the run's reads reach a part of it: those that jump into the part, and
 // those that carry on into it. A long read's jump is spread over its blocks, so it would count as
 // both, if not for the limit of the reads that the whole run has had.
-pub fn Run.reads_reaching(self, part: Span) -> F64 {
+pub fn RunOf.reads_reaching(self, part: Span) -> F64 {
   min(@heat.random * F64(part.size()) + @heat.sequential, @reads())
 }
 
 // Returns the part of the run that comes after a span, if there is one.
-pub fn Run.after(self, span: Span) -> Run? { Run { ..self, span: try @span.after(span) } }
+pub fn RunOf.after(self, span: Span) -> RunOf<Owner>? {
+  RunOf { ..self, span: try @span.after(span) }
+}
 
-// Returns the runs of a tidy list that overlap a span of a file.
-pub fn overlapping(runs: [Run], file: Int, span: Span) -> [Run] {
-  (first, last) = bounds(runs, file, span)
+// Returns the runs of a tidy list that overlap a span of one owner.
+pub fn overlapping<Owner: Ordered + Plain>(
+  runs: [RunOf<Owner>],
+  owner: Owner,
+  span: Span,
+) -> [RunOf<Owner>] {
+  (first, last) = bounds(runs, owner, span)
   runs[first..last]
 }
 
 // Returns where those runs start and end in the list.
-pub fn bounds(runs: [Run], file: Int, span: Span) -> (Size, Size) {
-  first = runs.partition_point(run => (run.file, run.span.end) <= (file, span.start))
-  last = runs.partition_point(run => (run.file, run.span.start) < (file, span.end))
+pub fn bounds<Owner: Ordered + Plain>(
+  runs: [RunOf<Owner>],
+  owner: Owner,
+  span: Span,
+) -> (Size, Size) {
+  first = runs.partition_point(run => (run.owner, run.span.end) <= (owner, span.start))
+  last = runs.partition_point(run => (run.owner, run.span.start) < (owner, span.end))
   (first, last)
 }
 
-// Returns runs that cover exactly a span of a file, with their heat from a tidy list.
-pub fn covering(runs: [Run], file: Int, span: Span) -> List<Run> {
-  inside = overlapping(runs, file, span)
-    .filter_map(run => some(Run { ..run, span: try run.span.overlap(span) }))
-  add(inside, [Run { file, span, heat: Heat { random: 0.0, sequential: 0.0 } }])
+// Returns runs that cover exactly a span of one owner, with their heat from a tidy list.
+pub fn covering<Owner: Ordered + Plain>(
+  runs: [RunOf<Owner>],
+  owner: Owner,
+  span: Span,
+) -> List<RunOf<Owner>> {
+  inside = overlapping(runs, owner, span)
+    .filter_map(run => some(RunOf { ..run, span: try run.span.overlap(span) }))
+  add(inside, [RunOf { owner, span, heat: Heat { random: 0.0, sequential: 0.0 } }])
 }
 
 // Adds up runs that may overlap and be in any order, and returns a tidy list.
-pub fn sum(runs: [Run]) -> List<Run> {
+pub fn sum<Owner: Ordered + Plain>(runs: [RunOf<Owner>]) -> List<RunOf<Owner>> {
   claim if runs.is_empty() { result.is_empty() }
 
   if runs.size <= 1 { return runs.list() }
@@ -98,11 +121,19 @@ pub fn sum(runs: [Run]) -> List<Run> {
 }
 
 // Adds two tidy lists.
-pub fn add(left: [Run], right: [Run]) -> List<Run> { merge(left, right, (a, b) => a.plus(b)) }
+pub fn add<Owner: Ordered + Plain>(
+  left: [RunOf<Owner>],
+  right: [RunOf<Owner>],
+) -> List<RunOf<Owner>> {
+  merge(left, right, (a, b) => a.plus(b))
+}
 
 // Takes a read out of a tidy list that has it, along with the split where it ended.
-pub fn subtract(runs: [Run], read: Run) -> List<Run> {
-  var left = List<Run>()
+pub fn subtract<Owner: Ordered + Plain>(
+  runs: [RunOf<Owner>],
+  read: RunOf<Owner>,
+) -> List<RunOf<Owner>> {
+  var left = List<RunOf<Owner>>()
   for run in merge(runs, [read], (a, b) => a.minus(b)) {
     rounding = (run.heat.reads() + read.heat.reads()) * 1e-12
     if run.span.start == read.span.end
@@ -124,19 +155,23 @@ pub fn greater(left: [Run], right: [Run]) -> List<Run> {
 }
 
 // A run is split wherever one of the other list starts or ends inside it.
-fn merge(left: [Run], right: [Run], combine: fn(Heat, Heat) -> Heat) -> List<Run> {
+fn merge<Owner: Ordered + Plain>(
+  left: [RunOf<Owner>],
+  right: [RunOf<Owner>],
+  combine: fn(Heat, Heat) -> Heat,
+) -> List<RunOf<Owner>> {
   claim if left.is_empty() and right.is_empty() { result.is_empty() }
 
-  var out = List<Run>(), a = Cursor(left), b = Cursor(right)
+  var out = List<RunOf<Owner>>(), a = Cursor(left), b = Cursor(right)
   out.reserve(left.size + right.size)
   while a.head is some(x) and b.head is some(y) {
-    if (x.file, x.span.start) < (y.file, y.span.start) {
-      out.push(a.take_until(if x.file == y.file { y.span.start } else { x.span.end }))
-    } else if (y.file, y.span.start) < (x.file, x.span.start) {
-      out.push(b.take_until(if x.file == y.file { x.span.start } else { y.span.end }))
+    if (x.owner, x.span.start) < (y.owner, y.span.start) {
+      out.push(a.take_until(if x.owner == y.owner { y.span.start } else { x.span.end }))
+    } else if (y.owner, y.span.start) < (x.owner, x.span.start) {
+      out.push(b.take_until(if x.owner == y.owner { x.span.start } else { y.span.end }))
     } else {
       end = min(x.span.end, y.span.end)
-      out.push(Run { ..a.take_until(end), heat: combine(x.heat, b.take_until(end).heat) })
+      out.push(RunOf { ..a.take_until(end), heat: combine(x.heat, b.take_until(end).heat) })
     }
   }
 
@@ -146,26 +181,26 @@ fn merge(left: [Run], right: [Run], combine: fn(Heat, Heat) -> Heat) -> List<Run
 }
 
 // What's left of a tidy list. The front of its first run may have been taken.
-type Cursor { head: Run?, rest: [Run] }
+type Cursor<Owner: Ordered + Plain> { head: RunOf<Owner>?, rest: [RunOf<Owner>] }
 
-fn Cursor.new(runs: [Run]) -> Cursor {
+fn Cursor.new(runs: [RunOf<Owner>]) -> Cursor<Owner> {
   if runs.is_empty() { return Cursor { head: none, rest: runs } }
   Cursor { head: runs[0], rest: runs[1..] }
 }
 
 // Takes as much of the first run as comes before the block `end`.
-fn Cursor.take_until(edit self, end: Size) -> Run {
+fn Cursor.take_until(edit self, end: Size) -> RunOf<Owner> {
   run = @head else panic("the caller has seen a run")
   if end >= run.span.end {
     self = Cursor(@rest)
     return run
   }
 
-  @head = Run { ..run, span: Span { start: end, end: run.span.end } }
-  Run { ..run, span: Span { start: run.span.start, end } }
+  @head = RunOf { ..run, span: Span { start: end, end: run.span.end } }
+  RunOf { ..run, span: Span { start: run.span.start, end } }
 }
 
-fn Cursor.drain_into(self, edit out: List<Run>) {
+fn Cursor.drain_into(self, edit out: List<RunOf<Owner>>) {
   if @head is some(run) { out.push(run) }
   out.extend(@rest)
 }

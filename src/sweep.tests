@@ -11,7 +11,7 @@ const prices = Costs {
 // A whole file, with this many random reads in all.
 fn file(id: Int, size: Size, reads: Int) -> Run {
   Run {
-    file: id,
+    owner: id,
     span: Span.of_size(0, size),
     heat: Heat { random: F64(reads) / F64(size), sequential: 0.0 },
   }

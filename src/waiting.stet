@@ -30,12 +30,12 @@ pub fn Waiting.add(edit self, run: Run, merit: F64, stretch: Span) {
   var earlier = @by_place.iter().less_than(run.place()).descending()
   if span.start > stretch.start
       and copy earlier.next()?.value.run is some(before)
-      and (before.file, before.span.end) == (run.file, span.start) {
+      and (before.owner, before.span.end) == (run.owner, span.start) {
     @remove(before)
     span.start = before.span.start
   }
 
-  if span.end < stretch.end and copy @by_place.get((run.file, span.end))?.run is some(after) {
+  if span.end < stretch.end and copy @by_place.get((run.owner, span.end))?.run is some(after) {
     @remove(after)
     span.end = after.span.end
   }

@@ -1,7 +1,7 @@
 import ./runs { Heat }
 
 fn run(file: Int, start: Size, end: Size) -> Run {
-  Run { file, span: Span { start, end }, heat: Heat { random: 1.0, sequential: 0.0 } }
+  Run { owner: file, span: Span { start, end }, heat: Heat { random: 1.0, sequential: 0.0 } }
 }
 
 test "only the best of each size is offered, and then the next" {
