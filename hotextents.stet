@@ -539,12 +539,12 @@ pub fn Volume.migrate(edit self, max_blocks: Size) -> Migration {
       and identical(@storage, old @storage)
   }
 
-  progress = @migrator.run(edit @storage, edit @files, edit @heat_map, max_blocks)
-  begun = progress.begun.map(move => {
+  outcome = @migrator.run(edit @storage, edit @files, edit @heat_map, max_blocks)
+  begun = outcome.begun.map(move => {
     Move { incoming: @part(move.incoming), outgoing: move.outgoing.map(piece => @part(piece)) }
   })
 
-  Migration { copied_blocks: progress.copied, begun }
+  Migration { copied_blocks: outcome.copied, begun }
 }
 
 fn Volume.part(self, piece: Piece) -> Part {

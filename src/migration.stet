@@ -20,7 +20,7 @@ fn Job.new(move: Move) -> Job {
 
 pub type Migrator { costs: Costs, pub readonly allowance: Allowance, job: Job? = none }
 
-pub data Progress { copied: Size, begun: List<Move> }
+pub data Outcome { copied: Size, begun: List<Move> }
 
 pub fn Migrator.new(costs: Costs, daily_blocks: Size) -> Migrator {
   Migrator { costs, allowance: Allowance(daily_blocks) }
@@ -47,7 +47,7 @@ pub fn Migrator.run(
   edit files: Files,
   edit heat_map: HeatMap,
   max_blocks: Size,
-) -> Progress {
+) -> Outcome {
   proved require are_sound(files, storage)
 
   claim are_sound(files, storage) and are_kept(files, storage, old files, old storage)
@@ -67,7 +67,7 @@ pub fn Migrator.run(
 
   budget = min(max_blocks, @allowance.left())
   var copied = @resume(edit storage, edit files, budget), begun = List<Move>()
-  if copied == budget { return Progress { copied, begun } }
+  if copied == budget { return Outcome { copied, begun } }
 
   heat_map.settle()
   var planner = Planner(@costs, heat_map.runs(), files)
@@ -88,7 +88,7 @@ pub fn Migrator.run(
     copied += @resume(edit storage, edit files, budget - copied)
   }
 
-  Progress { copied, begun }
+  Outcome { copied, begun }
 }
 
 // Works on the job until it ends or `budget` blocks have been copied, and returns how many were.

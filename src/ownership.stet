@@ -17,7 +17,7 @@ pub spec fn is_one_to_one(map: ExtentMap) -> Bool {
 
 // The file owns its blocks on both devices, and each promoted one has a home, which is up to date
 // unless it's dirty.
-pub spec fn Storage.keeps(self, file: Layout) -> Bool {
+pub spec fn Storage.accounts_for(self, file: Layout) -> Bool {
   owns(file.home, @slow_space)
     and owns(file.promoted, @fast_space)
     and (every block: Int {
@@ -33,9 +33,11 @@ pub spec fn Storage.keeps(self, file: Layout) -> Bool {
 // It also has just the blocks that its size calls for, and only zeros past its end. That's false in
 // the middle of a resize.
 pub spec fn Storage.holds(self, file: Layout) -> Bool {
-  @keeps(file) and file.has_blocks(file.size.ceil_div(@block_size)) and every block: Int, at: Int {
-    if block * @block_size + at >= file.size { @block_byte(file, block, at) == 0 }
-  }
+  @accounts_for(file)
+    and file.has_blocks(file.size.ceil_div(@block_size))
+    and every block: Int, at: Int {
+      if block * @block_size + at >= file.size { @block_byte(file, block, at) == 0 }
+    }
 }
 
 pub spec fn Layout.has_blocks(self, count: Int) -> Bool {

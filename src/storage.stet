@@ -81,10 +81,10 @@ pub fn Storage.read(edit self, file: Layout, offset: Size, edit out: [u8]) {
 
 pub fn Storage.write(edit self, edit file: Layout, offset: Size, bytes: [u8]) {
   require bytes.size > 0, offset + bytes.size <= file.size
-  proved require @keeps(file) and file.has_homes(offset, offset + bytes.size, @block_size)
+  proved require @accounts_for(file) and file.has_homes(offset, offset + bytes.size, @block_size)
 
   claim @has_written(file, old self, old file, offset, bytes)
-  claim @keeps(file) and @spares_others(file, old self, old file)
+  claim @accounts_for(file) and @spares_others(file, old self, old file)
   claim file.size == old file.size and identical(file.home, old file.home)
   claim if (old self).holds(old file) { @holds(file) }
 
@@ -100,7 +100,7 @@ pub fn Storage.write(edit self, edit file: Layout, offset: Size, bytes: [u8]) {
 
 // Writes as many of the bytes as one access can reach, and returns how many that is.
 fn Storage.write_front(edit self, file: Layout, offset: Size, bytes: [u8]) -> Size {
-  proved require @keeps(file) and file.has_homes(offset, offset + bytes.size, @block_size)
+  proved require @accounts_for(file) and file.has_homes(offset, offset + bytes.size, @block_size)
   proved require bytes.size > 0 and every block: Int {
     if is_touched(block, offset, offset + bytes.size, @block_size) and file.promoted.has(block) {
       file.promoted.slot(block).is_dirty
@@ -108,7 +108,7 @@ fn Storage.write_front(edit self, file: Layout, offset: Size, bytes: [u8]) -> Si
   }
 
   claim 0 < result <= bytes.size
-  claim @keeps(file) and @spares_others(file, old self, file)
+  claim @accounts_for(file) and @spares_others(file, old self, file)
   claim @has_written(file, old self, file, offset, bytes[..result])
 
   place = file.locate(offset, @block_size)
@@ -165,9 +165,9 @@ pub fn Storage.resize(edit self, edit file: Layout, size: Size) {
 }
 
 fn Storage.grow(edit self, edit file: Layout, span: Span) {
-  proved require @keeps(file) and file.has_blocks(span.start)
+  proved require @accounts_for(file) and file.has_blocks(span.start)
 
-  claim @keeps(file) and @spares_others(file, old self, old file)
+  claim @accounts_for(file) and @spares_others(file, old self, old file)
   claim file.has_blocks(span.end) and @has_same_bytes(file, old self, old file)
 
   after_last = file.home.last().map(extent => extent.on_device().end)
@@ -175,9 +175,9 @@ fn Storage.grow(edit self, edit file: Layout, span: Span) {
 }
 
 fn Storage.free(edit self, edit file: Layout, span: Span) {
-  proved require @keeps(file) and file.has_blocks(span.end)
+  proved require @accounts_for(file) and file.has_blocks(span.end)
 
-  claim @keeps(file) and @spares_others(file, old self, old file)
+  claim @accounts_for(file) and @spares_others(file, old self, old file)
   claim file.has_blocks(span.start) and file.size == old file.size
   claim every block: Int, at: Int {
     if block < span.start {
