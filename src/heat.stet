@@ -1,25 +1,23 @@
 // Keeps decaying counts of the reads of every file.
 //
-// A read only appends a record to a short log. When the log is full it's folded into the sorted
-// records all at once, so that no read has to search or shift them. The records keep all the detail
-// that fits in their limit, since a difference that's too slight to act on now may grow.
+// Most reads only append a record to a short log. When the log is full it's settled: added to the
+// sorted records all at once, so that those reads don't have to search or shift them. A read that
+// shares an earlier one's jump changes that one's record instead, and may do both (jumps.stet).
 //
-// A jump and the reads that share it have one record, which grows with each of them.
+// The records keep all the detail that fits in their limit, since a difference that's too slight to
+// act on now may grow.
+
+part jumps
 
 import ./blocks { Span }
+import ./cuts { Cuts }
 import ./fading
 import ./joining
 import ./passes { Progress }
 import ./periods { Time }
 import ./runs { Heat, Run }
-import ./stream { Jump, Visit }
+import ./stream { Visit }
 import ./tallies { Record, Tally, TallyKey }
-
-// How far a jump's record may be from what's expected, as a fraction. A pass may have to take over
-// the record of one that began a little earlier or later, since the pass that's left out is
-// whichever is ahead at the time.
-const own_tolerance = 1e-9
-const pass_tolerance = 0.01
 
 // Half of the records are for the log.
 pub type RecordLimit = Size where it >= 2
@@ -68,78 +66,21 @@ pub fn HeatMap.record_pass(edit self, file: Int, period: Int, visit: Visit, edit
   }
 }
 
-fn HeatMap.count(edit self, key: TallyKey, visit: Visit, edit jump: Jump?, tolerance: F64) {
-  if not visit.is_jump and edit jump is some(shared) {
-    if @spread(key, edit shared, visit.span, tolerance) { return }
-    jump = none
-  }
-
-  @append(key, visit.span, visit.heat())
-  if edit jump is some(made) { made.slot = @log.size - 1 }
-}
-
-// Turns a jump's read into a longer one that has these blocks too. Returns false if the first is no
-// longer counted as it was, because it's been joined, or a copy of the handle got there first.
-fn HeatMap.spread(edit self, key: TallyKey, edit jump: Jump, more: Span, tolerance: F64) -> Bool {
-  age = @growth(@now.since(jump.made))
-  shorter = Visit { span: Span { start: jump.start, end: more.start }, is_jump: true }
-  longer = Visit { span: Span { start: jump.start, end: more.end }, is_jump: true }
-  counted = Record { owner: key, span: shorter.span, heat: shorter.heat().times(@weight / age) }
-  if @find(counted, jump.slot, tolerance) is some(slot) {
-    @log[slot] = Record { owner: key, span: longer.span, heat: longer.heat().times(@weight / age) }
-    jump.slot = slot
-    return true
-  }
-
-  if not @take_back(counted, tolerance) { return false }
-
-  @append(key, longer.span, longer.heat().times(1.0 / age))
-  jump.slot = @log.size - 1
-  true
-}
-
-fn HeatMap.find(self, jump: Record, likely: Size, tolerance: F64) -> Int? {
-  if @log.get(likely) is some(record) and is_same_jump(record, jump, tolerance) { return likely }
-  @log.find_last_where(record => is_same_jump(record, jump, tolerance))
-}
-
-fn is_same_jump(record: Record, jump: Record, tolerance: F64) -> Bool {
-  record.span == jump.span
-    and record.owner == jump.owner
-    and (record.heat.random - jump.heat.random).abs() < jump.heat.random * tolerance
-}
-
-// Takes a jump's read out of the sorted records, if they have it and there's room for what's left.
-fn HeatMap.take_back(edit self, jump: Record, tolerance: F64) -> Bool {
-  least = jump.heat.random * (1.0 - tolerance)
-  if runs.covering(@settled, jump.owner, jump.span).any(record => record.heat.random <= least) {
-    return false
-  }
-
-  (first, last) = runs.bounds(@settled, jump.owner, Span { ..jump.span, end: jump.span.end + 1 })
-  left = runs.subtract(@settled[first..last], jump)
-  if @settled.size - (last - first) + left.size > @max_records / 2 { return false }
-
-  after = @settled.split_off(last)
-  @settled.truncate(first)
-  @settled.append(left)
-  @settled.append(after)
-  true
-}
-
-// Counts the reads that a pass has made so far in the same way.
+// Counts the reads that a pass has made so far, as `record_pass` would have.
 pub fn HeatMap.record_held_back(edit self, file: Int, progress: Progress) {
   period = progress.began.period
   if not @is_open(period) { return }
 
-  for run in @decayed(file, progress) { @append(Tally.of(period).key(file), run.span, run.heat) }
+  for run in @decayed(file, progress) {
+    _ = @append(Tally.of(period).key(file), run.span, run.heat)
+  }
 }
 
 fn HeatMap.is_open(self, period: Int) -> Bool { period >= @now.period - 1 }
 
 // Counts what was read from a file's start as ordinary reads after all.
 pub fn HeatMap.record_late(edit self, file: Int, progress: Progress) {
-  for run in @decayed(file, progress) { @append(Tally.ordinary.key(file), run.span, run.heat) }
+  for run in @decayed(file, progress) { _ = @append(Tally.ordinary.key(file), run.span, run.heat) }
 }
 
 fn HeatMap.decayed(self, file: Int, progress: Progress) -> List<Run> {
@@ -153,7 +94,8 @@ fn HeatMap.growth(self, elapsed: Duration) -> F64 {
   (elapsed.float_seconds() / @half_life.float_seconds()).exp2()
 }
 
-fn HeatMap.append(edit self, key: TallyKey, span: Span, counts: Heat) {
+// Adds counts to the log, and returns the slot of the record that has them.
+fn HeatMap.append(edit self, key: TallyKey, span: Span, counts: Heat) -> Size {
   if @log.size >= @max_records / 2 { @settle() }
 
   heat = counts.times(@weight)
@@ -165,10 +107,11 @@ fn HeatMap.append(edit self, key: TallyKey, span: Span, counts: Heat) {
       and last.owner == key
       and last.heat == heat {
     last.span.end = span.end
-    return
+  } else {
+    @log.push(Record { owner: key, span, heat })
   }
 
-  @log.push(Record { owner: key, span, heat })
+  @log.size - 1
 }
 
 pub fn HeatMap.decay(edit self, elapsed: Duration) {

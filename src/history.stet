@@ -5,10 +5,10 @@
 
 import ./blocks { BlockSize }
 import ./cuts { Cuts }
-import ./heat { HeatMap }
+import ./heat { HeatMap, Jump }
 import ./passes { Pass, Passes }
 import ./periods { Time }
-import ./stream { ByteRange, Jump, Series, Visit }
+import ./stream { ByteRange, Series, Visit }
 
 // What a handle remembers of its own reads.
 pub type Trail { series: Series? = none, pass: Pass? = none, jump: Jump? = none }
@@ -148,9 +148,7 @@ fn Trail.move_on(edit self, origin: Origin, bytes: ByteRange) {
 
 // Returns the jump that a visit makes, or the earlier one if it can share that.
 fn History.jump_of(self, visit: Visit, earlier: Jump?, now: Time) -> Jump? {
-  if visit.is_jump {
-    return Jump { start: visit.span.start, made: now, cuts: @cuts.count() }
-  }
+  if visit.is_jump { return Jump(visit.span.start, now, @cuts) }
 
   (try earlier).shared_with(visit, now, @cuts)
 }

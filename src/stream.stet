@@ -1,8 +1,6 @@
 // Tells a sequential read from a random one.
 
 import ./blocks { BlockSize, Span, touched }
-import ./cuts { Cuts }
-import ./periods { Time }
 import ./runs { Heat }
 
 // The bytes that a read returned.
@@ -18,17 +16,6 @@ pub data Visit { span: Span, is_jump: Bool }
 pub fn Visit.heat(self) -> Heat {
   random = if @is_jump { 1.0 / F64(@span.size()) } else { 0.0 }
   Heat { random, sequential: 1.0 - random }
-}
-
-// A jump to the block `start`, which the reads that carry on from it share. `cuts` is how many its
-// file had had by the latest of those, and `slot` is where its record is likely to be in the log.
-pub data Jump { start: Size, made: Time, cuts: Int, slot: Size = 0 }
-
-// Returns the jump if a read that carries on can share it. That then counts as if it had come with
-// the jump, so it has to come soon after.
-pub fn Jump.shared_with(self, visit: Visit, now: Time, cuts: Cuts) -> Jump? {
-  if now.since(@made) >= 1m or not cuts.have_spared(visit.span.start, @cuts) { return none }
-  Jump { ..self, cuts: cuts.count() }
 }
 
 // Reads through one handle that each carry on from the one before. `reached` is where the furthest
