@@ -502,7 +502,7 @@ pub data Run { span: Span, random: F64, sequential: F64 }
 // counts include the latest period's passes that migration leaves out.
 pub fn Volume.heat(self, handle: Handle) -> List<Run> fails Error {
   file = @files.get(handle.file) else fail :not_found
-  @heat_map.runs_with(handle.file, file.history.passes.uncounted()).map(run => {
+  @heat_map.joined_runs_of(handle.file, file.history.passes.uncounted()).map(run => {
     Run { span: run.span, random: run.total().random, sequential: run.total().sequential }
   })
 }

@@ -240,7 +240,7 @@ fn Trial.survey(self, budget: Size) -> Survey {
   counts = @scenes.map(scene => scene.ledger.counted())
   var files = List.filled(2, List.filled(max_blocks, Block {}))
   var averages = List.filled(2, List.filled(max_blocks, Count {}))
-  for index, run in heat_map.runs() {
+  for index, run in heat_map.joined_runs() {
     id = id_of(@volume.files[run.owner].name)
     reads = ledger.total(counts[id][run.span.start..run.span.end])
     size = F64(run.span.size())

@@ -125,7 +125,7 @@ pub fn HeatMap.decay(edit self, elapsed: Duration) {
   @weight *= @growth(elapsed)
   if @now.period == before and @weight <= 2.0 { return }
 
-  var all = @records()
+  var all = @current_records()
   if @now.period > before { tallies.close(edit all, before - 1) }
   if @now.period > before + 1 { tallies.close(edit all, before) }
   @keep(all)
@@ -152,36 +152,12 @@ pub fn HeatMap.hand_over(edit self, from: Int, to: Int, end: Size) {
   @settled.sort_by_int(record => Int(record.owner))  // It's stable, so the blocks stay in order.
 }
 
-// Returns a tidy list of runs with their counts as they are now, split only where their use
-// differs.
-pub fn HeatMap.runs(self) -> List<Run> {
-  claim if @is_empty() { result.is_empty() }
-
-  var all = @current()
-  joining.join_alike(edit all, @sequential_weight)
-  all
-}
-
-// Returns one file's runs, as they would be if these passes had been counted too.
-pub fn HeatMap.runs_with(self, file: Int, passes: [Progress]) -> List<Run> {
-  records = @fold(of_file(@settled, file), of_file(@log, file))
-  var all = tallies.combine(records)
-  for pass in passes { all = runs.add(all, @decayed(file, pass)) }
-
-  joining.join_alike(edit all, @sequential_weight)
-  all
-}
-
-fn of_file(records: [Record], file: Int) -> List<Record> {
-  records.filter(record => record.owner.file() == file)
-}
-
-// Folds the log into the sorted records.
+// Empties the log into the sorted records.
 pub fn HeatMap.settle(edit self) {
   claim @now == old @now
   claim if (old self).is_empty() { @is_empty() }
 
-  @keep(@records())
+  @keep(@current_records())
 }
 
 fn HeatMap.keep(edit self, take all: List<Record>) {
@@ -192,13 +168,39 @@ fn HeatMap.keep(edit self, take all: List<Record>) {
   @weight = 1.0
 }
 
-fn HeatMap.current(self) -> List<Run> { tallies.combine(@records()) }
+// The functions below return tidy lists, with the counts as they are now.
 
-fn HeatMap.records(self) -> List<Record> { @fold(@settled, @log) }
+// Returns the runs that migration acts on, which are split only where their use differs.
+pub fn HeatMap.joined_runs(self) -> List<Run> {
+  claim if @is_empty() { result.is_empty() }
 
-// Returns a tidy list of records with their counts as they are now.
-fn HeatMap.fold(self, settled: [Record], log: [Record]) -> List<Record> {
+  var all = @unjoined_runs()
+  joining.join_alike(edit all, @sequential_weight)
+  all
+}
+
+// Returns runs with every split that the records have, and each file's tallies combined.
+fn HeatMap.unjoined_runs(self) -> List<Run> { tallies.combine(@current_records()) }
+
+// Returns the records of every tally, including those that are still in the log.
+fn HeatMap.current_records(self) -> List<Record> { @add_up_and_fade(@settled, @log) }
+
+fn HeatMap.add_up_and_fade(self, settled: [Record], log: [Record]) -> List<Record> {
   var all = runs.add(settled, runs.sum(log))
   fading.fade(edit all, 1.0 / @weight)  // After an age the weight is infinite, and this is 0.
   all
+}
+
+// Returns one file's joined runs, as they would be if these passes had been counted too.
+pub fn HeatMap.joined_runs_of(self, file: Int, passes: [Progress]) -> List<Run> {
+  records = @add_up_and_fade(of_file(@settled, file), of_file(@log, file))
+  var all = tallies.combine(records)
+  for pass in passes { all = runs.add(all, @decayed(file, pass)) }
+
+  joining.join_alike(edit all, @sequential_weight)
+  all
+}
+
+fn of_file(records: [Record], file: Int) -> List<Record> {
+  records.filter(record => record.owner.file() == file)
 }

@@ -18,11 +18,11 @@ test "counts halve with each half-life, and are gone after an age" {
   for _ in 0..8 { map.read(0, jump(5, 1)) }
   map.decay(5h)
   map.decay(25h)
-  expect map.current()[0].heat.random.is_near(1.0, 1e-9)
+  expect map.unjoined_runs()[0].heat.random.is_near(1.0, 1e-9)
 
   map.decay(Duration.from_seconds(Int.max_value()))
   map.read(0, jump(5, 1))
-  expect map.current().map(run => run.heat.random) == [1.0]
+  expect map.unjoined_runs().map(run => run.heat.random) == [1.0]
 }
 
 test "a long pass takes one record" {
@@ -35,7 +35,7 @@ test "a long pass takes one record" {
 }
 
 fn counts(map: HeatMap) -> List<(Size, Size, F64, F64)> {
-  map.current().map(run => {
+  map.unjoined_runs().map(run => {
     (run.span.start, run.span.end, run.total().random.round(), run.total().sequential.round())
   })
 }
@@ -69,7 +69,7 @@ test "the jumps of different periods don't add up when they're spread over diffe
     map.decay(12h)
   }
 
-  expect map.current().sum(run => run.total().random).is_near(1.0, 1e-3)
+  expect map.unjoined_runs().sum(run => run.total().random).is_near(1.0, 1e-3)
 }
 
 test "the records stay within their limit, and keep the busiest block" {
@@ -82,7 +82,7 @@ test "the records stay within their limit, and keep the busiest block" {
 
   // It takes five settled records to show the block, the parts around it and the other files.
   if limit < 10 { return }
-  expect map.runs().max_by(run => run.heat.random)?.span == Span.of_size(5000, 1)
+  expect map.joined_runs().max_by(run => run.heat.random)?.span == Span.of_size(5000, 1)
 }
 
 type FileId = Int where 0 <= it < 2
@@ -119,7 +119,7 @@ test "it agrees with a count for each block" (steps: List<Step>) {
       :settle => map.settle()
     }
 
-    current = map.current()
+    current = map.unjoined_runs()
     for file in 0..2 {
       for block in 0..16 {
         found = current.filter(run => run.owner == file and run.span.start <= block < run.span.end)
@@ -139,7 +139,7 @@ type Load = read(Crowded, Block, Length, Times) | pass(Crowded, Times) | next_pe
 // How much each file has been read, with a sequential read as a hundredth of a random one.
 fn reads_of_files(map: HeatMap) -> [F64; 6] {
   var reads = [0.0; 6]
-  for run in map.current() {
+  for run in map.unjoined_runs() {
     reads[run.owner] += run.total().random + run.total().sequential * 0.01
   }
 

@@ -70,7 +70,7 @@ pub fn Migrator.run(
   if copied == budget { return Outcome { copied, begun } }
 
   heat_map.settle()
-  var planner = Planner(@costs, heat_map.runs(), files)
+  var planner = Planner(@costs, heat_map.joined_runs(), files)
   while copied < budget {
     // No move changes any file's bytes.
     invariant are_sound(files, storage) and are_kept(files, storage, old files, old storage)

@@ -3,6 +3,10 @@
 
 import ./blocks { Span }
 
+// Counts that are added up in different orders can differ by this fraction, through rounding alone.
+// It's a few thousand times an F64's precision.
+pub const rounding_error = 1e-12
+
 // The reads of each block of a run, on average. Reading a block is random if it takes a jump to get
 // there, and sequential if it follows the block before.
 pub data Heat { random: F64, sequential: F64 }
@@ -135,7 +139,7 @@ pub fn subtract<Owner: Ordered + Plain>(
 ) -> List<RunOf<Owner>> {
   var left = List<RunOf<Owner>>()
   for run in merge(runs, [read], (a, b) => a.minus(b)) {
-    rounding = (run.heat.reads() + read.heat.reads()) * 1e-12
+    rounding = (run.heat.reads() + read.heat.reads()) * rounding_error
     if run.span.start == read.span.end
         and edit left.last() is some(before)
         and before.span.end == run.span.start

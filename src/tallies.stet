@@ -80,7 +80,7 @@ pub fn stakes(records: [Record], sequential_weight: F64) -> Map<TallyKey, Stake>
     for of_tally in by_tally {
       (key, reads) = (of_tally[0].owner, weigh(of_tally, sequential_weight))
       others = needed.filter(record => record.owner != key)
-      is_spare = weigh(combine(others), sequential_weight) >= in_all * (1.0 - 1e-12)
+      is_spare = weigh(combine(others), sequential_weight) >= in_all * (1.0 - runs.rounding_error)
       if is_spare { needed = others }
       found[key] = Stake { reads, loss: if is_spare { reads } else { in_all } }
     }
