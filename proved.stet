@@ -2,26 +2,13 @@
 
 import ./hotextents { Handle, Options, Volume }
 
-// Whatever else has happened on a volume, a lone pass in reads of any sizes leaves its heat alone.
-pub fn a_lone_pass_leaves_no_heat(edit volume: Volume, edit file: Handle, sizes: [Size]) {
-  claim if (old volume).is_lone_pass(old file, 0) { succeeds and volume.has_same_heat(old volume) }
-
-  var offset: Size = 0
-  for size in sizes {
-    invariant if (old volume).is_lone_pass(old file, 0) {
-      volume.has_same_heat(old volume) and volume.is_lone_pass(file, offset)
-    }
-
-    offset += volume.read(edit file, offset, size).size
-  }
-}
-
 pub type Length = Size where it > 0
 
 // After a read of `size` bytes, the next starts `step` bytes later, or where the furthest ended.
 pub data Overlap { size: Size, step: Length }
 
-// So does one whose reads overlap, or lie inside earlier ones.
+// Whatever else has happened on a volume, a lone pass leaves its heat alone. Its reads can have any
+// sizes, and may follow each other, overlap or lie inside earlier ones.
 pub fn an_overlapping_pass_leaves_no_heat(
   edit volume: Volume,
   edit file: Handle,
