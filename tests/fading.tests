@@ -1,7 +1,7 @@
 // Reads that have faded to almost nothing have no say.
 
 import hotextents { Options, Span, Volume }
-import ./scenes { add_file, block, expect_heat, migrate, promoted, roomy, studio, warm }
+import ./helpers { add_file, block, expect_heat, migrate, promoted, roomy, studio, warm }
 
 const quarter = 90 * 24h
 

@@ -2,7 +2,7 @@
 
 import hotextents { Options, Span, Volume }
 import random
-import ./scenes { add_file, first_byte, mark, migrate, promoted, roomy, warm }
+import ./helpers { add_file, first_byte, mark, migrate, promoted, roomy, warm }
 
 test "one call displaces all the written parts that it can pay for" {
   var volume = Volume(Options { ..roomy, fast_blocks: 15_050 })

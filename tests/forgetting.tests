@@ -1,7 +1,7 @@
 // A file's counts are never forgotten to make room for those of a less read one.
 
 import hotextents { Options, Volume }
-import ./scenes { add_file, migrate, promoted, roomy, warm }
+import ./helpers { add_file, migrate, promoted, roomy, warm }
 
 fn add_files(edit volume: Volume, kind: Str, files: Size, reads: Int) {
   for i in 0..files {

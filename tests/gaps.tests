@@ -1,7 +1,7 @@
 // A gap is a part of a run that's on the slow device, beside promoted blocks of the same run.
 
 import hotextents { Options, Volume }
-import ./scenes { add_file, block, mark, migrate, promoted, roomy, save, studio, warm }
+import ./helpers { add_file, block, mark, migrate, promoted, roomy, save, studio, warm }
 
 // The scene has had 100..200 promoted, and has been saved with these blocks changed.
 fn with_gaps(changed: [Int], options: Options = roomy, reads: Int = 10) -> Volume {

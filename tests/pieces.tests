@@ -1,7 +1,7 @@
 // An asset that's read straight through gets the same blocks promoted, in one read or in many.
 
 import hotextents { Handle, Options, Span, Volume }
-import ./scenes {
+import ./helpers {
   add_file, block, expect_heat, expect_total_heat, migrate, promoted, read_whole, roomy, studio,
   warm,
 }

@@ -1,7 +1,7 @@
 // A draft is saved over a scene, which is kept as the previous version.
 
 import hotextents { Options, Run, Span, Volume }
-import ./scenes {
+import ./helpers {
   add_file, block, expect_heat, first_byte, mark, mebibyte, migrate, promoted, read_whole, roomy,
   scene_size, stream, studio, studio_in_a_move, warm,
 }

@@ -1,7 +1,7 @@
 // A draft is saved over a scene.
 
 import hotextents { Options, Span, Volume }
-import ./scenes {
+import ./helpers {
   add_file, block, expect_heat, expect_total_heat, first_byte, mark, mebibyte, migrate, promoted,
   read_whole, roomy, save, scene_size, stream, studio, studio_in_a_move, warm,
 }

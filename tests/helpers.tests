@@ -1,4 +1,4 @@
-// What the tests of saves and of gaps do to a volume.
+// The volumes, reads and checks that several tests share. They use only the public calls.
 
 import hotextents { Handle, Migration, Options, Span, Volume }
 

@@ -1,7 +1,7 @@
 // One forward pass through one handle never promotes a file, however its reads overlap.
 
 import hotextents { Options, Timing, Volume }
-import ./scenes { add_file, block, mebibyte, migrate, promoted, roomy, scene_size, studio, warm }
+import ./helpers { add_file, block, mebibyte, migrate, promoted, roomy, scene_size, studio, warm }
 
 test "a parser that reads each record's header and then its body promotes nothing" {
   var volume = studio(), parser = volume.open("scene"), record = 0, is_short = true
