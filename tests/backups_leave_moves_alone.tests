@@ -1,28 +1,21 @@
 // A backup leaves an artist's moves as they were, whenever it's made.
 
 import hotextents { Handle, Options, Span, Volume }
+import ./helpers { block, migrate, promoted, read_front, volume_with }
 
-const block = 4096
-
-fn volume_with_scene(max_heat_records: hotextents.RecordLimit = 1000) -> Volume {
-  var volume =
-    Volume(Options { fast_blocks: 40, slow_blocks: 40, daily_blocks: 40, max_heat_records })
-  volume.resize(volume.create("scene"), 40 * block)
-  volume
+const options = Options {
+  fast_blocks: 40,
+  slow_blocks: 40,
+  daily_blocks: 40,
+  max_heat_records: 1000,
 }
 
 fn read_start(edit volume: Volume, blocks: Size) {
-  var file = volume.open("scene")
-  for at in 0..blocks { _ = volume.read(edit file, at * block, block) }
-}
-
-fn promoted(edit volume: Volume) -> List<Span> {
-  _ = volume.migrate(40)
-  volume.promoted(volume.open("scene"))
+  read_front(edit volume, "scene", blocks * block, block)
 }
 
 test "an artist whose last read is of the first block gets no more promoted after a backup" {
-  var volume = volume_with_scene(), artist = volume.open("scene")
+  var volume = volume_with(options, ["scene"], 40), artist = volume.open("scene")
   backup_after = each(none, 0, 1, 7, 8)
   if backup_after == 0 { read_start(edit volume, 40) }
   for i, at in [34, 3, 30, 10, 10, 10, 30, 0] {
@@ -30,30 +23,34 @@ test "an artist whose last read is of the first block gets no more promoted afte
     if backup_after == i + 1 { read_start(edit volume, 40) }
   }
 
-  expect promoted(edit volume) == [Span { start: 10, end: 11 }, Span { start: 30, end: 35 }]
+  _ = migrate(edit volume)
+  expect promoted(volume) == [(10, 11), (30, 35)]
 }
 
 test "nor does one who reads the header before and after the scene is cut short" {
-  var volume = volume_with_scene(), artist = volume.open("scene")
+  var volume = volume_with(options, ["scene"], 40), artist = volume.open("scene")
   _ = volume.read(edit artist, 0, block)
   volume.resize(artist, 30 * block)
   _ = volume.read(edit artist, 0, block)
   read_start(edit volume, 30)
-  expect promoted(edit volume).is_empty()
+  _ = migrate(edit volume)
+  expect promoted(volume).is_empty()
 }
 
 // This is the limit that README.md gives. A backup's first read is just like a third such read.
 test "two handles that stop after the header don't promote it, but a third or a backup does" {
-  var volume = volume_with_scene()
+  var volume = volume_with(options, ["scene"], 40)
   for _ in 0..2 { read_start(edit volume, 1) }
-  expect promoted(edit volume).is_empty()
+  _ = migrate(edit volume)
+  expect promoted(volume).is_empty()
 
   read_start(edit volume, each(1, 40))
-  expect promoted(edit volume) == [Span { start: 0, end: 1 }]
+  _ = migrate(edit volume)
+  expect promoted(volume) == [(0, 1)]
 }
 
 test "a backup and one other whole read leave no records, and a third counts them both" {
-  var volume = volume_with_scene()
+  var volume = volume_with(options, ["scene"], 40)
   for _ in 0..2 { read_start(edit volume, 40) }
   expect volume.stats().heat_records == 0
 
@@ -91,7 +88,7 @@ type Twins {
 }
 
 fn Twins.new(max_heat_records: hotextents.RecordLimit) -> Twins {
-  volume = volume_with_scene(max_heat_records)
+  volume = volume_with(Options { ..options, max_heat_records }, ["scene"], 40)
   file = volume.open("scene")
   Twins { quiet: volume, backed_up: volume, artist: file, twin: file, backup: file }
 }

@@ -8,11 +8,17 @@ pub const scene_size = 20_000 * block
 
 pub const roomy = Options { fast_blocks: 40_000, slow_blocks: 1 << 20, daily_blocks: 40_000 }
 
-pub fn studio(options: Options = roomy) -> Volume {
+// Each file has this many blocks.
+pub fn volume_with(options: Options, names: [Str], blocks: Size = 20_000) -> Volume {
   var volume = Volume(options)
-  for name in ["scene", "draft"] { add_file(edit volume, name) }
+  for name in names {
+    volume.resize(volume.create(name), blocks * options.block_size)
+  }
+
   volume
 }
+
+pub fn studio(options: Options = roomy) -> Volume { volume_with(options, ["scene", "draft"]) }
 
 pub fn add_file(edit volume: Volume, name: Str, blocks: Size = 20_000) {
   volume.resize(volume.create(name), blocks * block)
@@ -20,6 +26,7 @@ pub fn add_file(edit volume: Volume, name: Str, blocks: Size = 20_000) {
 
 pub fn save(edit volume: Volume) { volume.replace("draft", "scene") }
 
+// It may copy as much as any of these volumes allows in a day.
 pub fn migrate(edit volume: Volume) -> Migration { volume.migrate(40_000) }
 
 pub fn warm(edit volume: Volume, name: Str, start: Size, end: Size, times: Int = 10) {
@@ -49,13 +56,26 @@ pub fn expect_heat(volume: Volume, span: Span, random: F64, sequential: F64) {
   expect run.random.is_near(random, 1e-9) and run.sequential.is_near(sequential, 1e-9)
 }
 
-pub fn stream(edit volume: Volume, edit file: Handle, start: Size, end: Size) {
-  for offset in start..end by mebibyte { _ = volume.read(edit file, offset, mebibyte) }
+// Reads the bytes from `start` to `end` in order, `step` at a time.
+pub fn stream(
+  edit volume: Volume,
+  edit file: Handle,
+  start: Size,
+  end: Size,
+  step: Size = mebibyte,
+) {
+  for offset in start..end by step { _ = volume.read(edit file, offset, min(step, end - offset)) }
 }
 
-pub fn read_whole(edit volume: Volume, name: Str = "scene") {
+// Reads as far as the byte `end`, through a new handle.
+pub fn read_front(edit volume: Volume, name: Str, end: Size, step: Size) {
   var file = volume.open(name)
-  stream(edit volume, edit file, 0, scene_size)
+  stream(edit volume, edit file, 0, end, step)
+}
+
+// Its last read may ask for more than the file has left.
+pub fn read_whole(edit volume: Volume, name: Str = "scene", step: Size = mebibyte) {
+  read_front(edit volume, name, volume.size(volume.open(name)).round_up(step), step)
 }
 
 // The harbor is halfway through displacing the forest.

@@ -1,19 +1,14 @@
 // A backup that says what it is gets the latest bytes, and leaves no trace but the devices' work.
 
-import hotextents { Handle, Options, Span, Stats, Volume }
-
-const block = 4096
-const mebibyte = 1 << 20
-const scene_size = 20_000 * block
-
-fn studio() -> Volume {
-  var volume = Volume(Options { fast_blocks: 40_000, slow_blocks: 1 << 20, daily_blocks: 40_000 })
-  volume.resize(volume.create("scene"), scene_size)
-  volume
+import hotextents { Handle, Options, Stats, Volume }
+import ./helpers {
+  block, mebibyte, migrate, promoted, read_whole, roomy, scene_size, stream, volume_with,
 }
 
 test "a backup gets the latest bytes from both devices during a move" {
-  var volume = studio(), artist = volume.open("scene"), backup = volume.open_for_backup("scene")
+  var volume = volume_with(roomy, ["scene"])
+  var artist = volume.open("scene")
+  var backup = volume.open_for_backup("scene")
   for _ in 0..10 { _ = volume.read(edit artist, 100 * block, 100 * block) }
   expect volume.migrate(50).copied_blocks == 50 and volume.stats().is_moving
 
@@ -30,7 +25,7 @@ test "a backup gets the latest bytes from both devices during a move" {
 }
 
 test "a backup's handle writes, resizes, follows a rename and finds nothing after a removal" {
-  var volume = studio(), backup = volume.open_for_backup("scene")
+  var volume = volume_with(roomy, ["scene"]), backup = volume.open_for_backup("scene")
   expect volume.open_for_backup("harbor") fails :not_found
 
   volume.rename("scene", "harbor")
@@ -44,24 +39,16 @@ test "a backup's handle writes, resizes, follows a rename and finds nothing afte
   expect volume.read(edit backup, 0, 1) fails :not_found
 }
 
-fn migrate(edit volume: Volume) -> Size { volume.migrate(40_000).copied_blocks }
-
-fn stream(edit volume: Volume, edit file: Handle, start: Size, end: Size) {
-  for offset in start..end by mebibyte {
-    _ = volume.read(edit file, offset, min(mebibyte, end - offset))
-  }
-}
-
 test "a backup that reopens the file for each read gets only the artist's block promoted" {
-  var volume = studio(), artist = volume.open("scene")
+  var volume = volume_with(roomy, ["scene"]), artist = volume.open("scene")
   for offset in 0..scene_size by mebibyte {
     var backup = volume.open_for_backup("scene")
     _ = volume.read(edit backup, offset, mebibyte)
     _ = volume.read(edit artist, 100 * block, block)
   }
 
-  expect migrate(edit volume) == 1
-  expect volume.promoted(artist) == [Span { start: 100, end: 101 }]
+  expect migrate(edit volume).copied_blocks == 1
+  expect promoted(volume) == [(100, 101)]
 }
 
 type Habit = reopens | reads_quarters | retries | starts_again
@@ -89,33 +76,32 @@ fn back_up(edit volume: Volume, habit: Habit) {
 }
 
 test "a week of backups leaves no heat and copies nothing, whatever their habit" {
-  var volume = studio()
+  var volume = volume_with(roomy, ["scene"])
   habit = each(Habit.all)
   for _ in 0..7 {
     back_up(edit volume, habit)
     expect volume.heat(volume.open("scene")).is_empty() and volume.stats().heat_records == 0
-    expect migrate(edit volume) == 0
+    expect migrate(edit volume).copied_blocks == 0
     volume.advance(24h)
   }
 }
 
-fn read_whole(edit volume: Volume, take file: Handle) {
-  stream(edit volume, edit file, 0, scene_size)
-}
-
 test "a backup isn't the pass that gets a file promoted, but a fourth person's is" {
-  var volume = studio()
-  for _ in 0..3 { read_whole(edit volume, volume.open("scene")) }
-  read_whole(edit volume, volume.open_for_backup("scene"))
-  expect migrate(edit volume) == 0
+  var volume = volume_with(roomy, ["scene"])
+  for _ in 0..3 { read_whole(edit volume) }
+  var backup = volume.open_for_backup("scene")
+  stream(edit volume, edit backup, 0, scene_size)
+  expect migrate(edit volume).copied_blocks == 0
 
-  read_whole(edit volume, volume.open("scene"))
-  expect migrate(edit volume) == 20_000
+  read_whole(edit volume)
+  expect migrate(edit volume).copied_blocks == 20_000
 }
 
 test "a backup has no say in whether the next read is sequential" {
   (next, random, sequential) = each((501, 1.0, 1.0), (9001, 2.0, 0.0))
-  var volume = studio(), artist = volume.open("scene"), backup = volume.open_for_backup("scene")
+  var volume = volume_with(roomy, ["scene"])
+  var artist = volume.open("scene")
+  var backup = volume.open_for_backup("scene")
   _ = volume.read(edit artist, 500 * block, block)
   _ = volume.read(edit backup, 9000 * block, block)
 
