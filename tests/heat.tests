@@ -1,20 +1,16 @@
-import hotextents { Options, Run, Span, Volume }
+import hotextents { Options, Run, Span }
+import ./helpers { volume_with }
 
-fn volume_with_scene() -> Volume {
-  var volume = Volume(Options {
-    daily_blocks: 0,
-    fast_blocks: 10,
-    slow_blocks: 1000,
-    block_size: 4,
-    half_life: 1h,
-  })
-
-  volume.resize(volume.create("scene"), 4000)
-  volume
+const options = Options {
+  daily_blocks: 0,
+  fast_blocks: 10,
+  slow_blocks: 1000,
+  block_size: 4,
+  half_life: 1h,
 }
 
 test "a pass counts one read of each block, whatever its reads' size, even if it reopens the file" {
-  var volume = volume_with_scene(), file = volume.open("scene")
+  var volume = volume_with(options, ["scene"], 1000), file = volume.open("scene")
   size = each(1, 3, 4, 10, 4000)
   reopens = each(false, true)
   for offset in 0..4000 by size {
@@ -28,7 +24,9 @@ test "a pass counts one read of each block, whatever its reads' size, even if it
 }
 
 test "another reader doesn't make a pass look random" {
-  var volume = volume_with_scene(), backup = volume.open("scene"), artist = volume.open("scene")
+  var volume = volume_with(options, ["scene"], 1000)
+  var backup = volume.open("scene")
+  var artist = volume.open("scene")
   for block in 0..1000 {
     _ = volume.read(edit backup, block * 4, 4)
     _ = volume.read(edit artist, 0, 4)
@@ -42,7 +40,7 @@ test "another reader doesn't make a pass look random" {
 }
 
 test "counts decay, and go with the blocks that are cut off" {
-  var volume = volume_with_scene(), file = volume.open("scene")
+  var volume = volume_with(options, ["scene"], 1000), file = volume.open("scene")
   for _ in 0..40 {
     for offset in [40, 2000] { _ = volume.read(edit file, offset, 4) }
   }

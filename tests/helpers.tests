@@ -1,12 +1,26 @@
 // The volumes, reads and checks that several tests share. They use only the public calls.
 
-import hotextents { Handle, Migration, Options, Span, Volume }
+import hotextents { Handle, Migration, Options, RecordLimit, Span, Timing, Volume }
 
 pub const block = 4096
 pub const mebibyte = 1 << 20
 pub const scene_size = 20_000 * block
 
 pub const roomy = Options { fast_blocks: 40_000, slow_blocks: 1 << 20, daily_blocks: 40_000 }
+
+// No fast device could make a move more tempting than this one. The slow one's timing is in
+// microseconds, and `per_block` is how much longer it takes than the fast one.
+pub fn most_tempting(seek: Size, per_block: Size, max_heat_records: RecordLimit) -> Options {
+  Options {
+    fast_blocks: 1000,
+    slow_blocks: 1000,
+    daily_blocks: 1000,
+    block_size: 4,
+    max_heat_records,
+    fast_timing: Timing { seek: 0s, per_block: 1us },
+    slow_timing: Timing { seek: seek * 1us, per_block: (per_block + 1) * 1us },
+  }
+}
 
 // Each file has this many blocks.
 pub fn volume_with(options: Options, names: [Str], blocks: Size = 20_000) -> Volume {
@@ -29,11 +43,15 @@ pub fn save(edit volume: Volume) { volume.replace("draft", "scene") }
 // It may copy as much as any of these volumes allows in a day.
 pub fn migrate(edit volume: Volume) -> Migration { volume.migrate(40_000) }
 
-pub fn warm(edit volume: Volume, name: Str, start: Size, end: Size, times: Int = 10) {
+// Reads the same bytes again and again, through one new handle.
+pub fn reread(edit volume: Volume, name: Str, bytes: Span, times: Int) {
   var file = volume.open(name)
-  for _ in 0..times {
-    _ = volume.read(edit file, start * block, (end - start) * block)
-  }
+  for _ in 0..times { _ = volume.read(edit file, bytes.start, bytes.size()) }
+}
+
+// Rereads the blocks from `start` to `end`.
+pub fn warm(edit volume: Volume, name: Str, start: Size, end: Size, times: Int = 10) {
+  reread(edit volume, name, Span { start: start * block, end: end * block }, times)
 }
 
 // Writes a 7 at the start of each block.
@@ -49,6 +67,8 @@ pub fn first_byte(edit volume: Volume, at: Size, name: Str = "scene") -> u8 {
 pub fn promoted(volume: Volume, name: Str = "scene") -> List<(Int, Int)> {
   volume.promoted(volume.open(name)).map(span => (Int(span.start), Int(span.end)))
 }
+
+pub fn busy_time(volume: Volume) -> Duration { volume.stats().fast.busy + volume.stats().slow.busy }
 
 pub fn expect_heat(volume: Volume, span: Span, random: F64, sequential: F64) {
   [run] = volume.heat(volume.open("scene")) else panic("expected one run")

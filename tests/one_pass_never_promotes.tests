@@ -1,6 +1,7 @@
 // A single sequential pass over a file never promotes it.
 
-import hotextents { Options, Timing, Volume }
+import hotextents { Options, Volume }
+import ./helpers { most_tempting }
 
 type Micros = Int where 0 <= it <= 20_000
 type Length = Int where 1 <= it <= 700
@@ -11,17 +12,7 @@ test "not with any devices, sizes of read or pauses" (
   size: Length,
   reads: List<(Length, u8)>,
 ) {
-  // No fast device could make a move more tempting than this one.
-  var volume = Volume(Options {
-    fast_blocks: 1000,
-    slow_blocks: 1000,
-    daily_blocks: 1000,
-    block_size: 4,
-    max_heat_records: each(2, 1000),
-    fast_timing: Timing { seek: 0s, per_block: 1us },
-    slow_timing: Timing { seek: seek * 1us, per_block: (per_block + 1) * 1us },
-  })
-
+  var volume = Volume(most_tempting(seek, per_block, each(2, 1000)))
   var file = volume.create("scene"), offset = 0
   volume.resize(file, size * 5)
   for (length, minutes) in reads {

@@ -1,7 +1,9 @@
 // One forward pass through one handle never promotes a file, however its reads overlap.
 
-import hotextents { Options, Timing, Volume }
-import ./helpers { add_file, block, mebibyte, migrate, promoted, roomy, scene_size, studio, warm }
+import hotextents { Volume }
+import ./helpers {
+  add_file, block, mebibyte, migrate, most_tempting, promoted, roomy, scene_size, studio, warm,
+}
 
 test "a parser that reads each record's header and then its body promotes nothing" {
   var volume = studio(), parser = volume.open("scene"), record = 0, is_short = true
@@ -45,17 +47,7 @@ test "any forward pass counts one jump and one read of each block, and promotes 
   start: Offset,
   reads: List<(Length, Length, u8)>,
 ) {
-  // No fast device could make a move more tempting than this one.
-  var volume = Volume(Options {
-    fast_blocks: 1000,
-    slow_blocks: 1000,
-    daily_blocks: 1000,
-    block_size: 4,
-    max_heat_records: each(2, 1000),
-    fast_timing: Timing { seek: 0s, per_block: 1us },
-    slow_timing: Timing { seek: seek * 1us, per_block: (per_block + 1) * 1us },
-  })
-
+  var volume = Volume(most_tempting(seek, per_block, each(2, 1000)))
   var file = volume.create("scene"), offset: Int = start, furthest = 0
   volume.resize(file, 600)
   pauses = each(false, true)

@@ -1,6 +1,7 @@
 // Passes that begin 12 hours or more apart never add up, however they're made.
 
-import hotextents { Handle, Options, Timing, Volume }
+import hotextents { Handle, Options, Volume }
+import ./helpers { most_tempting, read_whole }
 
 type Micros = Int where 0 <= it <= 20_000
 type Length = Int where 1 <= it <= 300
@@ -10,26 +11,17 @@ type HalfLife = Int where 1 <= it <= 10_000
 
 data Setup { seek: Micros, per_block: Micros, half_life_hours: HalfLife, size: Length }
 
-// No fast device could make a move more tempting than this one.
 fn Setup.volume(self, max_heat_records: hotextents.RecordLimit) -> Volume {
   var volume = Volume(Options {
+    ..most_tempting(@seek, @per_block, max_heat_records),
     fast_blocks: 100,
     slow_blocks: 1_000_000,
     daily_blocks: 100,
-    block_size: 4,
     half_life: @half_life_hours * 1h,
-    max_heat_records,
-    fast_timing: Timing { seek: 0s, per_block: 1us },
-    slow_timing: Timing { seek: @seek * 1us, per_block: (@per_block + 1) * 1us },
   })
 
   volume.resize(volume.create("scene"), @size)
   volume
-}
-
-fn pass_over(edit volume: Volume, name: Str, length: Length) {
-  var file = volume.open(name)
-  for offset in 0..volume.size(file) by length { _ = volume.read(edit file, offset, length) }
 }
 
 data Reader { file: Handle, offset: Size = 0 }
@@ -93,12 +85,12 @@ test "passes that don't pay in one night don't pay in many" (
   pauses: List<Minutes>,
 ) {
   var volume = setup.volume(1000)
-  for _ in 0..passes { pass_over(edit volume, "scene", length) }
+  for _ in 0..passes { read_whole(edit volume, "scene", length) }
   if volume.migrate(100).copied_blocks > 0 { return }
 
   for minutes in pauses {
     volume.advance(12h + minutes * 1m)
-    for _ in 0..passes { pass_over(edit volume, "scene", length) }
+    for _ in 0..passes { read_whole(edit volume, "scene", length) }
     expect volume.migrate(100).copied_blocks == 0
   }
 }
@@ -111,7 +103,7 @@ test "a second pass each night doesn't either, whatever the sizes of the reads" 
   var volume = setup.volume(max_heat_records + 2)
   for (first, second) in nights {
     for length in [first, second] {
-      pass_over(edit volume, "scene", length)
+      read_whole(edit volume, "scene", length)
       expect volume.migrate(100).copied_blocks == 0
     }
 
@@ -138,7 +130,7 @@ test "an artist gets the very same moves with backups as without" (
       }
     }
 
-    for name in backed_up.names() { pass_over(edit backed_up, name, backup_length) }
+    for name in backed_up.names() { read_whole(edit backed_up, name, backup_length) }
     expect backed_up.migrate(100) == quiet.migrate(100)
     quiet.advance(24h)
     backed_up.advance(24h)

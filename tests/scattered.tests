@@ -1,7 +1,9 @@
 // Files that grow in turns are scattered over the slow device, where each stretch takes a seek.
 
-import hotextents { Options, Span, Timing, Volume }
+import hotextents { Options, Timing, Volume }
+import ./helpers { busy_time, promoted, read_whole }
 
+// Each read is through a new handle.
 fn work_on(edit volume: Volume, name: Str, start: Size, size: Size, times: Int) {
   for _ in 0..times {
     var file = volume.open(name)
@@ -10,7 +12,7 @@ fn work_on(edit volume: Volume, name: Str, start: Size, size: Size, times: Int) 
 }
 
 // Blocks are single bytes. The forest and the harbor lie in stretches of 16, and the sky in one.
-fn studio(fast_blocks: Size) -> Volume {
+fn scattered_volume(fast_blocks: Size) -> Volume {
   var volume = Volume(Options { fast_blocks, slow_blocks: 9000, daily_blocks: 9000, block_size: 1 })
   volume.resize(volume.create("sky"), 2000)
   files = [volume.create("forest"), volume.create("harbor")]
@@ -22,7 +24,7 @@ fn studio(fast_blocks: Size) -> Volume {
 }
 
 test "a scattered run doesn't displace another if copying it takes longer than it saves" {
-  var volume = studio(1000), forest = volume.open("forest")
+  var volume = scattered_volume(1000), forest = volume.open("forest")
   work_on(edit volume, "sky", 500, 1000, 6)
   expect volume.migrate(9000).copied_blocks == 1000
 
@@ -31,37 +33,30 @@ test "a scattered run doesn't displace another if copying it takes longer than i
   expect volume.migrate(9000).copied_blocks == 0
 }
 
-fn busy_time(volume: Volume) -> Duration { volume.stats().fast.busy + volume.stats().slow.busy }
-
 test "a scattered file that's streamed is promoted in one piece, and saves what was estimated" {
-  var volume = studio(2000)
-  for _ in 0..5 { stream(edit volume, "forest") }
+  var volume = scattered_volume(2000)
+  for _ in 0..5 { read_whole(edit volume, "forest", step: 16) }
   var moves = volume.migrate(9000).begun
 
   // No read carries on into the first stretch, so it only pays as a gap.
-  expect volume.promoted(volume.open("forest")) == [Span { start: 16, end: 1600 }]
+  expect promoted(volume, "forest") == [(16, 1600)]
   moves += volume.migrate(9000).begun
-  expect volume.promoted(volume.open("forest")) == [Span { start: 0, end: 1600 }]
+  expect promoted(volume, "forest") == [(0, 1600)]
 
   // The first pass is left out, and so is a sequential read of each block.
   start = busy_time(volume)
-  for _ in 0..3 { stream(edit volume, "harbor") }
+  for _ in 0..3 { read_whole(edit volume, "harbor", step: 16) }
   on_slow = busy_time(volume) - start
-  for _ in 0..3 { stream(edit volume, "forest") }
+  for _ in 0..3 { read_whole(edit volume, "forest", step: 16) }
   on_fast = busy_time(volume) - start - on_slow
   estimate = moves.sum(move => move.incoming.saving.float_seconds())
   expect (estimate / (on_slow - on_fast).float_seconds()).is_near(1.0, 0.01)
 }
 
 test "one pass doesn't promote a scattered file, though it seeks for every stretch" {
-  var volume = studio(2000)
+  var volume = scattered_volume(2000)
   for offset in 0..1600 by 16 { work_on(edit volume, "forest", offset, 16, 1) }
   expect volume.stats().slow.seeks == 100 and volume.migrate(9000).copied_blocks == 0
-}
-
-fn stream(edit volume: Volume, name: Str) {
-  var file = volume.open(name)
-  for offset in 0..1600 by 16 { _ = volume.read(edit file, offset, 16) }
 }
 
 type Name = forest | harbor
