@@ -3,13 +3,11 @@
 
 import hotextents { BlockSize, Options, Span, Timing, Volume }
 import random
+import ./scaling { Times, scales }
 import /src/device { Device }
 import /src/storage { Layout, Storage }
 
 const full_size = 480_000
-
-// How long each kind of work took.
-type Times = Map<Text, Duration>
 
 // Files a and b take turns to grow by 1 block, then by 2, then by 3, and round again.
 fn grow_in_turns(edit volume: Volume, blocks: Size, block_size: BlockSize) {
@@ -110,30 +108,14 @@ fn time_moves_in_any_order(blocks: Size) -> Times {
   times
 }
 
-// Says whether each time at the full size is at most `max_growth` times that at a smaller size.
-// Other work on the machine only ever adds time, so it takes the best of several tries.
-fn scales(time: fn(Size) -> Times fails hotextents.Error, small_size: Size, max_growth: Int) -> Bool
-    fails hotextents.Error {
-  tries = List.filled_by(5, _ => (time(small_size), time(full_size)))
-  var is_within = true
-  for work, _ in tries[0].0 {
-    small = tries.map(pair => pair.0[work]).sorted()[0]
-    full = tries.map(pair => pair.1[work]).sorted()[0]
-    Console.print("{full} to {work}, and {small} for 1/{full_size / small_size} as many")
-    if full > small * max_growth { is_within = false }
-  }
-
-  is_within
-}
-
 // A time that went by the square of the stretches would grow 16 times from a quarter of them, and
 // 256 times from a sixteenth. The limits allow for large sizes not fitting in the processor's
 // cache.
 fn main() -> u8 {
   verdicts = [
-    scales(time_a_move_for_each_stretch, full_size / 4, max_growth: 10),
-    scales(time_one_large_move, full_size / 16, max_growth: 80),
-    scales(time_moves_in_any_order, full_size / 16, max_growth: 80),
+    scales(time_a_move_for_each_stretch, full_size / 4, full_size, max_growth: 10),
+    scales(time_one_large_move, full_size / 16, full_size, max_growth: 80),
+    scales(time_moves_in_any_order, full_size / 16, full_size, max_growth: 80),
   ]
 
   if verdicts.has(false) { 1 } else { 0 }

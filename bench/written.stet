@@ -2,6 +2,7 @@
 // blocks that are moved.
 
 import hotextents { Options, Volume }
+import ./scaling { Times, scales }
 
 // Blocks are single bytes, so that writing to all of them takes little memory.
 fn empty_volume(fast_blocks: Size) -> Volume {
@@ -57,21 +58,14 @@ fn time_taking_turns(parts: Size) -> Duration {
   time_migration(edit volume, at_least: 8 * parts)
 }
 
-// A time that went by the square of the parts would grow 64 times from an eighth of them. Other
-// work on the machine only ever adds time, so it takes the best of several tries.
-fn scales(work: Str, time: fn(Size) -> Duration fails hotextents.Error) -> Bool
-    fails hotextents.Error {
-  small = List.filled_by(5, _ => time(3000)).sorted()[0]
-  full = List.filled_by(5, _ => time(24_000)).sorted()[0]
-  Console.print("{full} to {work}, and {small} for 1/8 as many")
-  full <= small * 32
+fn time_both(parts: Size) -> Times {
+  var times = Times()
+  times["displace written parts that leave a block over"] = time_leftovers(parts)
+  times["promote small parts in the wake of a larger one"] = time_taking_turns(parts)
+  times
 }
 
+// A time that went by the square of the parts would grow 64 times from an eighth of them.
 fn main() -> u8 {
-  verdicts = [
-    scales("displace written parts that leave a block over", time_leftovers),
-    scales("promote small parts in the wake of a larger one", time_taking_turns),
-  ]
-
-  if verdicts.has(false) { 1 } else { 0 }
+  if scales(time_both, 3000, 24_000, max_growth: 32) { 0 } else { 1 }
 }
