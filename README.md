@@ -1,10 +1,26 @@
 # hotextents
 
-A two-tier file system, as a Stet package. It spans a small fast device and a large slow one, both
-simulated in memory. It keeps decaying counts of the random and sequential reads of each run of
-blocks, splits runs where their use differs, and promotes those that save the most time per block.
+This Stet package is a file system for huge files of which only some parts are busy at a time, such
+as an art studio's scenes. It keeps every file on a large slow device, measures which parts are read
+at random, and copies those parts to a small fast device, within a daily allowance that you set.
+Both devices are simulated in memory, so nothing is stored on a real disk.
 
-Add it with `stet add DIR studio/hotextents`, where DIR is this folder.
+It's proved that a read returns the latest bytes, even during a move, and that the blocks charged to
+a day never exceed the allowance. That the right parts reach the fast device is only tested. The
+last two sections give the details.
+
+## Trying it
+
+Make a program and add the package to it, where DIR is the full path of this folder.
+
+```sh
+stet new harbor tool empty
+cd harbor
+stet add DIR studio/hotextents
+```
+
+Put this in src/main.stet. It reads one block of a large scene five times, and then has the volume
+move whatever is worth moving.
 
 ```stet
 import studio/hotextents { Options, Volume }
@@ -19,15 +35,41 @@ fn main() {
   for _ in 0..5 { _ = volume.read(edit scene, 40_960_000, 10) }
 
   var backup = volume.open_for_backup("harbor.scene")
-  _ = volume.read(edit backup, 0, 1 << 20)  // This adds no heat.
+  _ = volume.read(edit backup, 0, 1 << 20)  // A backup's reads aren't counted.
 
   volume.advance(1h)  // Time only passes when you say so.
   _ = volume.migrate(1024)  // And blocks only move when you ask.
-  for span in volume.promoted(scene) { Console.print("{span.start}..{span.end}") }  // 10000..10001
+  for span in volume.promoted(scene) {
+    Console.print("Blocks {span.start}..{span.end} are on the fast device.")
+  }
 }
 ```
 
-demo/main.stet tells a longer story: `stet build demo/main.stet -o tmp/demo && tmp/demo`.
+Then `stet run` prints the line below. A span of blocks leaves out its end, so this is one block.
+
+```text
+Blocks 10000..10001 are on the fast device.
+```
+
+For a longer story, run `stet run demo/main.stet` in this folder. To check the package, run
+`stet prove` and then `stet test --scripts`.
+
+## Terms
+
+- A block is **promoted** when it's copied to the fast device, and **displaced** when it has to
+  leave to make room for another. It keeps its place on the slow device all along, so the fast one
+  adds no capacity. **Migration** is the work of making these moves.
+- A promoted block is **clean** until it's written. After that it has to be copied back to leave.
+- A read **carries on** if it moves forward from the last one without skipping a whole block. Any
+  other is a **jump**, which costs the slow device a seek.
+- A block's **heat** is its counts of random and sequential reads, which fade as time passes. The
+  volume keeps them in a limited number of **heat records**.
+- A **run** is a range of a file's blocks that are read alike, and so are judged together.
+- A **pass** is one handle reading a file in order from its first byte, as a backup does.
+- A **stretch** is a part of a run whose blocks lie side by side on the slow device. A run in a
+  scattered file has several.
+- A **gap** is a part of a run that's still on the slow device, when other blocks of the same run
+  are promoted.
 
 ## Calls
 
@@ -47,18 +89,27 @@ Offsets and sizes of files are in bytes. Spans, devices and the allowance are in
 | `heat(handle)`, `promoted(handle)`, `stats()` | Show a file's runs, its blocks on the fast device, and the devices' work. |
 
 A call fails with `:not_found`, `:already_exists` or `:no_space`. Besides the three sizes, `Options`
-has `block_size` (4096), `half_life` (48 hours), `max_heat_records` (32,768, of 40 bytes each), and
-`fast_timing` and `slow_timing` (an SSD and a hard disk). Options that make no sense, such as a fast
-device that's slower than the slow one, panic, and so does a negative size, offset or time.
+has `block_size` (4096), `half_life` (48 hours), `max_heat_records` (32,768 for the whole volume, of
+40 bytes each), and `fast_timing` and `slow_timing` (an SSD and a hard disk). Options that make no
+sense, such as a fast device that's slower than the slow one, panic, and so does a negative size,
+offset or time.
+
+**Use a handle only with the volume that it came from.** A handle from another volume isn't refused,
+and can read or change an unrelated file.
 
 ## Saving
 
-Write the new version as a draft, and `replace` the scene with it.
+Write the new version as a draft, and `replace` the scene with it. If the draft doesn't fit, remove
+it.
 
 ```stet
 fn save(edit volume: Volume, contents: [u8]) {
   draft = volume.create("harbor.draft")
-  volume.write(draft, 0, contents)
+  volume.write(draft, 0, contents) catch e {
+    volume.remove("harbor.draft")  // Otherwise its name would be taken at the next save.
+    fail e
+  }
+
   volume.replace("harbor.draft", "harbor.scene")
 }
 ```
@@ -78,12 +129,17 @@ fn save(edit volume: Volume, contents: [u8]) {
 ### Keeping the previous version
 
 Save with `replace_keeping`, and you can go back. Going back is a save too, so the scene keeps its
-heat and its unchanged promoted blocks.
+heat and its unchanged promoted blocks. From the second save on, the slow device needs room for
+three versions while the draft is written.
 
 ```stet
 fn save(edit volume: Volume, contents: [u8]) {
   draft = volume.create("harbor.draft")
-  volume.write(draft, 0, contents)
+  volume.write(draft, 0, contents) catch e {
+    volume.remove("harbor.draft")  // Otherwise its name would be taken at the next save.
+    fail e
+  }
+
   volume.replace_keeping("harbor.draft", "harbor.scene", "harbor.previous")
 }
 
@@ -99,7 +155,7 @@ fn go_back(edit volume: Volume) { volume.replace("harbor.previous", "harbor.scen
 - **The previous version** keeps its handles, a backup's too, so a reader can finish the version
   that it began. To see the new one, open the name again. It starts with no heat and nothing
   promoted, and a pass that's under way in it is never counted there. From then on it's an ordinary
-  file, which is promoted if people go on reading it.
+  file, which is promoted if people go on reading it, and can then displace parts of the scene.
 - **Its cost.** It compares blocks as `replace` does. It also copies each of the old file's promoted
   extents that has been written back to the slow device, whole, since the latest bytes are only on
   the fast one. That shows in the devices' activity, but uses none of the allowance, and happens
@@ -120,45 +176,71 @@ a backup's too.
 - **Counting.** A read that jumps counts as one random block read, and the blocks after that as
   sequential ones. Both are spread over all the blocks of the read. A handle that jumps and then
   carries on within a minute has made one read, in however many pieces.
-- **Passes.** A pass is one handle reading a file in order from its first byte. Time is cut into
-  periods of 12 hours from when the volume was made, and a pass belongs to the one that it began in.
-  In each period the first pass over a block is left out, and a file's second pass is held back
-  until there's a third (though `heat` shows both). Only the busiest period counts. So passes that
-  begin 12 hours or more apart never add up. With the default timings, it takes four passes in a
-  period to promote a large file, and three for a small one.
+- **Passes.** Time is cut into periods of 12 hours from when the volume was made, and a pass belongs
+  to the one that it began in. In each period the first pass over a block is left out, and a file's
+  second pass is held back until there's a third (though `heat` shows both). Only the busiest period
+  counts. So passes that begin 12 hours or more apart never add up. With the default timings, it
+  takes four passes in a period to promote a large file, and three for a small one.
 - **Runs.** Records are split wherever a read starts or ends. Neighbors that differ by no more than
   chance are treated as one run. When the records reach their limit, the most alike are joined, or
   the least read files are forgotten. Counts that fade below a millionth of a read are dropped.
 - **Saving.** A run saves the time that its counted reads would have saved on the fast device,
   leaving out one sequential read of each block.
-- **Stretches.** Where a run's blocks lie apart on the slow device, each stretch is judged by
-  itself. It costs a seek to copy, and saves one for each read that carries on into it.
-- **Gaps.** A part of a run that's on the slow device, beside promoted blocks of the same run, saves
-  a seek for each read that reaches it, except the first. No seek counts twice. That extra saving
-  only counts toward filling free blocks, and never toward displacing any.
+- **Stretches.** Each stretch is judged by itself. It costs a seek to copy, and saves one for each
+  read that carries on into it.
+- **Gaps.** A gap saves a seek for each read that reaches it, except the first. No seek counts
+  twice. That extra saving only counts toward filling free blocks, and never toward displacing any.
 - **Moving.** Runs are taken by saving per block. Each fills free blocks, and then displaces those
   that are cheapest to give up, if its saving exceeds theirs plus the time that the copying takes.
   Those that found no room, or were displaced, are then tried again until none can move.
 
 ## Limits
 
-Files that grow at the same time take turns on the slow device, with no room held back for either.
-That makes them slower to stream and dearer to promote. To avoid it, `resize` a file to its full
-size before you write it.
+### Scattered files
+
+Files that grow at the same time take turns on the slow device, with no room held back for either. A
+file that grows alone can be scattered too, over the holes that removed files have left. That makes
+a file slower to stream and dearer to promote. To avoid it, `resize` a file to its full size before
+you write it.
+
+### What gets promoted
+
+- A growing file that's reread to its end through one handle is never promoted, since each read is
+  longer than the last and so carries on from it.
+- Reading a few bytes from each block, in order, counts as sequential, though each read takes a
+  seek.
+- Passes over a file's start count only for their busiest period. So it can lose its place to a
+  block elsewhere that's read less often.
+- One stray read can widen the run of a barely busy part, and so keep it off the fast device.
+- Displacing one block of a busy run can make its reads much slower, since each then has to seek on
+  the slow device. The estimate of the loss leaves those seeks out.
+
+### The limit on heat records
 
 With more busy files than half of `max_heat_records`, the least read are forgotten each time that
 many reads have been made, and at each migration. So a newly busy file only keeps its counts if it
 overtakes another between two of those times. Raise the limit if you have that many.
+
+### Assets that are read in pieces
 
 Whether an asset's read is a jump is decided by its first piece. So if that piece goes over the
 bytes that were read just before, it's a jump, where one longer read would have carried on from
 them. At the limit on records, an asset's pieces can also be joined or forgotten before it's
 finished.
 
-A save compares block for block, so parts that shift within the file aren't followed. After bytes
-are inserted or deleted, what follows them counts as changed, and its heat stays where it was.
+### After a save
 
-The rest are limits of readers that use `open` or `create`. None applies to `open_for_backup`.
+- A save compares block for block, so parts that shift within the file aren't followed. After bytes
+  are inserted or deleted, what follows them counts as changed, and its heat stays where it was.
+- Some scattered blocks that saves change never come back, since a lone block may not be read often
+  enough to pay for its own move.
+- Saves can leave a scene's promoted blocks in many pieces. Once those are written, each is priced
+  with a seek of its own, so the scene can keep the fast device long after it has gone cold.
+- Going back doesn't restore the heat that a short draft cut off.
+
+### Backups and other readers that use `open` or `create`
+
+None of these applies to `open_for_backup`.
 
 - A person who reads a whole file once a day can't be told from a backup that uses `open`. Both are
   treated alike, so that person's file is never promoted. Nor is one that's read whole twice in each
@@ -179,31 +261,36 @@ The rest are limits of readers that use `open` or `create`. None applies to `ope
 
 ## Speed
 
+These times were measured in January 2027 on a shared machine with four cores, where they vary by a
+fifth or more from one try to the next.
+
 bench/main.stet runs four weeks on 3 TiB of scenes, with 12.5 GiB busy in each. By a week's third
-day the fast device serves 86% of the reads or more, where 90% is the best possible. On our machine
-a read of 4 KiB took about 0.4 µs with its counting, or 2 µs from a gibibyte of written data, which
-is mostly the wait for memory. A `migrate` that has no move under way looks at all the records and
-files, which took 5 ms, or 12 ms with 300,000 files. It also looks at each stretch of the busy runs,
-which took up to 0.3 s for 262,000 of them. It looks again if it has made moves, and has displaced
-or passed over anything. So call it when idle, and not after each read.
+day the fast device serves 86% of the reads or more, where 90% is the best possible. A read of 4 KiB
+took about 0.75 µs with its counting, or 1.5 µs from a gibibyte of written data, which is mostly the
+wait for memory.
+
+A `migrate` that has no move under way looks at all the records and files, and at each stretch of
+the busy runs. It looks again if it has made moves, and has displaced or passed over anything. In
+that bench it took 12 ms, with its moves. Having 300,000 files added about 8 ms, and looking at
+262,000 stretches took 60 ms. So call it when idle, and not after each read.
 
 An asset's later piece costs no more than another read, unless the records have been sorted since
-its last one. It can then take some 20 µs, which only shows with thousands of assets half read.
+its last one. It then took some 6 µs, which only shows with thousands of assets half read.
 
 bench/scattered.stet grows and removes files in a million pieces, at a few microseconds for each.
-Showing a file's heat looks at every record, which takes 20 to 50 µs at the default limit, and so
+Showing a file's heat looks at every record, which takes about 30 µs at the default limit, and so
 does removing or shrinking a file that has had a counted read.
 
 bench/stretches.stet checks that a migration's time grows in step with the stretches that it moves,
-in whatever order. Promoting 240,000 stretches of one file, each by itself, took 0.15 s, and
-displacing them with as many others took 0.45 s. A random read of such a file took about 1.2 µs.
-bench/written.stet checks the same of displacing written parts, which took 35 to 60 ms for 24,000
+in whatever order. Promoting 240,000 stretches of one file, each by itself, took 0.2 s, and
+displacing them with as many others took 0.7 s. A random read of such a file took about 2 µs.
+bench/written.stet checks the same of displacing written parts, which took 60 to 110 ms for 24,000
 new ones.
 
-bench/saves.stet times `replace`. It took 10 ms with 128 MiB promoted, and 0.2 s with a million
-one-byte blocks of which every third had changed. Filling those 350,000 gaps took 0.5 s. If either
-file has had a counted read, a save also looks at every heat record, which takes about 50 µs. With
-every promoted block to copy back, `replace_keeping` took 70 ms and 0.5 s on the same two scenes.
+bench/saves.stet times `replace`. It took 22 ms with 128 MiB promoted, and 0.3 s with a million
+one-byte blocks of which every third had changed. Filling those 350,000 gaps took 0.8 s. If either
+file has had a counted read, a save also looks at every heat record, which takes about 70 µs. With
+every promoted block to copy back, `replace_keeping` took 50 ms and 0.6 s on the same two scenes.
 
 ## What's proved
 
@@ -297,3 +384,4 @@ part of a block or begin further in are tested.
 - **The whole volume** runs beside a list of bytes for each name, with open handles, backups,
   renames, saves and a small limit on records, and also with several tasks. The heat that
   `replace_keeping` gives a scene is compared with what `replace` gives it on a copy of the volume.
+- **The examples** on this page are run as they're shown (test/readme.sh).
