@@ -95,3 +95,15 @@ test "a dirty run is used up before another is begun, unless what's left of it i
     expect sizes(sweep.next(0, 1000)) == [(incoming, 50), (outgoing, 50)]
   }
 }
+
+test "what a sweep promotes can only be displaced by its retries" {
+  // The small run saves more for each block, but can't pay for the seek to copy a dirty one back.
+  candidates = [file(2, 3, 2), file(3, 20, 3)]
+  var sweep = Sweep(prices, candidates, [dirty(file(1, 100, 0))])
+  expect sizes(sweep.next(0, 1000)) == [(3, 20), (1, 20)]
+  expect sweep.next(0, 1000) is none and sweep.may_have_made_room()
+
+  var retries = sweep.into_retries(candidates)
+  expect sizes(retries.next(0, 1000, candidates)) == [(2, 3), (3, 3)]
+  expect retries.next(0, 1000, candidates) is none and retries.has_any_waiting()
+}
